@@ -1,0 +1,88 @@
+// How long remains until a birthday, and what that comes to in each unit that a phrase can count.
+import time { Date }
+import zone { Zone }
+
+pub const max_days = 365
+pub const minutes_in_day = 24 * 60
+
+pub type Days = Int where 1 <= it <= max_days
+pub type Minutes = Int where 1 <= it <= minutes_in_day
+pub type Count = Int where 1 <= it <= max_days
+
+// Days are counted by the calendar, so they're also the number of sleeps.
+pub type Remaining = today | eve(Minutes) | days(Days)
+
+pub fn Remaining.whole_days(self) -> Int {
+  match self {
+    :today => 0
+    :eve(_) => 1
+    :days(days) => days
+  }
+}
+
+// All that the clock can ever be asked to say.
+pub fn every_remaining() -> List<Remaining> {
+  var all: List<Remaining> = [:today]
+  for minutes in 1..=minutes_in_day { all.push(:eve(minutes)) }
+  for days in 1..=max_days { all.push(:days(days)) }
+  all
+}
+
+// Someone born on 29 February celebrates on the 28th in other years.
+fn birthday_in(year: Int, born: Date) -> Date {
+  day = min(born.day, time.days_in_month(year, born.month))
+  Date.of(year, born.month, day) else panic("the calendar ends in the year 9999")
+}
+
+// Returns today if that's the birthday.
+pub fn next_birthday(born: Date, today: Date) -> Date {
+  claim not result.is_before(today)
+  claim result.month == born.month
+  claim result.day == born.day or (born.month == 2 and born.day == 29 and result.day == 28)
+
+  this_year = birthday_in(today.year, born)
+  if this_year.is_before(today) { birthday_in(today.year + 1, born) } else { this_year }
+}
+
+pub fn remaining(born: Date, local: Zone, now: Moment) -> Remaining {
+  today = local.to_local(now).date
+  birthday = next_birthday(born, today)
+  days = time.days_between(today, birthday)
+  if days == 0 { return :today }
+
+  // When the clocks go back, the eve is longer than 24 hours, and begins as a plain day.
+  minutes = (local.start_of_day(birthday) - now).ms().ceil_div(60_000)
+  if days == 1 and Minutes.of(minutes) is some(last_minutes) { return :eve(last_minutes) }
+  :days(Days.of(days) else panic("birthdays are at most a year apart"))
+}
+
+pub type Unit = months | weeks | days | hours | minutes
+
+// Returns how many of this unit remain, to the nearest one. It's none if the unit is too large or
+// too small to be worth saying.
+pub fn Unit.count(self, left: Remaining) -> Count? {
+  // Days can be counted until the birthday, and nothing is counted on it.
+  claim if self is :days { (result is none) == (left is :today) }
+  claim if left is :today { result is none }
+
+  // Days and minutes are exact, and the others are never out by more than half of one.
+  claim if result is some(count) {
+    match self {
+      :months => 2 * (count * 365 - left.whole_days() * 12).abs() <= 365
+      :weeks => 2 * (count * 7 - left.whole_days()).abs() <= 7
+      :days => count == left.whole_days()
+      :hours => left is :eve(minutes) and 2 * (count * 60 - minutes).abs() <= 60
+      :minutes => left is :eve(minutes) and count == minutes
+    }
+  }
+
+  match (self, left) {
+    (:months, :days(days)) if days >= 28 => (days * 12 + 182) / 365
+    (:weeks, :days(days)) if days >= 7 => (days + 3) / 7
+    (:days, :days(days)) => days
+    (:days, :eve(_)) => 1
+    (:hours, :eve(minutes)) if minutes >= 60 => (minutes + 30) / 60
+    (:minutes, :eve(minutes)) if minutes < 60 => minutes
+    else => none
+  }
+}
