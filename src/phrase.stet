@@ -1,0 +1,123 @@
+// A phrase as the user writes it, such as `2-9 days: only {days} sleep(s) to go`, and the sentence
+// that it makes at each point of the countdown.
+import unicode
+import ./countdown { Remaining, Unit, max_days }
+import ./words { Word }
+
+// A greeting is said on the birthday, while the name is lit.
+pub data Sentence { words: List<Word>, is_greeting: Bool }
+
+pub fn Sentence.text(self) -> Text { @words.map(word => words.as_text(word)).join(" ") }
+
+type Part = plain(Word) | noun(one: Word, many: Word) | number
+
+data DayRange { first: Int, last: Int }
+
+pub type Phrase { parts: List<Part>, unit: Unit?, days: DayRange }
+
+pub type PhraseError =
+  | no_words
+  | no_time
+  | never_said
+  | bad_days
+  | two_counts
+  | plural_without_count
+  | unknown_count(Text)
+  | spelling(words.SpellingError)
+
+PhraseError is Shown {
+  fn text(self) -> Text {
+    match self {
+      :no_words => "it has no words"
+      :no_time => `it needs a count such as {days}, or a start such as "today:" or "2-6 days:"`
+      :never_said => "its count is never used on its days"
+      :bad_days =>
+        `before its colon, write "today", "tomorrow" or days from 1 to 365, as "2-6 days"`
+      :two_counts => "it can have only one count"
+      :plural_without_count => "(s) needs a count to go with"
+      :unknown_count(word) => word + ` isn't {months}, {weeks}, {days}, {hours} or {minutes}`
+      :spelling(problem) => "{problem}"
+    }
+  }
+}
+
+fn parse_days(text: Str) -> DayRange? {
+  when = unicode.trim(text).lower_ascii()
+  if when == "today" { return DayRange { first: 0, last: 0 } }
+  if when == "tomorrow" { return DayRange { first: 1, last: 1 } }
+
+  (from, to) = (try (when.strip_suffix("days") else when.strip_suffix("day"))).cut('-')
+  first = try from.trim().to_int()
+  last = try (to else from).trim().to_int()
+  if 1 <= first <= last <= max_days { DayRange { first, last } } else { none }
+}
+
+fn parse_unit(token: Str) -> Unit? {
+  Unit.from_name((try (try token.strip_prefix(`{`)).strip_suffix(`}`)).lower_ascii())
+}
+
+fn parse_word(token: Str) -> Part {
+  if token.has('{') or token.has('}') { fail PhraseError.unknown_count(token) }
+  (if token.lower_ascii().ends_with("(s)") {
+    stem = token[..token.size - 3]
+    Part.noun(words.spell(stem), words.spell("{stem}s"))
+  } else {
+    Part.plain(words.spell(token))
+  }) catch problem {
+    fail PhraseError.spelling(problem)
+  }
+}
+
+// A word clock has no cells for these.
+const punctuation = ascii_set(`.,;:!?"`)
+
+pub fn parse(line: Str) -> Phrase {
+  (start, rest) = line.cut(':')
+  days: DayRange? = if rest is none {
+    none
+  } else {
+    parse_days(start) else fail PhraseError.bad_days
+  }
+
+  var parts = List<Part>(), unit: Unit? = none
+  for typed in unicode.words(rest else start) {
+    token = typed.trim_chars(punctuation)
+    if parse_unit(token) is some(counted) {
+      if unit is not none { fail PhraseError.two_counts }
+      unit = counted
+      parts.push(:number)
+    } else if not token.is_empty() {
+      parts.push(parse_word(token))
+    }
+  }
+
+  if parts.is_empty() { fail PhraseError.no_words }
+  if unit is none and days is none { fail PhraseError.no_time }
+  if unit is none and parts.any(part => part is :noun(_, _)) {
+    fail PhraseError.plural_without_count
+  }
+
+  phrase = Phrase { parts, unit, days: days else DayRange { first: 1, last: max_days } }
+  if countdown.every_remaining().all(left => phrase.say(left) is none) {
+    fail PhraseError.never_said
+  }
+
+  phrase
+}
+
+// Returns none if the phrase isn't meant for this point of the countdown.
+pub fn Phrase.say(self, left: Remaining) -> Sentence? {
+  if not @days.first <= left.whole_days() <= @days.last { return none }
+  count = if @unit is some(unit) { some(try unit.count(left)) } else { none }
+
+  var said = List<Word>()
+  for part in @parts {
+    match part {
+      :plain(word) => said.push(word)
+      :noun(one, many) => said.push(if count == 1 { one } else { many })
+      :number => said.append(words.of_number(count else panic("a number has a unit")))
+    }
+  }
+
+  Sentence { words: said, is_greeting: left is :today }
+}

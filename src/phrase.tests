@@ -1,0 +1,44 @@
+fn said(line: Str, left: Remaining) -> Text? {
+  parse(line).say(left).map(sentence => sentence.text())
+}
+
+test "a count is written out, and its noun agrees with it" {
+  expect said(`Only {days} sleep(s) to go!`, :days(21)) == "ONLY TWENTY ONE SLEEPS TO GO"
+  expect said(`Only {days} sleep(s) to go!`, :eve(5)) == "ONLY ONE SLEEP TO GO"
+  expect said(`WEEK(S) LEFT, {WEEKS}.`, :days(14)) == "WEEKS LEFT TWO"
+}
+
+test "a phrase is silent when its count is" {
+  expect said(`{days} days`, :today) is none
+  expect said(`{hours} hours`, :days(2)) is none
+}
+
+test "a phrase keeps to its days" {
+  for left in countdown.every_remaining() {
+    days = left.whole_days()
+    expect (said("Today: hooray", left) is not none) == (days == 0)
+    expect (said("tomorrow: nearly", left) is not none) == (days == 1)
+    expect (said("7 days: a week", left) is not none) == (days == 7)
+    expect (said(`2 - 6 days: {days} more`, left) is not none) == (2 <= days <= 6)
+  }
+}
+
+test "only what's said on the birthday is a greeting" {
+  expect parse("today: hooray").say(:today)?.is_greeting == true
+  expect parse("1 day: nearly").say(:eve(1))?.is_greeting == false
+}
+
+test "a phrase that can't be used says why" {
+  expect parse(each("", "today:", "today: !")) fails :no_words
+  expect parse("almost there") fails :no_time
+  expect parse(each(`today: {days} days`, `2-6 days: {weeks} weeks`)) fails :never_said
+  expect parse(each("soon: cake", "0 days: a", "6-2 days: a", "366 days: a")) fails :bad_days
+  expect parse(`{weeks} weeks and {days} days`) fails :two_counts
+  expect parse("today: cake(s)") fails :plural_without_count
+  expect parse(`{years} to go`) fails :unknown_count(`{years}`)
+  expect parse(`{days} (s)`) fails :spelling(:empty)
+}
+
+test "no line causes a panic" (line: Text) {
+  _ = parse(line) catch _ { return }
+}

@@ -1,0 +1,31 @@
+import ./helpers { script_of }
+
+test "the phrases that are true take turns" {
+  standard = script_of("Ann")
+  expect [0, 1, 2, 3].map(turn => standard.sentence(:days(67), turn).text()) == [
+    "SIXTY SEVEN SLEEPS TO GO",
+    "ABOUT TEN WEEKS UNTIL CAKE",
+    "ABOUT TWO MONTHS TO GO",
+    "SIXTY SEVEN SLEEPS TO GO",
+  ]
+}
+
+test "spare phrases fill only the times that were left out" {
+  sparse = script_of("Ann", [`{weeks} week(s)`])
+  expect sparse.sentence(:days(7), each(0, 1)).text() == "ONE WEEK"
+  expect sparse.sentence(:days(6), 0).text() == "SIX DAYS TO GO"
+  expect sparse.sentence(:today, 0).text() == "HAPPY BIRTHDAY"
+  expect sparse.sentences.size == 52 + 6 + 1
+}
+
+test "there's always something to say, and it's one of the listed sentences" {
+  lines: List<Str> = each([], ["today: hi"], [`{minutes} left`, "3-9 days: soon"])
+  script = script_of("Ann", lines)
+  listed = Set.of(script.sentences)
+  for left in countdown.every_remaining() {
+    for turn in -1..3 {
+      sentence = script.sentence(left, turn)
+      expect listed.has(sentence) and sentence.is_greeting == (left is :today)
+    }
+  }
+}
