@@ -1,0 +1,138 @@
+// The grid of letters, and which of them a sentence lights. However a grid was made, by the search
+// or from a saved file, the clock's rules are kept here.
+import ./phrase { Sentence }
+import ./words { Word }
+
+// No terminal shows more, and the search takes longer as a grid grows.
+pub const max_side = 100
+
+pub type Side = Int where 1 <= it <= max_side
+pub data Dimensions { columns: Side, rows: Side }
+
+Dimensions is Shown {
+  fn text(self) -> Text { "{@columns}x{@rows}" }
+}
+
+// What the name's column holds above and below the name. No word has a space, so none crosses it.
+pub const ornament: Char = ' '
+
+// Where the name's first letter is.
+pub data NameStart { column: Size, row: Size }
+
+pub type Grid {
+  pub readonly size: Dimensions,
+  pub readonly rows: List<List<Char>>,
+  pub readonly name: Word,
+  pub readonly name_start: NameStart,
+}
+  claim @rows.size == @size.rows and every row in @rows { row.size == @size.columns }
+  // The name's column spells it exactly.
+  claim spells_name(@rows, @name, @name_start)
+
+spec fn spells_name(rows: [List<Char>], name: [Char], start: NameStart) -> Bool {
+  start.row + name.size <= rows.size and every y in 0..rows.size {
+    start.column < rows[y].size
+      and rows[y][start.column]
+        == if start.row <= y < start.row + name.size { name[y - start.row] } else { ornament }
+  }
+}
+
+// Returns what the name's column holds in this row.
+pub fn NameStart.letter_in(self, name: Word, row: Size) -> Char {
+  name.get(row - @row) else ornament
+}
+
+// Returns none unless the rows make a rectangle with the name in its place.
+pub fn Grid.of(take rows: List<List<Char>>, take name: Word, name_start: NameStart) -> Grid? {
+  claim if result is some(grid) { grid.rows == old rows and grid.name == old name }
+
+  size = Dimensions { columns: try Side.of((try rows.first()).size), rows: try Side.of(rows.size) }
+  if not rows.all(row => row.size == size.columns) { return none }
+  if name_start.column >= size.columns or name_start.row > size.rows - name.size { return none }
+  for y, row in rows {
+    if row[name_start.column] != name_start.letter_in(name, y) { return none }
+  }
+
+  Grid { size, rows, name, name_start }
+}
+
+// The cells of one word, from `start` up to but not including `end`.
+pub data Place { row: Size, start: Size, end: Size }
+
+pub fn is_lit(places: [Place], row: Int, column: Int) -> Bool {
+  places.any(place => place.row == row and place.start <= column < place.end)
+}
+
+spec fn Grid.spells(self, place: Place, word: [Char]) -> Bool {
+  place.row < @rows.size
+    and place.start < place.end <= @rows[place.row].size
+    and @rows[place.row][place.start..place.end] == word
+}
+
+spec fn is_read_before(first: Place, second: Place) -> Bool {
+  first.row < second.row or (first.row == second.row and first.end < second.start)
+}
+
+// The name's column is lit beside a greeting, so a word that only touched it would seem to have an
+// extra letter. It may cross it.
+pub fn NameStart.touches(self, start: Size, end: Size) -> Bool {
+  end == @column or start - 1 == @column
+}
+
+// Returns the word's first place that leaves a gap after `previous`.
+fn Grid.find(self, word: Word, previous: Place?, is_greeting: Bool) -> Place? {
+  claim if result is some(place) {
+    @spells(place, word)
+      and (if previous is some(earlier) { is_read_before(earlier, place) })
+      and (if is_greeting { not @name_start.touches(place.start, place.end) })
+  }
+
+  for row in (previous?.row else 0)..@rows.size {
+    from = if previous is some(earlier) and earlier.row == row { earlier.end + 1 } else { 0 }
+    for start in from..=(@size.columns - word.size) {
+      end = start + word.size
+      if @rows[row][start..end] == word and not (is_greeting and @name_start.touches(start, end)) {
+        return Place { row, start, end }
+      }
+    }
+  }
+
+  none
+}
+
+// Returns the place of each word, or none if the grid can't say the sentence. Each word takes its
+// first possible place, which leaves the most room for the rest.
+pub fn Grid.lights(self, sentence: Sentence) -> List<Place>? {
+  // Every word is lit, in reading order.
+  claim if result is some(places) {
+    places.size == sentence.words.size
+      and (every i in 0..places.size { @spells(places[i], sentence.words[i]) })
+      and (every j in 0..places.size {
+        every i in 0..j { is_read_before(places[i], places[j]) }
+      })
+  }
+
+  // No word runs into another, or into the name: the cell on each side of it is dark.
+  claim if result is some(places) {
+    every place in places {
+      not is_lit(places, place.row, place.start - 1) and not is_lit(places, place.row, place.end)
+    }
+  }
+
+  claim if result is some(places) and sentence.is_greeting {
+    every place in places {
+      place.start - 1 != @name_start.column and place.end != @name_start.column
+    }
+  }
+
+  var places = List<Place>()
+  for word in sentence.words {
+    places.push(try @find(word, places.last(), sentence.is_greeting))
+  }
+
+  places
+}
+
+pub fn Grid.can_say(self, sentences: [Sentence]) -> Bool {
+  sentences.all(sentence => @lights(sentence) is not none)
+}
