@@ -1,0 +1,129 @@
+// Looks for a layout by simulated annealing, on the order in which words are packed. Nothing here
+// is trusted: a grid is handed out only after it has said every sentence.
+import random { Rng }
+import ./grid { Dimensions, Grid, NameStart }
+import ./packing { Packing, Plan, vacant }
+import ./script { Script }
+import ./word_order { Slot, WordOrder }
+import ./words { Word }
+
+// The standard phrases fit this with room for words to cross the name, and it fits an 80x24 screen.
+pub const standard_size = Dimensions { columns: 19, rows: 15 }
+
+// Effort is counted and not timed, so a seed gives the same layout on every machine.
+pub data Effort { attempts: Int = 5, work_per_attempt: Int = 40_000_000 }
+
+// Returns none if no layout was found, though there may still be one.
+pub fn find(script: Script, size: Dimensions, seed: Int, effort: Effort = Effort {}) -> Grid? {
+  claim if result is some(found) {
+    found.name == script.name and found.can_say(script.sentences)
+  }
+
+  if script.name.size > size.rows or longest_word(script) > size.columns { return none }
+
+  order = WordOrder.new(script.sentences)
+  for attempt in 0..effort.attempts {
+    var rng = random.stream(seed, attempt)
+    goal = Goal { name: script.name, size, minds_looks: attempt < attempts_for_looks }
+    plan = anneal(order, goal, effort.work_per_attempt, edit rng) else continue
+    cells = packing.pack(order.slots, script.name, size, plan).cells
+    found = finish(cells.chunks(size.columns).map(row => copy row), script.name, plan, edit rng)
+    if not found.can_say(script.sentences) { panic("a layout that fits lacks a sentence") }
+    return found
+  }
+
+  none
+}
+
+fn longest_word(script: Script) -> Int {
+  script.sentences.flat_map(sentence => sentence.words.map(word => word.size)).max() else 0
+}
+
+// In a tight grid, the later attempts settle for any layout that fits.
+const attempts_for_looks = 2
+
+data Goal { name: Word, size: Dimensions, minds_looks: Bool }
+
+// A good layout fits, shares letters, and runs words through a name that's near the middle.
+fn Goal.cost(self, packed: Packing, name_start: NameStart) -> Int {
+  bulk = 2 * packed.overflow + packed.letters
+  if not @minds_looks { return bulk }
+
+  off_center = max((name_start.column - @size.columns / 2).abs() - @size.columns / 5, 0)
+  bulk + 4 * off_center - 8 * packed.crossed_rows.size
+}
+
+fn Goal.any_start(self, edit rng: Rng) -> NameStart {
+  NameStart { column: rng.below(@size.columns), row: rng.between(0, @size.rows - @name.size) }
+}
+
+const first_temperature = 3.0
+const last_temperature = 0.3
+
+// Returns the best plan that it comes across whose words all fit.
+fn anneal(order: WordOrder, goal: Goal, budget: Int, edit rng: Rng) -> Plan? {
+  var plan = Plan { sequence: order.sequence(), name_start: goal.any_start(edit rng) }
+  var plan_cost = Int.max_value(), best: Plan? = none, best_cost = Int.max_value(), work = 0
+  while work < budget {
+    var changed = copy plan
+    if rng.chance(0.1) {
+      changed.name_start = goal.any_start(edit rng)
+    } else {
+      move_a_word(edit changed.sequence, order.slots, edit rng)
+    }
+
+    packed = packing.pack(order.slots, goal.name, goal.size, changed)
+    work += packed.work + packed.cells.size + 10 * order.slots.size
+    changed_cost = goal.cost(packed, changed.name_start)
+    if packed.overflow == 0 and changed_cost < best_cost {
+      (best, best_cost) = (changed, changed_cost)
+    }
+
+    progress = F64(work) / F64(budget)
+    temperature = first_temperature * (last_temperature / first_temperature).pow(progress)
+    if rng.float() < ((F64(plan_cost) - F64(changed_cost)) / temperature).exp() {
+      (plan, plan_cost) = (changed, changed_cost)
+    }
+  }
+
+  best
+}
+
+// Moves one slot to anywhere between those that it must follow and those that must follow it.
+fn move_a_word(edit sequence: List<Size>, slots: [Slot], edit rng: Rng) {
+  moved = sequence.remove(rng.below(sequence.size))
+  first = (sequence.find_last_where(other => slots[moved].earlier.has(other)) else -1) + 1
+  last = sequence.find_where(other => slots[moved].later.has(other)) else sequence.size
+  sequence.insert(rng.between(first, last), moved)
+}
+
+// With no vowels, filler is unlikely to spell anything that a child shouldn't read.
+const filler = "BDHJLMNPRVWZ".char_list()
+
+// Spreads any unused rows among the others, without parting the name, and fills the vacant cells.
+fn finish(take rows: List<List<Char>>, name: Word, plan: Plan, edit rng: Rng) -> Grid {
+  var start = plan.name_start, spare = List<List<Char>>()
+  while rows.size > start.row + name.size and is_unused(rows[rows.size - 1]) {
+    spare.push(rows.remove(rows.size - 1))
+  }
+
+  for row in take spare {
+    at = rng.below(rows.size - name.size + 2)
+    if at <= start.row {
+      rows.insert(at, row)
+      start.row += 1
+    } else {
+      rows.insert(at + name.size - 1, row)
+    }
+  }
+
+  for edit row in rows {
+    for edit cell in row {
+      if cell == vacant { cell = filler[rng.below(filler.size)] }
+    }
+  }
+
+  Grid.of(rows, name, start) else panic("packing leaves the name's column alone")
+}
+
+fn is_unused(row: [Char]) -> Bool { row.all(cell => cell == vacant or cell == grid.ornament) }

@@ -1,0 +1,59 @@
+import ./helpers { quick, script_of, tiny_script }
+
+fn column_of(found: Grid) -> Text {
+  words.as_text(found.rows.map(row => row[found.name_start.column]))
+}
+
+test "the standard phrases fit the standard grid around any name" {
+  set_time_limit(120s)
+  name = each("J", "ZOË", "小明", "ANNA LEE", "MARY-ELIZABETH", "QQQQQQQQQQQQQQQ")
+  found = find(script_of(name), standard_size, 1) else panic("no layout")
+  expect found.size == standard_size and column_of(found).trim() == name
+  expect found.rows.all(row => not row.has(vacant))
+}
+
+test "words run through most of an ordinary name" {
+  set_time_limit(120s)
+  script = script_of("Olivia")
+  found = find(script, standard_size, 1) else panic("no layout")
+  places = script.sentences.flat_map(sentence => found.lights(sentence) else panic("not found"))
+  crossing = places.filter(place => place.start <= found.name_start.column < place.end)
+  expect Set.of(crossing.map(place => place.row)).size >= 5
+}
+
+test "a grid that's only large enough if letters are shared" {
+  script = script_of("Te", ["1 day: two", "2-365 days: one", "today: net"])
+  found = find(script, Dimensions { columns: 5, rows: 2 }, 1, quick) else panic("no layout")
+  expect column_of(found) == "TE"
+}
+
+test "a seed always gives the same layout, and another seed a new one" {
+  script = tiny_script("Ann")
+  expect find(script, standard_size, 1, quick) == find(script, standard_size, 1, quick)
+  expect find(script, standard_size, 1, quick) != find(script, standard_size, 2, quick)
+}
+
+test "there's no layout if the name, a word or all the words are too much" {
+  (columns, rows) = each((50, 5), (8, 50), (12, 12))
+  expect find(script_of("Olivia"), Dimensions { columns, rows }, 1, quick) is none
+}
+
+fn random_word(edit rng: Rng) -> Text {
+  List.filled_by(rng.between(1, 4), _ => ["A", "B", "D"][rng.below(3)]).join("")
+}
+
+// `find` panics if the packing and the grid ever disagree about what fits.
+test "any phrases, in any small grid, give a true layout or none" (seed: u32) {
+  set_time_limit(120s)
+  var rng = random.new(seed)
+  lines = ["today", "today", "1-365 days", "9 days"].map(when => {
+    text = List.filled_by(rng.between(1, 3), _ => random_word(edit rng)).join(" ")
+    "{when}: {text}"
+  })
+
+  name = random_word(edit rng)
+  size = Dimensions { columns: rng.between(1, 10), rows: rng.between(1, 8) }
+  effort = Effort { attempts: 3, work_per_attempt: 5_000 }
+  found = find(script_of(name, lines.map(line => line[..])), size, seed, effort) else return
+  expect found.size == size and column_of(found).trim() == name
+}
