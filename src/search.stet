@@ -1,7 +1,7 @@
 // Looks for a layout by simulated annealing, on the order in which words are packed. Nothing here
 // is trusted: a grid is handed out only after it has said every sentence.
 import random { Rng }
-import ./grid { Dimensions, Grid, NameStart }
+import ./grid { Dimensions, Grid, NameStart, max_side }
 import ./packing { Packing, Plan, vacant }
 import ./script { Script }
 import ./word_order { Slot, WordOrder }
@@ -33,6 +33,42 @@ pub fn find(script: Script, size: Dimensions, seed: Int, effort: Effort = Effort
   }
 
   none
+}
+
+// Returns a grid that's larger than `size`, in which `find` succeeds with this seed. It's none if
+// even the largest grid fails.
+pub fn larger_size(
+  script: Script,
+  size: Dimensions,
+  seed: Int,
+  effort: Effort = Effort {},
+) -> Dimensions? {
+  claim if result is some(larger) {
+    larger.columns >= size.columns and larger.rows >= size.rows and larger != size
+  }
+
+  // `find` begins with this same attempt. Asking for no more leaves room for other layouts too.
+  one_attempt = Effort { ..effort, attempts: 1 }
+  least_columns = max(size.columns, longest_word(script))
+  least_rows = max(size.rows, script.name.size)
+
+  // A binary search, on how much to grow. Terminals have more columns to spare than rows.
+  var low = 0, high = 2 * max_side, smallest: Dimensions? = none
+  while low < high {
+    growth = (low + high) / 2
+    larger = Dimensions {
+      columns: min(least_columns + growth, max_side),
+      rows: min(least_rows + growth * 2 / 3, max_side),
+    }
+
+    if larger != size and find(script, larger, seed, one_attempt) is not none {
+      (smallest, high) = (larger, growth)
+    } else {
+      low = growth + 1
+    }
+  }
+
+  smallest
 }
 
 fn longest_word(script: Script) -> Int {

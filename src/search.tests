@@ -57,3 +57,22 @@ test "any phrases, in any small grid, give a true layout or none" (seed: u32) {
   found = find(script_of(name, lines.map(line => line[..])), size, seed, effort) else return
   expect found.size == size and column_of(found).trim() == name
 }
+
+test "the larger grid that's suggested works" {
+  set_time_limit(120s)
+  (columns, rows) = each((1, 1), (12, 12), (100, 2), (3, 100))
+  script = script_of("Olivia")
+  larger = larger_size(script, Dimensions { columns, rows }, 1, quick) else panic("no suggestion")
+  expect find(script, larger, 1, quick) is not none
+  expect larger.columns <= max(columns, 9) + 14 and larger.rows <= max(rows, 6) + 10
+}
+
+test "a long name asks only for more rows" {
+  larger = larger_size(tiny_script("Maximiliana-Wilhelmina"), standard_size, 1, quick)
+  expect larger == Dimensions { columns: 19, rows: 22 }
+}
+
+test "nothing is suggested if the largest grid is too small" {
+  expect larger_size(tiny_script("A".repeat(101)), standard_size, 1, quick) is none
+  expect larger_size(tiny_script("Al"), Dimensions { columns: 100, rows: 100 }, 1, quick) is none
+}
