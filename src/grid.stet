@@ -9,8 +9,20 @@ pub const max_side = 100
 pub type Side = Int where 1 <= it <= max_side
 pub data Dimensions { columns: Side, rows: Side }
 
-Dimensions is Shown {
+pub Dimensions is Shown {
   fn text(self) -> Text { "{@columns}x{@rows}" }
+}
+
+pub Dimensions is FromText {
+  misfit = "must be columns and rows from 1 to 100, such as 20x16"
+
+  fn read(text: Str) -> Dimensions? {
+    (columns, rows) = text.cut('x')
+    Dimensions {
+      columns: try Side.of(try columns.to_int()),
+      rows: try Side.of(try (try rows).to_int()),
+    }
+  }
 }
 
 // What the name's column holds above and below the name. No word has a space, so none crosses it.

@@ -78,7 +78,7 @@ fn longest_word(script: Script) -> Int {
 // In a tight grid, the later attempts settle for any layout that fits.
 const attempts_for_looks = 2
 
-data Goal { name: Word, size: Dimensions, minds_looks: Bool }
+data Goal { name: read Word, size: Dimensions, minds_looks: Bool }
 
 // A good layout fits, shares letters, and runs words through a name that's near the middle.
 fn Goal.cost(self, packed: Packing, name_start: NameStart) -> Int {
