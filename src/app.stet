@@ -40,13 +40,40 @@ spec fn suits(layout: Grid, script: Script) -> Bool {
   layout.name == script.name and layout.can_say(script.sentences)
 }
 
-pub type App { pub readonly setup: Frozen<Setup>, pub readonly layout: Grid }
-  // The grid on the screen has the child's name, and can say every sentence.
-  claim suits(@layout, @setup.script)
+pub type App {
+  pub readonly setup: Frozen<Setup>,
+  // Those seen so far, so that the user can go back to one.
+  layouts: List<Grid>,
+  pub readonly shown: Size = 0,
+  last_seed: Int = first_seed,
+  pub notice: Text = "",
+}
+  claim @shown < @layouts.size
+  // Any grid that can be on the screen has the child's name, and can say every sentence.
+  claim every layout in @layouts { suits(layout, @setup.script) }
 
 pub fn App.new(take setup: Setup, size: Dimensions) -> App {
   layout = setup.lay_out(size, first_seed)
-  App { setup: Frozen.of(setup), layout }
+  App { setup: Frozen.of(setup), layouts: [layout] }
+}
+
+pub fn App.layout(self) -> read Grid { @layouts[@shown] }
+
+// If no new layout is found, the old one stays, and the next call tries another seed.
+pub fn App.next_layout(edit self) {
+  @notice.clear()
+  if @shown + 1 == @layouts.size {
+    @last_seed += 1
+    layout = @setup.lay_out(@layout().size, @last_seed) catch e { return @notice.add("{e}") }
+    @layouts.push(layout)
+  }
+
+  @shown += 1
+}
+
+pub fn App.previous_layout(edit self) {
+  @notice.clear()
+  if @shown > 0 { @shown -= 1 }
 }
 
 pub fn App.next_birthday(self, now: Moment) -> Date {
@@ -59,6 +86,6 @@ pub data Reading { left: Remaining, sentence: Sentence, places: List<Place> }
 pub fn App.reading(self, now: Moment) -> Reading {
   left = countdown.remaining(@setup.born, @setup.local, now)
   sentence = @setup.script.sentence(left, now.seconds() / seconds_per_turn)
-  places = @layout.lights(sentence) else panic("the script lists every sentence that it says")
+  places = @layout().lights(sentence) else panic("the script lists every sentence that it says")
   Reading { left, sentence, places }
 }

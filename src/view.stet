@@ -7,6 +7,7 @@ import ./face { Face }
 import ./words
 
 const beat = 500ms
+const notice_time = 15s
 
 // The rows below the face: the caption and the keys.
 const footer_rows = 2
@@ -16,8 +17,10 @@ pub fn show(edit app: App, now: Moment) {
   _ = ui.every("beat", beat)
 
   ui.with_size((columns, rows) => clock(app, now, columns, rows))
-  ui.label(caption(app, now), style: Style { dim: true }, align: :center)
+  status_line(edit app, now)
 
+  if ui.is_pressed(:left, help: "back") { app.previous_layout() }
+  if ui.is_pressed(:right, help: "new layout") or ui.is_pressed(:char(' ')) { app.next_layout() }
   if ui.is_pressed(:char('q'), help: "quit") { ui.quit() }
   ui.row(() => {
     ui.spacer()
@@ -28,13 +31,13 @@ pub fn show(edit app: App, now: Moment) {
 
 fn clock(app: App, now: Moment, columns: Size, rows: Size) {
   reading = app.reading(now)
-  (least_columns, least_rows) = face.least_extent(app.layout.size)
+  (least_columns, least_rows) = face.least_extent(app.layout().size)
   if columns < least_columns or rows < least_rows {
     return plain_reading(app, reading, "{least_columns}x{least_rows + footer_rows}")
   }
 
   shown = Face {
-    grid: app.layout,
+    grid: app.layout(),
     places: reading.places,
     is_birthday: reading.left is :today,
     beat: now.ms() / beat.ms(),
@@ -49,12 +52,24 @@ fn plain_reading(app: App, reading: Reading, least_window: Str) {
   bold = Style { bold: true }
   ui.text(reading.sentence.text(), style: bold, align: :center)
   if reading.left is :today {
-    ui.text(words.as_text(app.layout.name), style: bold, align: :center)
+    ui.text(words.as_text(app.layout().name), style: bold, align: :center)
   }
 
   ui.text("To see the grid, make this window at least {least_window}.", align: :center)
 }
 
+fn status_line(edit app: App, now: Moment) {
+  if app.notice.is_empty() {
+    return ui.label(caption(app, now), style: Style { dim: true }, align: :center)
+  }
+
+  ui.text(app.notice, style: Style { bold: true }, align: :center)
+
+  // The timer is named after the notice, so a new one gets its full time.
+  if ui.after(app.notice, notice_time) { app.notice.clear() }
+}
+
 fn caption(app: App, now: Moment) -> Text {
-  zone.format("The big day is %A %-d %B", app.next_birthday(now).start_of_day())
+  date = zone.format("%A %-d %B", app.next_birthday(now).start_of_day())
+  "The big day is {date} · Layout {app.shown + 1}"
 }

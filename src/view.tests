@@ -1,7 +1,8 @@
 // A Session runs the view with no terminal.
 import unicode
 import ./grid { Dimensions }
-import ./helpers { lit_words, moment, script_of, setup_of }
+import ./helpers { lit_words, moment, script_of, setup_of, tiny_script }
+import ./search
 
 const roomy = Dimensions { columns: 22, rows: 17 }
 
@@ -54,7 +55,7 @@ test "on the day, the name lights up down its column, with a greeting" {
   name = each("Olivia", "Zoë", "Mary-Jane")
   var kitchen = Kitchen.new(name)
   frame = kitchen.frame(moment("2027-03-14T00:00:00Z"))
-  expect lit_in_column(frame, kitchen.app.layout.name_start.column) == unicode.upper(name)
+  expect lit_in_column(frame, kitchen.app.layout().name_start.column) == unicode.upper(name)
   expect lit_words(frame).words().filter(word => word.char_count() > 1) == ["HAPPY", "BIRTHDAY"]
 }
 
@@ -64,4 +65,48 @@ test "a small window gets the sentence as text, and the size that would do" {
   text = small.frame(now).text()
   expect text.contains("HAPPY BIRTHDAY") and text.contains("OLIVIA") and text.contains("48x21")
   expect lit_words(enough.frame(now)).contains("BIRTHDAY")
+}
+
+// Types the keys at noon on 6 January.
+fn Kitchen.press(edit self, keys: Str) -> tui.Frame {
+  @session.send_keys(keys)
+  @frame(moment("2027-01-06T12:00:00Z"))
+}
+
+const left = "\x1b[D"
+const right = "\x1b[C"
+
+test "the arrows try other layouts and come back" {
+  var kitchen = Kitchen.new()
+  first = kitchen.press(left).text()
+  second = kitchen.press(each(right, " "))
+  expect second.text().contains("Layout 2") and lit_words(second) == "SIXTY SEVEN SLEEPS TO GO"
+  expect second.text().replace("Layout 2", "Layout 1") != first
+  expect kitchen.press(left).text() == first
+  expect kitchen.press(right).text() == second.text()
+}
+
+test "if no other layout is found, it says so for a while and keeps the old one" {
+  // With so little effort, a tight grid fits for some seeds and not for others.
+  effort = search.Effort { attempts: 1, work_per_attempt: 1 }
+  setup = app.Setup { ..setup_of(tiny_script("Al")), effort }
+  tight = search.larger_size(setup.script, Dimensions { columns: 1, rows: 1 }, 1, effort)
+  var kitchen = Kitchen {
+    app: App.new(setup, tight else panic("no size")),
+    session: ui.Session.new((80, 24)),
+  }
+
+  for _ in 0..50 {
+    before = copy kitchen.app.layout()
+    frame = kitchen.press(right)
+    if not frame.text().contains("No layout was found") { continue }
+
+    expect frame.text().contains("--grid") and lit_words(frame) == "SOON"
+    expect kitchen.app.layout() == before
+    kitchen.session.advance(15s)
+    expect kitchen.press("").text().contains("The big day")
+    return
+  }
+
+  panic("every seed found a layout")
 }
