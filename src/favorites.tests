@@ -1,0 +1,67 @@
+import sim
+import system { FakeDisk, FakeEnv, FakeLog }
+import tasks
+
+with Env = FakeEnv { vars: Map.of_pairs([("HOME", "/home")]), arguments: [] },
+  Fs, Disk, FileInfo, FileControl = FakeDisk.new(),
+  Log = FakeLog.new()
+
+const march = Date { year: 2019, month: 3, day: 14 }
+const june = Date { year: 2021, month: 6, day: 1 }
+
+// A grid with the name down its second column, and `letter` down its first.
+fn sample(name: Str, letter: Char = 'X') -> Grid {
+  spelled = words.spell_name(name)
+  rows = ([grid.ornament] + spelled).map(own => "{letter}{own}".char_list())
+  Grid.of(rows, spelled, NameStart { column: 1, row: 1 }) else panic("it's a grid")
+}
+
+fn favorite_of(name: Str, born: Date) -> Grid? { load(words.spell_name(name), born) }
+
+test "a favorite comes back as it was, until it's replaced" {
+  name = each("Ann", "Zoë O'Neil", "../小明")
+  expect favorite_of(name, march) is none
+  save(sample(name), march)
+  expect favorite_of(name, march) == sample(name)
+  expect favorite_of(name, Date { ..march, year: 2027 }) == sample(name)
+  save(sample(name, 'Y'), march)
+  expect favorite_of(name, march) == sample(name, 'Y')
+}
+
+test "each child has their own" {
+  save(sample("Ann"), march)
+  save(sample("Bo"), march)
+  save(sample("Ann", 'Y'), june)
+  expect favorite_of("Ann", march) == sample("Ann") and favorite_of("Bo", march) == sample("Bo")
+  expect favorite_of("Ann", june) == sample("Ann", 'Y') and favorite_of("Bo", june) is none
+}
+
+test "a damaged file is reported and never overwritten" {
+  save(sample("Ann"), march)
+  damaged = each("", `{"by_child":`, `{"by_child":{},"newer":1}`)
+  io.save(file(), damaged)
+  expect favorite_of("Ann", march) fails Trouble { .. }
+  expect save(sample("Bo"), march) fails Trouble { .. }
+  expect io.read_text(file()) == damaged
+}
+
+test "a grid that was edited to misspell the name is refused" {
+  save(sample("Ann"), march)
+  io.save(file(), io.read_text(file()).replace("XA", "XE"))
+  expect favorite_of("Ann", march) fails Trouble { .. }
+}
+
+test "clocks that save at once, on a failing disk, lose no favorite" {
+  save(sample("Ann"), march)
+  names = ["Bo", "Cy", "Di"]
+  were_saved = simulate(() => tasks.map(names, name => {
+    save(sample(name), march) catch _ { return false }
+    true
+  }))
+
+  Disk.restart(Sim.below(9))
+  expect favorite_of("Ann", march) == sample("Ann")
+  for at, name in names {
+    if were_saved[at] { expect favorite_of(name, march) == sample(name) }
+  }
+}
