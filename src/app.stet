@@ -36,7 +36,7 @@ fn Setup.lay_out(self, size: Dimensions, seed: Int) -> Grid {
     else fail NoLayout { size, larger: search.larger_size(@script, size, first_seed, @effort) }
 }
 
-spec fn suits(layout: Grid, script: Script) -> Bool {
+fn suits(layout: Grid, script: Script) -> Bool {
   layout.name == script.name and layout.can_say(script.sentences)
 }
 
@@ -45,16 +45,31 @@ pub type App {
   // Those seen so far, so that the user can go back to one.
   layouts: List<Grid>,
   pub readonly shown: Size = 0,
-  last_seed: Int = first_seed,
+  next_seed: Int = first_seed,
+  // Where the saved favorite is among the layouts.
+  favorite: Size? = none,
   pub notice: Text = "",
 }
-  claim @shown < @layouts.size
+  claim @shown < @layouts.size and (if @favorite is some(at) { at < @layouts.size })
   // Any grid that can be on the screen has the child's name, and can say every sentence.
   claim every layout in @layouts { suits(layout, @setup.script) }
 
-pub fn App.new(take setup: Setup, size: Dimensions) -> App {
-  layout = setup.lay_out(size, first_seed)
-  App { setup: Frozen.of(setup), layouts: [layout] }
+// Starts on the favorite, unless it can't say these phrases or another size is asked for.
+pub fn App.new(take setup: Setup, size: Dimensions?, saved: Grid? = none) -> App {
+  if saved is some(favorite) and suits(favorite, setup.script) {
+    var app = App { setup: Frozen.of(setup), layouts: [favorite], favorite: 0 }
+    if size is some(wanted) and wanted != favorite.size { app.show_new_layout(wanted) }
+    return app
+  }
+
+  layout = setup.lay_out(size else search.standard_size, first_seed)
+  notice = if saved is none {
+    ""
+  } else {
+    "Your favorite can't say these phrases, so here's a new layout."
+  }
+
+  App { setup: Frozen.of(setup), layouts: [layout], next_seed: first_seed + 1, notice }
 }
 
 pub fn App.layout(self) -> read Grid { @layouts[@shown] }
@@ -62,18 +77,43 @@ pub fn App.layout(self) -> read Grid { @layouts[@shown] }
 // If no new layout is found, the old one stays, and the next call tries another seed.
 pub fn App.next_layout(edit self) {
   @notice.clear()
-  if @shown + 1 == @layouts.size {
-    @last_seed += 1
-    layout = @setup.lay_out(@layout().size, @last_seed) catch e { return @notice.add("{e}") }
-    @layouts.push(layout)
+  if @shown + 1 < @layouts.size {
+    @shown += 1
+  } else {
+    @show_new_layout(@layout().size) catch e { @notice = "{e}" }
   }
+}
 
-  @shown += 1
+fn App.show_new_layout(edit self, size: Dimensions) {
+  var layout = @lay_out_with_next_seed(size)
+
+  // The favorite came from one of these seeds, in an earlier run.
+  if @favorite is some(at) and layout == @layouts[at] { layout = @lay_out_with_next_seed(size) }
+  @layouts.push(layout)
+  @shown = @layouts.size - 1
+}
+
+fn App.lay_out_with_next_seed(edit self, size: Dimensions) -> Grid {
+  @next_seed += 1
+  @setup.lay_out(size, @next_seed - 1)
 }
 
 pub fn App.previous_layout(edit self) {
   @notice.clear()
   if @shown > 0 { @shown -= 1 }
+}
+
+pub fn App.is_on_favorite(self) -> Bool { @favorite == @shown }
+
+// Call this once the layout on the screen has been saved.
+pub fn App.mark_favorite(edit self) {
+  @favorite = @shown
+  @notice = "Saved. The clock will start with this layout."
+}
+
+pub fn App.show_favorite(edit self) {
+  @notice.clear()
+  @shown = @favorite else return @notice.add("There's no favorite yet. Press s to save one.")
 }
 
 pub fn App.next_birthday(self, now: Moment) -> Date {

@@ -11,10 +11,10 @@ import unicode
 import zone
 import extra/term_ui as ui
 import ./app { App, Setup }
+import ./favorites
 import ./grid { Dimensions }
 import ./phrase { Phrase }
 import ./script { Script }
-import ./search
 import ./view
 import ./words
 
@@ -65,12 +65,23 @@ fn read_setup(options: Options) -> Setup {
   Setup { script: Script.new(name, read_phrases(options)), born: options.born, local }
 }
 
+// A favorite that can't be read doesn't stop the clock.
+fn start_app(take setup: Setup, size: Dimensions?) -> App {
+  favorite = favorites.load(setup.script.name, setup.born) catch e {
+    var app = App.new(setup, size)
+    app.notice = "Can't read your favorite: {e}"
+    return app
+  }
+
+  App.new(setup, size, favorite)
+}
+
 // Takes over the terminal, runs the view until it ends, and then puts the terminal back.
 fn run_on_screen(edit app: App) -> ui.Ending {
   (ending, received) = terminal.full_screen(time_to_stop, screen => with ScreenIo = screen.io() {
     options = ui.Options { uses_mouse: false }
     ui.run(edit app, options, (edit draft, edit provider) => with ui.View = edit provider {
-      view.show(edit draft, Clock.now())
+      view.show(edit draft, Clock.now(), (layout, born) => favorites.save(layout, born))
     })
   })
 
@@ -86,9 +97,7 @@ fn report(exit_code: u8, message: Str) -> u8 {
 fn main() -> u8 {
   options = cli.read<Options>("birthday-clock") catch e { return cli.report(e) }
   setup = read_setup(options) catch mistake { return report(2, mistake.message) }
-  var app = App.new(setup, options.size else search.standard_size) catch e {
-    return report(1, "{e}")
-  }
+  var app = start_app(setup, options.size) catch e { return report(1, "{e}") }
 
   ending = run_on_screen(edit app) catch e { return report(1, "can't use the terminal: {e}") }
   match ending {

@@ -16,7 +16,7 @@ fn wait_for(clock: HostProcess, text: Str) {
 }
 
 fn start(arguments: Str) -> HostProcess {
-  clock = start_command(arguments, has_terminal: true)
+  clock = start_command("HOME=/home {arguments}", has_terminal: true)
   wait_for(clock, "quit")
   clock
 }
@@ -88,5 +88,36 @@ test "the terminal is put back after Ctrl-C or a signal" with scenarios {
     if by_signal { clock.signal(:term) } else { clock.type_text("\x03") }
     expect clock.wait_for_exit(10s) == if by_signal { 143 } else { 130 }
     expect clock.terminal_output().contains("\x1b[?1049l")
+  })
+}
+
+fn grid_on(clock: HostProcess) -> List<Text> {
+  screen(clock).text().lines().filter(line => line.contains("│")).map(line => Text(line))
+}
+
+test "a saved favorite is there after a restart" with scenarios {
+  set_time_limit(120s)
+  scenarios.run(main, autostart: false, () => {
+    first = start("Ann 2019-03-14 --grid 20x16")
+    first.type_text(" s")
+    wait_for(first, "Saved")
+    saved = grid_on(first)
+    first.signal(:kill)
+
+    second = start("ann 2019-03-14")
+    expect grid_on(second) == saved and saved.size == 16
+    wait_for(second, "★")
+    quit(second)
+  })
+}
+
+test "the clock runs even if the favorites can't be read" with scenarios {
+  scenarios.run(main, autostart: false, () => {
+    write_file("/data/birthday-clock/favorites.json", "oops")
+    clock = start("XDG_DATA_HOME=/data Ann 2019-03-14")
+    wait_for(clock, "Can't read your favorite")
+    clock.type_text("s")
+    wait_for(clock, "Not saved")
+    quit(clock)
   })
 }

@@ -1,32 +1,46 @@
 // What the screen shows, and what each key does.
+import time { Date }
 import zone
 import extra/term_ui as ui
 import extra/tui { Style }
 import ./app { App, Reading }
 import ./face { Face }
+import ./favorites { Trouble }
+import ./grid { Grid }
 import ./words
 
 const beat = 500ms
 const notice_time = 15s
 
+// This never wraps, as the library's help would, so the size that a small window is told to be is
+// right.
+const key_help = "←→ layouts · s save · f favorite · q quit"
+
 // The rows below the face: the caption and the keys.
 const footer_rows = 2
 
-pub fn show(edit app: App, now: Moment) {
+pub fn show(edit app: App, now: Moment, save: fn(Grid, Date) fails Trouble) {
   // The timer's only job is to make the view run again.
   _ = ui.every("beat", beat)
 
   ui.with_size((columns, rows) => clock(app, now, columns, rows))
   status_line(edit app, now)
+  ui.label(key_help, style: Style { dim: true }, align: :center)
 
-  if ui.is_pressed(:left, help: "back") { app.previous_layout() }
-  if ui.is_pressed(:right, help: "new layout") or ui.is_pressed(:char(' ')) { app.next_layout() }
-  if ui.is_pressed(:char('q'), help: "quit") { ui.quit() }
-  ui.row(() => {
-    ui.spacer()
-    ui.key_help()
-    ui.spacer()
-  })
+  if ui.is_pressed(:left) { app.previous_layout() }
+  if ui.is_pressed(:right) or ui.is_pressed(:char(' ')) { app.next_layout() }
+  if ui.is_pressed(:char('s')) { save_favorite(edit app, save) }
+  if ui.is_pressed(:char('f')) { app.show_favorite() }
+  if ui.is_pressed(:char('q')) { ui.quit() }
+}
+
+fn save_favorite(edit app: App, save: fn(Grid, Date) fails Trouble) {
+  save(app.layout(), app.setup.born) catch e {
+    app.notice = "Not saved: {e}"
+    return
+  }
+
+  app.mark_favorite()
 }
 
 fn clock(app: App, now: Moment, columns: Size, rows: Size) {
@@ -71,5 +85,6 @@ fn status_line(edit app: App, now: Moment) {
 
 fn caption(app: App, now: Moment) -> Text {
   date = zone.format("%A %-d %B", app.next_birthday(now).start_of_day())
-  "The big day is {date} · Layout {app.shown + 1}"
+  star = if app.is_on_favorite() { " ★" } else { "" }
+  "The big day is {date} · Layout {app.shown + 1}{star}"
 }

@@ -6,14 +6,18 @@ import ./search
 
 const roomy = Dimensions { columns: 22, rows: 17 }
 
-type Kitchen { app: App, session: ui.Session }
+type Kitchen { app: App, session: ui.Session, is_disk_full: Bool = false }
 
 fn Kitchen.new(name: Str = "Olivia", window: (Int, Int) = (80, 24)) -> Kitchen {
   Kitchen { app: App.new(setup_of(script_of(name)), roomy), session: ui.Session.new(window) }
 }
 
 fn Kitchen.frame(edit self, now: Moment) -> tui.Frame {
-  @session.render((edit provider) => with ui.View = edit provider { show(edit @app, now) })
+  @session.render((edit provider) => with ui.View = edit provider {
+    show(edit @app, now, (_, _) => if @is_disk_full {
+      fail Trouble { message: "the disk is full" }
+    })
+  })
 }
 
 test "the lit letters say how long remains" {
@@ -109,4 +113,19 @@ test "if no other layout is found, it says so for a while and keeps the old one"
   }
 
   panic("every seed found a layout")
+}
+
+test "s saves a favorite, and f goes back to it" {
+  var kitchen = Kitchen.new()
+  expect kitchen.press("f").text().contains("no favorite yet")
+  expect kitchen.press("{right}s").text().contains("Saved")
+  expect not kitchen.press(right).text().contains("★")
+  expect kitchen.press("f").text().contains("Layout 2 ★")
+}
+
+test "a save that fails says so, and makes no favorite" {
+  var kitchen = Kitchen.new()
+  kitchen.is_disk_full = true
+  expect kitchen.press("s").text().contains("Not saved: the disk is full")
+  expect not kitchen.app.is_on_favorite()
 }
