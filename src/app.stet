@@ -14,6 +14,31 @@ const seconds_per_turn = 8
 // The first layout always has this seed, so a grid that was suggested for it will work.
 const first_seed = 1
 
+const tour: List<Remaining> = [
+  :days(365),
+  :days(240),
+  :days(180),
+  :days(101),
+  :days(56),
+  :days(30),
+  :days(14),
+  :days(7),
+  :days(3),
+  :days(2),
+  :eve(1440),
+  :eve(600),
+  :eve(180),
+  :eve(45),
+  :eve(20),
+  :eve(5),
+  :eve(2),
+  :eve(1),
+]
+
+// A preview stays on the birthday for several stops. It always ends by itself, so that a stray key
+// can't leave the clock saying the wrong thing.
+const finale = List.filled(6, Remaining.today)
+
 // What doesn't change while the clock runs.
 pub data Setup { script: Script, born: Date, local: Zone, effort: Effort = Effort {} }
 
@@ -49,6 +74,8 @@ pub type App {
   // Where the saved favorite is among the layouts.
   favorite: Size? = none,
   pub notice: Text = "",
+  // The stops of a preview that are still to come. The first is shown in place of the real time.
+  preview: List<Remaining> = [],
 }
   claim @shown < @layouts.size and (if @favorite is some(at) { at < @layouts.size })
   // Any grid that can be on the screen has the child's name, and can say every sentence.
@@ -116,6 +143,21 @@ pub fn App.show_favorite(edit self) {
   @shown = @favorite else return @notice.add("There's no favorite yet. Press s to save one.")
 }
 
+pub fn App.is_previewing(self) -> Bool { not @preview.is_empty() }
+
+pub fn App.toggle_birthday_preview(edit self) { @toggle_preview(finale) }
+
+pub fn App.toggle_tour(edit self) { @toggle_preview(tour + finale) }
+
+fn App.toggle_preview(edit self, stops: [Remaining]) {
+  @notice.clear()
+  @preview = if @is_previewing() { [] } else { copy stops }
+}
+
+pub fn App.advance_preview(edit self) {
+  if @is_previewing() { _ = @preview.remove(0) }
+}
+
 pub fn App.next_birthday(self, now: Moment) -> Date {
   countdown.next_birthday(@setup.born, @setup.local.to_local(now).date)
 }
@@ -124,8 +166,13 @@ pub fn App.next_birthday(self, now: Moment) -> Date {
 pub data Reading { left: Remaining, sentence: Sentence, places: List<Place> }
 
 pub fn App.reading(self, now: Moment) -> Reading {
-  left = countdown.remaining(@setup.born, @setup.local, now)
-  sentence = @setup.script.sentence(left, now.seconds() / seconds_per_turn)
+  (left, turn) = if @preview.first() is some(stop) {
+    (stop, @preview.size)
+  } else {
+    (countdown.remaining(@setup.born, @setup.local, now), now.seconds() / seconds_per_turn)
+  }
+
+  sentence = @setup.script.sentence(left, turn)
   places = @layout().lights(sentence) else panic("the script lists every sentence that it says")
   Reading { left, sentence, places }
 }

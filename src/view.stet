@@ -10,11 +10,12 @@ import ./grid { Grid }
 import ./words
 
 const beat = 500ms
+const preview_step = 2s
 const notice_time = 15s
 
 // This never wraps, as the library's help would, so the size that a small window is told to be is
 // right.
-const key_help = "←→ layouts · s save · f favorite · q quit"
+const key_help = "←→ layouts · s save · f favorite · b birthday · t tour · q quit"
 
 // The rows below the face: the caption and the keys.
 const footer_rows = 2
@@ -22,6 +23,7 @@ const footer_rows = 2
 pub fn show(edit app: App, now: Moment, save: fn(Grid, Date) fails Trouble) {
   // The timer's only job is to make the view run again.
   _ = ui.every("beat", beat)
+  if app.is_previewing() and ui.every("preview", preview_step) { app.advance_preview() }
 
   ui.with_size((columns, rows) => clock(app, now, columns, rows))
   status_line(edit app, now)
@@ -31,6 +33,8 @@ pub fn show(edit app: App, now: Moment, save: fn(Grid, Date) fails Trouble) {
   if ui.is_pressed(:right) or ui.is_pressed(:char(' ')) { app.next_layout() }
   if ui.is_pressed(:char('s')) { save_favorite(edit app, save) }
   if ui.is_pressed(:char('f')) { app.show_favorite() }
+  if ui.is_pressed(:char('b')) { app.toggle_birthday_preview() }
+  if ui.is_pressed(:char('t')) { app.toggle_tour() }
   if ui.is_pressed(:char('q')) { ui.quit() }
 }
 
@@ -74,13 +78,21 @@ fn plain_reading(app: App, reading: Reading, least_window: Str) {
 
 fn status_line(edit app: App, now: Moment) {
   if app.notice.is_empty() {
-    return ui.label(caption(app, now), style: Style { dim: true }, align: :center)
+    return ui.label(
+      mark_preview(app, caption(app, now)),
+      style: Style { dim: true },
+      align: :center,
+    )
   }
 
-  ui.text(app.notice, style: Style { bold: true }, align: :center)
+  ui.text(mark_preview(app, app.notice), style: Style { bold: true }, align: :center)
 
   // The timer is named after the notice, so a new one gets its full time.
   if ui.after(app.notice, notice_time) { app.notice.clear() }
+}
+
+fn mark_preview(app: App, status: Str) -> Text {
+  if app.is_previewing() { "PREVIEW · {status}" } else { status }
 }
 
 fn caption(app: App, now: Moment) -> Text {

@@ -1,5 +1,6 @@
 // A Session runs the view with no terminal.
 import unicode
+import ./app { Setup }
 import ./grid { Dimensions }
 import ./helpers { lit_words, moment, script_of, setup_of, tiny_script }
 import ./search
@@ -93,7 +94,7 @@ test "the arrows try other layouts and come back" {
 test "if no other layout is found, it says so for a while and keeps the old one" {
   // With so little effort, a tight grid fits for some seeds and not for others.
   effort = search.Effort { attempts: 1, work_per_attempt: 1 }
-  setup = app.Setup { ..setup_of(tiny_script("Al")), effort }
+  setup = Setup { ..setup_of(tiny_script("Al")), effort }
   tight = search.larger_size(setup.script, Dimensions { columns: 1, rows: 1 }, 1, effort)
   var kitchen = Kitchen {
     app: App.new(setup, tight else panic("no size")),
@@ -128,4 +129,44 @@ test "a save that fails says so, and makes no favorite" {
   kitchen.is_disk_full = true
   expect kitchen.press("s").text().contains("Not saved: the disk is full")
   expect not kitchen.app.is_on_favorite()
+}
+
+test "b previews the birthday, until it's pressed again" {
+  var kitchen = Kitchen.new()
+  preview = kitchen.press("b{right}s")
+  expect lit_in_column(preview, kitchen.app.layout().name_start.column) == "OLIVIA"
+  expect preview.text().contains("PREVIEW")
+  expect lit_words(kitchen.press("b")) == "SIXTY SEVEN SLEEPS TO GO"
+}
+
+test "a preview is marked as one, and ends by itself" {
+  var kitchen = Kitchen.new(), seen = Set<Text>()
+  var frame = kitchen.press(each("b", "t"))
+  for _ in 0..30 {
+    if frame.text().contains("PREVIEW") {
+      seen.add(lit_words(frame))
+    } else {
+      expect lit_words(frame) == "SIXTY SEVEN SLEEPS TO GO"
+    }
+
+    kitchen.session.advance(2s)
+    frame = kitchen.press("")
+  }
+
+  expect not frame.text().contains("PREVIEW") and seen.any(said => said.contains("BIRTHDAY"))
+}
+
+test "whatever is pressed, in any window, the clock keeps going" (
+  choices: List<u8>,
+  window: (u8, u8),
+) {
+  set_time_limit(120s)
+  effort = search.Effort { attempts: 1, work_per_attempt: 1_000 }
+  app = App.new(Setup { ..setup_of(tiny_script("Al")), effort }, Dimensions { columns: 9, rows: 4 })
+  var kitchen = Kitchen { app, session: ui.Session.new((window.0, window.1)) }
+  keys = [left, right, "s", "f", "b", "t", "x"]
+  for choice in choices.first_items(20) { _ = kitchen.press(keys[choice % keys.size]) }
+
+  kitchen.session.resize((80, 24))
+  expect kitchen.app.is_previewing() or lit_words(kitchen.press("")) == "SOON"
 }
