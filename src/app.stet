@@ -74,6 +74,8 @@ pub type App {
   // Where the saved favorite is among the layouts.
   favorite: Size? = none,
   pub notice: Text = "",
+  // A search is slower than a held key repeats, so no other starts until this is cleared.
+  pub has_just_searched: Bool = false,
   // The stops of a preview that are still to come. The first is shown in place of the real time.
   preview: List<Remaining> = [],
 }
@@ -103,10 +105,13 @@ pub fn App.layout(self) -> read Grid { @layouts[@shown] }
 
 // If no new layout is found, the old one stays, and the next call tries another seed.
 pub fn App.next_layout(edit self) {
+  if @has_just_searched { return }
+
   @notice.clear()
   if @shown + 1 < @layouts.size {
     @shown += 1
   } else {
+    @has_just_searched = true
     @show_new_layout(@layout().size) catch e { @notice = "{e}" }
   }
 }

@@ -11,6 +11,7 @@ import ./words
 
 const beat = 500ms
 const preview_step = 2s
+const rest_after_search = 50ms
 const notice_time = 15s
 
 // This never wraps, as the library's help would, so the size that a small window is told to be is
@@ -24,6 +25,7 @@ pub fn show(edit app: App, now: Moment, save: fn(Grid, Date) fails Trouble) {
   // The timer's only job is to make the view run again.
   _ = ui.every("beat", beat)
   if app.is_previewing() and ui.every("preview", preview_step) { app.advance_preview() }
+  if app.has_just_searched and ui.after("rest", rest_after_search) { app.has_just_searched = false }
 
   ui.with_size((columns, rows) => clock(app, now, columns, rows))
   status_line(edit app, now)

@@ -72,10 +72,13 @@ test "a small window gets the sentence as text, and the size that would do" {
   expect lit_words(enough.frame(now)).contains("BIRTHDAY")
 }
 
-// Types the keys at noon on 6 January.
+// Types the keys at noon on 6 January, after a short pause.
 fn Kitchen.press(edit self, keys: Str) -> tui.Frame {
+  noon = moment("2027-01-06T12:00:00Z")
+  @session.advance(100ms)
+  _ = @frame(noon)
   @session.send_keys(keys)
-  @frame(moment("2027-01-06T12:00:00Z"))
+  @frame(noon)
 }
 
 const left = "\x1b[D"
@@ -89,6 +92,12 @@ test "the arrows try other layouts and come back" {
   expect second.text().replace("Layout 2", "Layout 1") != first
   expect kitchen.press(left).text() == first
   expect kitchen.press(right).text() == second.text()
+}
+
+test "a held key doesn't pile up searches" {
+  var kitchen = Kitchen.new()
+  expect kitchen.press(right.repeat(50)).text().contains("Layout 2")
+  expect kitchen.press(right).text().contains("Layout 3")
 }
 
 test "if no other layout is found, it says so for a while and keeps the old one" {
