@@ -81,7 +81,10 @@ pub type App {
 }
   claim @shown < @layouts.size and (if @favorite is some(at) { at < @layouts.size })
   // Any grid that can be on the screen has the child's name, and can say every sentence.
-  claim every layout in @layouts { suits(layout, @setup.script) }
+  claim every layout in @layouts { layout.name == @setup.script.name }
+  claim every layout in @layouts {
+    every sentence in @setup.script.sentences { layout.lights(sentence) is not none }
+  }
 
 // Starts on the favorite, unless it can't say these phrases or another size is asked for.
 pub fn App.new(take setup: Setup, size: Dimensions?, saved: Grid? = none) -> App {

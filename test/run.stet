@@ -28,7 +28,9 @@ fn main() {
   :started(child) = exec.start("{program} Olivia 2019-03-14", options) else panic("it didn't start")
   terminal = Exec.stream(child, :input) else panic("it has no terminal")
   var screen = tui.Pane.new(80, 24, 0)
-  wait_for(terminal, edit screen, "14 March")
+  wait_for(terminal, edit screen, "q quit")
+  terminal.add("t".bytes)
+  wait_for(terminal, edit screen, "PREVIEW")
   terminal.add("q".bytes)
 
   // Read to the end, since it can't end while the terminal's buffer is full.
