@@ -17,3 +17,24 @@
 4. The clock is never lost for words: whatever the time, the grid on the screen can say something.
 5. If no layout is found, I'm told so, and the larger grid that I'm offered works.
 6. The favorite that I saved comes back just as it was, and saving one never loses another child's.
+
+## Other rules that a user would notice
+- The countdown ends at local midnight, and starts again the day after. The date's year is ignored.
+- Days are counted by the calendar. A part of a minute counts as a whole one.
+- Each phrase that's true is lit for 8 seconds at a time.
+- At a time when none of the user's phrases applies, the clock says `{days} day(s) to go`, or on the
+  day `happy birthday`.
+- A phrase has at most one count, since "two weeks and fourteen days" would be false.
+- Letters are shown in capitals, with their accents. Punctuation around a phrase's words is dropped.
+  A space in a name is shown as the ornament. A character with no width of its own is refused.
+- Cells that no word uses are filled with consonants.
+- The same name, phrases and size always give the same first layout.
+- A preview is marked PREVIEW and ends by itself, or at b or t. While it lasts, rules 2 and 3
+  follow its pretend time.
+- A window that's too small for the grid gets the sentence as text, and the size that it needs.
+- A favorite belongs to a name with a day and month, and saving replaces that child's last one.
+- If the favorite can't say the current phrases, or can't be read, the clock says so and starts with
+  a new layout. A file of favorites that can't be read is never overwritten.
+- With `--grid` at another size than the favorite's, the clock starts with a new layout of that size.
+- If no first layout is found, the program exits with 1. If a later one isn't, the old one stays.
+  A mistake in the command line or a phrase exits with 2.
