@@ -4,6 +4,7 @@ import zone { Zone }
 
 pub const max_days = 365
 pub const minutes_in_day = 24 * 60
+const micros_in_minute = 60_000_000
 
 pub type Days = Int where 1 <= it <= max_days
 pub type Minutes = Int where 1 <= it <= minutes_in_day
@@ -34,24 +35,49 @@ fn birthday_in(year: Int, born: Date) -> Date {
   Date.of(year, born.month, day) else panic("the calendar ends in the year 9999")
 }
 
+pub spec fn is_birthday(born: Date, date: Date) -> Bool {
+  if born.month == 2 and born.day == 29 {
+    date.month == 2 and date.day == time.days_in_month(date.year, 2)
+  } else {
+    date.month == born.month and date.day == born.day
+  }
+}
+
 // Returns today if that's the birthday.
 pub fn next_birthday(born: Date, today: Date) -> Date {
-  claim not result.is_before(today)
-  claim result.month == born.month
-  claim result.day == born.day or (born.month == 2 and born.day == 29 and result.day == 28)
+  claim is_birthday(born, result) and 0 <= time.days_between(today, result) <= max_days
+
+  // No birthday is skipped.
+  claim every date: Date {
+    if is_birthday(born, date) and not date.is_before(today) { not date.is_before(result) }
+  }
 
   this_year = birthday_in(today.year, born)
   if this_year.is_before(today) { birthday_in(today.year + 1, born) } else { this_year }
 }
 
 pub fn remaining(born: Date, local: Zone, now: Moment) -> Remaining {
+  spec date = local.to_local(now).date
+  spec wait = local.start_of_day(next_birthday(born, date)).micros() - now.micros()
+
+  // It's the birthday on that date and no other, and until then the days are the calendar's.
+  claim (result is :today) == is_birthday(born, date)
+  claim result.whole_days() == time.days_between(date, next_birthday(born, date))
+
+  // The eve's last 24 hours are counted in minutes, and a part of one counts as a whole one.
+  claim (result is :eve(_))
+    == (result.whole_days() == 1 and 0 < wait <= minutes_in_day * micros_in_minute)
+  claim if result is :eve(minutes) {
+    (minutes - 1) * micros_in_minute < wait <= minutes * micros_in_minute
+  }
+
   today = local.to_local(now).date
   birthday = next_birthday(born, today)
   days = time.days_between(today, birthday)
   if days == 0 { return :today }
 
   // When the clocks go back, the eve is longer than 24 hours, and begins as a plain day.
-  minutes = (local.start_of_day(birthday) - now).ms().ceil_div(60_000)
+  minutes = (local.start_of_day(birthday) - now).micros().ceil_div(micros_in_minute)
   if days == 1 and Minutes.of(minutes) is some(last_minutes) { return :eve(last_minutes) }
   :days(Days.of(days) else panic("birthdays are at most a year apart"))
 }

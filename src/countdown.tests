@@ -14,6 +14,11 @@ test "the birthday runs from midnight to midnight" {
   expect left_at("2019-03-14", "2027-03-15T00:00:00Z") == :days(365)
 }
 
+test "even a microsecond counts as a whole minute" {
+  expect left_at("2019-03-14", "2027-03-13T23:59:59.999999Z") == :eve(1)
+  expect left_at("2019-03-14", "2027-03-13T23:58:59.999999Z") == :eve(2)
+}
+
 test "midnight is the kitchen's own" {
   expect left_at("2019-03-14", "2027-03-13T15:00:00Z", "JST-9") == :today
   expect left_at("2019-03-14", "2027-03-14T04:30:00Z", "EST5") == :eve(30)
@@ -50,6 +55,32 @@ test "the days agree with a calendar, around leap years and a century" {
     left = remaining(born, Zone.new_utc(), today.start_of_day() + 12h)
     expect left.whole_days() == sleeps_by_walking(born, today)
   }
+}
+
+// These change their clocks by an hour or half of one, and skip or repeat the time around midnight.
+const odd_zones = [
+  "GMT0BST,M3.5.0/1,M10.5.0",
+  "CST5CDT,M3.2.0/0,M11.1.0/1",
+  "AAA4BBB,M9.1.6/24,M4.1.6/24",
+  "AAA-10:30BBB-11,M10.1.0,M4.1.0",
+]
+
+test "the minutes run out just as the birthday begins, whenever the clocks change" {
+  local = zone.parse_posix(each(odd_zones)) else panic("not a time zone")
+  from = date(each("2027-01-01", "2027-07-01")).start_of_day()
+  change = local.next_change(from) else panic("the clocks never change")
+  born = local.to_local(change + each(0h, 24h)).date
+
+  var eves = 0
+  for step in -300..300 {
+    now = change + 10m * step + 1s
+    :eve(minutes) = remaining(born, local, now) else continue
+    expect remaining(born, local, now + 1m * (minutes - 1)) == :eve(1)
+    expect remaining(born, local, now + 1m * minutes) == :today
+    eves += 1
+  }
+
+  expect eves >= 23 * 6
 }
 
 test "each unit is counted while it's worth saying" {
