@@ -87,9 +87,14 @@ pub type Unit = months | weeks | days | hours | minutes
 // Returns how many of this unit remain, to the nearest one. It's none if the unit is too large or
 // too small to be worth saying.
 pub fn Unit.count(self, left: Remaining) -> Count? {
-  // Days can be counted until the birthday, and nothing is counted on it.
-  claim if self is :days { (result is none) == (left is :today) }
-  claim if left is :today { result is none }
+  // Each unit is counted at just the times that README.md gives, and nothing is on the birthday.
+  claim (result is not none) == match self {
+    :months => left.whole_days() >= 28
+    :weeks => left.whole_days() >= 7
+    :days => left is not :today
+    :hours => left is :eve(minutes) and minutes >= 60
+    :minutes => left is :eve(minutes) and minutes < 60
+  }
 
   // Days and minutes are exact, and the others are never out by more than half of one.
   claim if result is some(count) {

@@ -14,6 +14,9 @@ type Part = plain(Word) | noun(one: Word, many: Word) | number
 data DayRange { first: Int, last: Int }
 
 pub type Phrase { parts: List<Part>, unit: Unit?, days: DayRange }
+  claim not @parts.is_empty()
+  // It has a place for a number just if it counts something.
+  claim @parts.has(:number) == (@unit is not none)
 
 pub type PhraseError =
   | no_words
@@ -105,8 +108,36 @@ pub fn parse(line: Str) -> Phrase {
   phrase
 }
 
+// The phrase's words in order, with `number` in its place and each noun agreeing with it.
+spec fn filled_in(parts: [Part], number: [Word], is_one: Bool) -> [Word] {
+  parts.flat_map(part => match part {
+    :plain(word) => [word]
+    :noun(one, many) => [if is_one { one } else { many }]
+    :number => number
+  })
+}
+
 // Returns none if the phrase isn't meant for this point of the countdown.
 pub fn Phrase.say(self, left: Remaining) -> Sentence? {
+  // It's said on its days, whenever its unit is counted, and at no other time.
+  claim (result is not none)
+    == (@days.first <= left.whole_days() <= @days.last
+      and (if @unit is some(unit) { unit.count(left) is not none }))
+
+  // Its number is the count of what's left, in words.
+  claim if result is some(sentence) {
+    sentence.words
+      == if @unit is some(unit) and unit.count(left) is some(count) {
+        filled_in(@parts, words.of_number(count), count == 1)
+      } else {
+        filled_in(@parts, [], false)
+      }
+  }
+
+  claim if result is some(sentence) {
+    not sentence.words.is_empty() and sentence.is_greeting == (left is :today)
+  }
+
   if not @days.first <= left.whole_days() <= @days.last { return none }
   count = if @unit is some(unit) { some(try unit.count(left)) } else { none }
 

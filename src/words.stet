@@ -45,6 +45,9 @@ const tens = ["TWENTY", "THIRTY", "FORTY", "FIFTY", "SIXTY", "SEVENTY", "EIGHTY"
 const hundred = "HUNDRED"
 
 pub fn of_number(count: Count) -> List<Word> {
+  claim 1 <= result.size <= 4
+  claim never panics
+
   var parts = List<Str>(), rest = count % 100
   if count >= 100 { parts.extend([below_twenty[count / 100 - 1], hundred]) }
   if rest >= 20 {
