@@ -174,6 +174,18 @@ pub fn App.next_birthday(self, now: Moment) -> Date {
 pub data Reading { left: Remaining, sentence: Sentence, places: List<Place> }
 
 pub fn App.reading(self, now: Moment) -> Reading {
+  // Whatever the time, there's a sentence for it, and the grid on the screen lights that one.
+  claim never panics except [countdown.end_of_calendar]
+  claim @setup.script.may_say(result.left, result.sentence)
+  claim not result.sentence.words.is_empty()
+    and result.sentence.is_greeting == (result.left is :today)
+  claim @layout().lights(result.sentence) == result.places
+
+  // Only a preview shows anything but the real time.
+  claim if not @is_previewing() {
+    result.left == countdown.remaining(@setup.born, @setup.local, now)
+  }
+
   (left, turn) = if @preview.first() is some(stop) {
     (stop, @preview.size)
   } else {

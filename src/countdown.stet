@@ -23,17 +23,35 @@ pub fn Remaining.whole_days(self) -> Int {
 
 // All that the clock can ever be asked to say.
 pub fn every_remaining() -> List<Remaining> {
+  claim every left: Remaining { result.has(left) }
+
   var all: List<Remaining> = [:today]
-  for minutes in 1..=minutes_in_day { all.push(:eve(minutes)) }
-  for days in 1..=max_days { all.push(:days(days)) }
+  for minutes in 1..=minutes_in_day {
+    invariant all.has(:today) and every done: Minutes {
+      if done < minutes { all.has(:eve(done)) }
+    }
+
+    all.push(:eve(minutes))
+  }
+
+  for days in 1..=max_days {
+    invariant all.has(:today) and every done: Minutes { all.has(:eve(done)) }
+    invariant every done: Days {
+      if done < days { all.has(:days(done)) }
+    }
+
+    all.push(:days(days))
+  }
+
   all
 }
 
 // Someone born on 29 February celebrates on the 28th in other years.
-fn birthday_in(year: Int, born: Date) -> Date {
-  day = min(born.day, time.days_in_month(year, born.month))
-  Date.of(year, born.month, day) else panic("the calendar ends in the year 9999")
+fn birthday_in(year: time.Year, born: Date) -> Date {
+  Date { year, month: born.month, day: min(born.day, time.days_in_month(year, born.month)) }
 }
+
+pub fn end_of_calendar() -> never { panic("the calendar ends in the year 9999") }
 
 pub spec fn is_birthday(born: Date, date: Date) -> Bool {
   if born.month == 2 and born.day == 29 {
@@ -45,6 +63,9 @@ pub spec fn is_birthday(born: Date, date: Date) -> Bool {
 
 // Returns today if that's the birthday.
 pub fn next_birthday(born: Date, today: Date) -> Date {
+  claim never panics except [end_of_calendar]
+  claim before end_of_calendar { today.year == 9999 }
+
   claim is_birthday(born, result) and 0 <= time.days_between(today, result) <= max_days
 
   // No birthday is skipped.
@@ -53,10 +74,13 @@ pub fn next_birthday(born: Date, today: Date) -> Date {
   }
 
   this_year = birthday_in(today.year, born)
-  if this_year.is_before(today) { birthday_in(today.year + 1, born) } else { this_year }
+  if not this_year.is_before(today) { return this_year }
+  birthday_in(time.Year.of(today.year + 1) else end_of_calendar(), born)
 }
 
 pub fn remaining(born: Date, local: Zone, now: Moment) -> Remaining {
+  claim never panics except [end_of_calendar]
+
   spec date = local.to_local(now).date
   spec wait = local.start_of_day(next_birthday(born, date)).micros() - now.micros()
 

@@ -119,6 +119,9 @@ spec fn filled_in(parts: [Part], number: [Word], is_one: Bool) -> [Word] {
 
 // Returns none if the phrase isn't meant for this point of the countdown.
 pub fn Phrase.say(self, left: Remaining) -> Sentence? {
+  claim never panics
+  claim terminates
+
   // It's said on its days, whenever its unit is counted, and at no other time.
   claim (result is not none)
     == (@days.first <= left.whole_days() <= @days.last

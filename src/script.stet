@@ -9,6 +9,12 @@ pub type Script {
   pub readonly sentences: List<Sentence>,
   phrases: List<Phrase>,
 }
+  // The list has whatever may be said, at any time.
+  claim every left: Remaining {
+    every sentence: Sentence {
+      if is_sayable(@phrases, left, sentence) { @sentences.has(sentence) }
+    }
+  }
 
 fn built_in(lines: [Str]) -> List<Phrase> {
   lines.map(line => phrase.parse(line) catch e { panic("a built-in phrase is wrong: {e}") })
@@ -27,21 +33,54 @@ const standard_phrases = built_in([
 // These fill the times for which the user has no phrase.
 const spare_phrases = built_in([`{days} day(s) to go`, `today: happy birthday`])
 
+// The spare phrases only speak when all of the user's are silent.
+spec fn is_sayable(phrases: [Phrase], left: Remaining, sentence: Sentence) -> Bool {
+  opaque
+  if phrases.any(candidate => candidate.say(left) is not none) {
+    phrases.any(candidate => candidate.say(left) == sentence)
+  } else {
+    spare_phrases.any(spare => spare.say(left) == sentence)
+  }
+}
+
 fn sentences_at(phrases: [Phrase], left: Remaining) -> List<Sentence> {
+  claim not result.is_empty()
+  claim every sentence: Sentence { result.has(sentence) == is_sayable(phrases, left, sentence) }
+
   said = phrases.filter_map(candidate => candidate.say(left))
   if said.is_empty() { spare_phrases.filter_map(spare => spare.say(left)) } else { said }
 }
 
 // With no phrases, the clock has standard ones.
 pub fn Script.new(name: Word, given: [Phrase]) -> Script {
+  claim result.name == name and (given.is_empty() or result.phrases == given)
+
   phrases = if given.is_empty() { standard_phrases } else { copy given }
   var sentences = Set<Sentence>()
-  for left in countdown.every_remaining() { sentences.extend(sentences_at(phrases, left)) }
+  year = countdown.every_remaining()
+  for at, left in year {
+    invariant every done in year[..at] {
+      every sentence: Sentence {
+        if is_sayable(phrases, done, sentence) { sentences.has(sentence) }
+      }
+    }
+
+    sentences.extend(sentences_at(phrases, left))
+  }
+
   Script { name, sentences: sentences.keys(), phrases }
+}
+
+pub spec fn Script.may_say(self, left: Remaining, sentence: Sentence) -> Bool {
+  is_sayable(@phrases, left, sentence)
 }
 
 // The phrases that are true take turns.
 pub fn Script.sentence(self, left: Remaining, turn: Int) -> Sentence {
+  claim never panics
+  claim @may_say(left, result) and @sentences.has(result)
+  claim not result.words.is_empty() and result.is_greeting == (left is :today)
+
   choices = sentences_at(@phrases, left)
   choices[turn.floor_mod(choices.size)]
 }
