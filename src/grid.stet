@@ -91,12 +91,31 @@ pub fn NameStart.touches(self, start: Size, end: Size) -> Bool {
   end == @column or start - 1 == @column
 }
 
+spec fn Grid.may_light(
+  self,
+  place: Place,
+  word: [Char],
+  previous: Place?,
+  is_greeting: Bool,
+) -> Bool {
+  @spells(place, word)
+    and (if previous is some(earlier) { is_read_before(earlier, place) })
+    and (if is_greeting {
+      place.start - 1 != @name_start.column and place.end != @name_start.column
+    })
+}
+
+spec fn is_no_later(first: Place, second: Place) -> Bool {
+  first.row < second.row or (first.row == second.row and first.end <= second.end)
+}
+
 // Returns the word's first place that leaves a gap after `previous`.
 fn Grid.find(self, word: Word, previous: Place?, is_greeting: Bool) -> Place? {
-  claim if result is some(place) {
-    @spells(place, word)
-      and (if previous is some(earlier) { is_read_before(earlier, place) })
-      and (if is_greeting { not @name_start.touches(place.start, place.end) })
+  claim if result is some(place) { @may_light(place, word, previous, is_greeting) }
+  claim every other: Place {
+    if @may_light(other, word, previous, is_greeting) {
+      result is some(place) and is_no_later(place, other)
+    }
   }
 
   for row in (previous?.row else 0)..@rows.size {
@@ -110,6 +129,13 @@ fn Grid.find(self, word: Word, previous: Place?, is_greeting: Bool) -> Place? {
   }
 
   none
+}
+
+// Whether these places would be one way to light the sentence, if not the first.
+spec fn Grid.is_way_to_say(self, sentence: Sentence, way: [Place]) -> Bool {
+  way.size == sentence.words.size and every i in 0..way.size {
+    @may_light(way[i], sentence.words[i], way.get(i - 1), sentence.is_greeting)
+  }
 }
 
 // Returns the place of each word, or none if the grid can't say the sentence. Each word takes its
@@ -137,8 +163,18 @@ pub fn Grid.lights(self, sentence: Sentence) -> List<Place>? {
     }
   }
 
+  // A sentence that's in the grid is always found.
+  claim every way: List<Place> {
+    if @is_way_to_say(sentence, way) { result is not none }
+  }
+
   var places = List<Place>()
-  for word in sentence.words {
+  for at, word in sentence.words {
+    invariant places.size == at
+    invariant every way: List<Place> {
+      if at > 0 and @is_way_to_say(sentence, way) { is_no_later(places[at - 1], way[at - 1]) }
+    }
+
     places.push(try @find(word, places.last(), sentence.is_greeting))
   }
 
