@@ -56,7 +56,16 @@ NoLayout is Shown {
   }
 }
 
+// Whether the clock is sure to start with this size, as App.new claims.
+fn Setup.starts_with(self, size: Dimensions) -> Bool {
+  search.fits_at_once(@script, size, first_seed, @effort)
+}
+
 fn Setup.lay_out(self, size: Dimensions, seed: Int) -> Grid {
+  claim if fails NoLayout(refusal) {
+    refusal.size == size and (if refusal.larger is some(larger) { @starts_with(larger) })
+  }
+
   search.find(@script, size, seed, @effort)
     else fail NoLayout { size, larger: search.larger_size(@script, size, first_seed, @effort) }
 }
@@ -88,6 +97,13 @@ pub type App {
 
 // Starts on the favorite, unless it can't say these phrases or another size is asked for.
 pub fn App.new(take setup: Setup, size: Dimensions?, saved: Grid? = none) -> App {
+  // A grid that was offered works, whatever the favorite is.
+  claim if size is some(wanted) and (old setup).starts_with(wanted) { succeeds }
+  claim if succeeds and size is some(wanted) { result.layout().size == wanted }
+  claim if fails NoLayout(refusal) and refusal.larger is some(larger) {
+    (old setup).starts_with(larger)
+  }
+
   if saved is some(favorite) and suits(favorite, setup.script) {
     var app = App { setup: Frozen.of(setup), layouts: [favorite], favorite: 0 }
     if size is some(wanted) and wanted != favorite.size { app.show_new_layout(wanted) }

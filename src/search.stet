@@ -10,29 +10,59 @@ import ./words { Word }
 // The standard phrases fit this with room for words to cross the name, and it fits an 80x24 screen.
 pub const standard_size = Dimensions { columns: 19, rows: 15 }
 
+const largest_size = Dimensions { columns: max_side, rows: max_side }
+
 // Effort is counted and not timed, so a seed gives the same layout on every machine.
-pub data Effort { attempts: Int = 5, work_per_attempt: Int = 40_000_000 }
+pub data Effort { attempts: Int = 5, work_per_attempt: Int = 40_000_000 } where attempts >= 1
 
 // Returns none if no layout was found, though there may still be one.
 pub fn find(script: Script, size: Dimensions, seed: Int, effort: Effort = Effort {}) -> Grid? {
   claim if result is some(found) {
-    found.name == script.name and found.can_say(script.sentences)
+    found.size == size and found.name == script.name and found.can_say(script.sentences)
   }
 
-  if script.name.size > size.rows or longest_word(script) > size.columns { return none }
+  claim if fits_at_once(script, size, seed, effort) { result is not none }
+
+  if not has_room(script, size) { return none }
 
   order = WordOrder.new(script.sentences)
   for attempt in 0..effort.attempts {
-    var rng = random.stream(seed, attempt)
-    goal = Goal { name: script.name, size, minds_looks: attempt < attempts_for_looks }
-    plan = anneal(order, goal, effort.work_per_attempt, edit rng) else continue
-    cells = packing.pack(order.slots, script.name, size, plan).cells
-    found = finish(cells.chunks(size.columns).map(row => copy row), script.name, plan, edit rng)
-    if not found.can_say(script.sentences) { panic("a layout that fits lacks a sentence") }
-    return found
+    if make_attempt(script, order, size, seed, attempt, effort) is some(found) { return found }
   }
 
   none
+}
+
+// Whether `find` succeeds at its first attempt.
+pub fn fits_at_once(script: Script, size: Dimensions, seed: Int, effort: Effort) -> Bool {
+  has_room(script, size)
+    and make_attempt(script, WordOrder.new(script.sentences), size, seed, 0, effort) is not none
+}
+
+fn has_room(script: Script, size: Dimensions) -> Bool {
+  script.name.size <= size.rows and longest_word(script) <= size.columns
+}
+
+fn make_attempt(
+  script: Script,
+  order: WordOrder,
+  size: Dimensions,
+  seed: Int,
+  attempt: Int,
+  effort: Effort,
+) -> Grid? {
+  claim if result is some(found) {
+    found.size == size and found.name == script.name and found.can_say(script.sentences)
+  }
+
+  var rng = random.stream(seed, attempt)
+  goal = Goal { name: script.name, size, minds_looks: attempt < attempts_for_looks }
+  plan = try anneal(order, goal, effort.work_per_attempt, edit rng)
+  cells = packing.pack(order.slots, script.name, size, plan).cells
+  found = finish(cells.chunks(size.columns).map(row => copy row), script.name, plan, edit rng)
+  if found.size != size { panic("a layout that fits has extra rows") }
+  if not found.can_say(script.sentences) { panic("a layout that fits lacks a sentence") }
+  found
 }
 
 // Returns a grid that's larger than `size`, in which `find` succeeds with this seed. It's none if
@@ -47,21 +77,31 @@ pub fn larger_size(
     larger.columns >= size.columns and larger.rows >= size.rows and larger != size
   }
 
-  // `find` begins with this same attempt. Asking for no more leaves room for other layouts too.
-  one_attempt = Effort { ..effort, attempts: 1 }
+  claim if result is some(larger) { fits_at_once(script, larger, seed, effort) }
+  claim if result is none {
+    size == largest_size or not fits_at_once(script, largest_size, seed, effort)
+  }
+
   least_columns = max(size.columns, longest_word(script))
   least_rows = max(size.rows, script.name.size)
 
   // A binary search, on how much to grow. Terminals have more columns to spare than rows.
   var low = 0, high = 2 * max_side, smallest: Dimensions? = none
   while low < high {
+    invariant if smallest is some(larger) { fits_at_once(script, larger, seed, effort) }
+    invariant if smallest is none { high == 2 * max_side }
+    invariant if smallest is none and low == high {
+      size == largest_size or not fits_at_once(script, largest_size, seed, effort)
+    }
+
     growth = (low + high) / 2
     larger = Dimensions {
       columns: min(least_columns + growth, max_side),
       rows: min(least_rows + growth * 2 / 3, max_side),
     }
 
-    if larger != size and find(script, larger, seed, one_attempt) is not none {
+    // Asking for a fit at the first attempt leaves room for other layouts too.
+    if larger != size and fits_at_once(script, larger, seed, effort) {
       (smallest, high) = (larger, growth)
     } else {
       low = growth + 1
