@@ -184,3 +184,26 @@ pub fn Grid.lights(self, sentence: Sentence) -> List<Place>? {
 pub fn Grid.can_say(self, sentences: [Sentence]) -> Bool {
   sentences.all(sentence => @lights(sentence) is not none)
 }
+
+// Whether every letter of the name is lit by a word that crosses it.
+fn Grid.is_name_lit_by(self, places: [Place]) -> Bool {
+  every at, letter in @name {
+    letter == ornament or is_lit(places, @name_start.row + at, @name_start.column)
+  }
+}
+
+// Words may cross the name, but only a greeting's may light the whole of it.
+pub fn Grid.keeps_name_for_the_day(self, sentences: [Sentence]) -> Bool {
+  // On other days, some letter of the name is dark.
+  claim result == every sentence in sentences {
+    if not sentence.is_greeting and @lights(sentence) is some(places) {
+      any row in 0..@rows.size {
+        @rows[row][@name_start.column] != ornament and not is_lit(places, row, @name_start.column)
+      }
+    }
+  }
+
+  sentences.all(sentence => {
+    sentence.is_greeting or not (@lights(sentence) is some(places) and @is_name_lit_by(places))
+  })
+}

@@ -15,11 +15,16 @@ const largest_size = Dimensions { columns: max_side, rows: max_side }
 // Effort is counted and not timed, so a seed gives the same layout on every machine.
 pub data Effort { attempts: Int = 5, work_per_attempt: Int = 40_000_000 } where attempts >= 1
 
+spec fn is_layout_for(found: Grid, script: Script, size: Dimensions) -> Bool {
+  found.size == size
+    and found.name == script.name
+    and found.can_say(script.sentences)
+    and found.keeps_name_for_the_day(script.sentences)
+}
+
 // Returns none if no layout was found, though there may still be one.
 pub fn find(script: Script, size: Dimensions, seed: Int, effort: Effort = Effort {}) -> Grid? {
-  claim if result is some(found) {
-    found.size == size and found.name == script.name and found.can_say(script.sentences)
-  }
+  claim if result is some(found) { is_layout_for(found, script, size) }
 
   claim if fits_at_once(script, size, seed, effort) { result is not none }
 
@@ -51,16 +56,36 @@ fn make_attempt(
   attempt: Int,
   effort: Effort,
 ) -> Grid? {
-  claim if result is some(found) {
-    found.size == size and found.name == script.name and found.can_say(script.sentences)
-  }
+  claim if result is some(found) { is_layout_for(found, script, size) }
 
   var rng = random.stream(seed, attempt)
   goal = Goal { name: script.name, size, minds_looks: attempt < attempts_for_looks }
+  found = try lay_out(script, order, goal, effort, edit rng)
+  if found.keeps_name_for_the_day(script.sentences) { return found }
+
+  // One sentence crosses the whole name, so try again with no word through its first letter. The
+  // letters beside that one may still happen to spell a word with it.
+  var barred: Word = copy script.name
+  barred[0] = grid.ornament
+  second = try lay_out(script, order, Goal { ..goal, name: barred }, effort, edit rng)
+  if second.keeps_name_for_the_day(script.sentences) { second } else { none }
+}
+
+// Packs the words around the goal's name, and then writes the child's in its place.
+fn lay_out(script: Script, order: WordOrder, goal: Goal, effort: Effort, edit rng: Rng) -> Grid? {
+  claim if result is some(found) {
+    found.size == goal.size and found.name == script.name and found.can_say(script.sentences)
+  }
+
   plan = try anneal(order, goal, effort.work_per_attempt, edit rng)
-  cells = packing.pack(order.slots, script.name, size, plan).cells
-  found = finish(cells.chunks(size.columns).map(row => copy row), script.name, plan, edit rng)
-  if found.size != size { panic("a layout that fits has extra rows") }
+  cells = packing.pack(order.slots, goal.name, goal.size, plan).cells
+  var rows = cells.chunks(goal.size.columns).map(row => copy row)
+  for at, letter in script.name {
+    rows[plan.name_start.row + at][plan.name_start.column] = letter
+  }
+
+  found = finish(rows, script.name, plan, edit rng)
+  if found.size != goal.size { panic("a layout that fits has extra rows") }
   if not found.can_say(script.sentences) { panic("a layout that fits lacks a sentence") }
   found
 }

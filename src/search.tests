@@ -76,3 +76,27 @@ test "nothing is suggested if the largest grid is too small" {
   expect larger_size(tiny_script("A".repeat(101)), standard_size, 1, quick) is none
   expect larger_size(tiny_script("Al"), Dimensions { columns: 100, rows: 100 }, 1, quick) is none
 }
+
+// The sentences whose words cross every letter of the name, on a day that isn't the birthday.
+fn giveaways(found: Grid, script: Script) -> Int {
+  script.sentences.count(sentence => {
+    places = found.lights(sentence) else panic("not found")
+    crossing = places.count(place => place.start <= found.name_start.column < place.end)
+    not sentence.is_greeting and crossing == found.name.size
+  })
+}
+
+test "no other day's words light the whole of a short name" {
+  set_time_limit(120s)
+  script = script_of("Ed")
+  expect giveaways(find(script, standard_size, 3) else panic("no layout"), script) == 0
+}
+
+test "even a name that's easy to cross gets a layout that keeps it for the day" {
+  set_time_limit(120s)
+  script = script_of(each("E", "N", "O", "T", "En", "Nee"))
+  for seed in 1..=3 {
+    found = find(script, Dimensions { columns: 22, rows: 17 }, seed, quick) else panic("no layout")
+    expect giveaways(found, script) == 0
+  }
+}
