@@ -10,6 +10,14 @@ test "the phrases that are true take turns" {
   ]
 }
 
+test "each standard phrase names the unit that it counts" {
+  standard = script_of("Ann")
+  expect standard.sentence(:eve(600), 1).text() == "ABOUT TEN HOURS UNTIL CAKE"
+  expect standard.sentence(:eve(45), 1).text() == "ONLY FORTY FIVE MINUTES TO GO"
+  expect [0, 1].map(turn => standard.sentence(:today, turn).text())
+    == ["HAPPY BIRTHDAY", "MAKE A WISH"]
+}
+
 test "spare phrases fill only the times that were left out" {
   sparse = script_of("Ann", [`{weeks} week(s)`])
   expect sparse.sentence(:days(7), each(0, 1)).text() == "ONE WEEK"

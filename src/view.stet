@@ -22,6 +22,8 @@ const key_help = "←→ layouts · s save · f favorite · b birthday · t tour
 const footer_rows = 2
 
 pub fn show(edit app: App, now: Moment, save: fn(Grid, Date) fails Trouble) {
+  claim before App.reading(_, moment) { moment == now }
+
   // The timer's only job is to make the view run again.
   _ = ui.every("beat", beat)
   if app.is_previewing() and ui.every("preview", preview_step) { app.advance_preview() }
@@ -50,6 +52,13 @@ fn save_favorite(edit app: App, save: fn(Grid, Date) fails Trouble) {
 }
 
 fn clock(app: App, now: Moment, columns: Size, rows: Size) {
+  // The face is given this moment's cells, and lights the name just if it's the birthday.
+  claim before Face.draw(face, _) {
+    face.grid == app.layout()
+      and face.places == app.reading(now).places
+      and face.is_birthday == (app.reading(now).left is :today)
+  }
+
   reading = app.reading(now)
   (least_columns, least_rows) = face.least_extent(app.layout().size)
   if columns < least_columns or rows < least_rows {
