@@ -94,9 +94,21 @@ pub type App {
   claim every layout in @layouts {
     every sentence in @setup.script.sentences { layout.lights(sentence) is not none }
   }
+  // Trying other layouts leaves the favorite alone.
+  claim every method except [mark_favorite] {
+    @favorite == old @favorite and (old @layouts).is_prefix_of(@layouts)
+  }
 
 // Starts on the favorite, unless it can't say these phrases or another size is asked for.
 pub fn App.new(take setup: Setup, size: Dimensions?, saved: Grid? = none) -> App {
+  // A favorite that can say the phrases is shown as it is.
+  claim if saved is some(favorite)
+      and favorite.name == (old setup).script.name
+      and (every sentence in (old setup).script.sentences { favorite.lights(sentence) is not none })
+      and (size else favorite.size) == favorite.size {
+    succeeds and result.layout() == favorite and result.is_on_favorite()
+  }
+
   // A grid that was offered works, whatever the favorite is.
   claim if size is some(wanted) and (old setup).starts_with(wanted) { succeeds }
   claim if succeeds and size is some(wanted) { result.layout().size == wanted }
@@ -158,11 +170,15 @@ pub fn App.is_on_favorite(self) -> Bool { @favorite == @shown }
 
 // Call this once the layout on the screen has been saved.
 pub fn App.mark_favorite(edit self) {
+  claim @favorite == old @shown and @layouts == old @layouts
+
   @favorite = @shown
   @notice = "Saved. The clock will start with this layout."
 }
 
 pub fn App.show_favorite(edit self) {
+  claim if @favorite is not none { @is_on_favorite() }
+
   @notice.clear()
   @shown = @favorite else return @notice.add("There's no favorite yet. Press s to save one.")
 }

@@ -34,42 +34,103 @@ fn child(name: Word, born: Date) -> Text {
   "{words.as_text(name)} {born.month.zero_pad(2)}-{born.day.zero_pad(2)}"
 }
 
-fn decode(contents: [u8]) -> SavedFavorites {
-  json.decode_saved<SavedFavorites>(contents) catch e {
-    fail Trouble { message: "{file().display()} is damaged: {e}" }
+data DamagedGrid {}
+
+fn SavedGrid.of(layout: Grid) -> SavedGrid {
+  claim result.layout(layout.name) == layout
+
+  SavedGrid {
+    rows: layout.rows.map(row => words.as_text(row)),
+    name_column: layout.name_start.column,
+    name_row: layout.name_start.row,
   }
 }
 
-fn read_saved() -> SavedFavorites {
-  contents = io.read(file()) catch io.Error { reason: :missing, .. } { return SavedFavorites {} }
-  decode(contents)
+fn SavedGrid.layout(self, name: Word) -> Grid? {
+  Grid.of(@rows.map(row => row.char_list()), name, NameStart {
+    column: @name_column,
+    row: @name_row,
+  })
+}
+
+// `contents` is what the file holds, or none if there's no file yet.
+fn decode(contents: [u8]?) -> SavedFavorites {
+  json.decode_saved<SavedFavorites>(contents else return SavedFavorites {})
+}
+
+fn favorite_in(contents: [u8]?, name: Word, born: Date) -> Grid? {
+  favorites = decode(contents)
+  saved = try favorites.by_child.get(child(name, born))
+  saved.layout(name) else fail DamagedGrid {}
+}
+
+// Returns what the file holds after a save.
+fn with_favorite(contents: [u8]?, layout: Grid, born: Date) -> List<u8> {
+  // It's refused just if the file can't be read.
+  claim succeeds == (decode(contents) succeeds)
+
+  var favorites = decode(contents)
+  favorites.by_child[child(layout.name, born)] = SavedGrid.of(layout)
+  json.pretty(json.encode(favorites)).into_bytes()
+}
+
+// Rule 6, of the file's bytes: a favorite is read back just as it was saved.
+pub proof fn comes_back_as_it_was(contents: [u8]?, layout: Grid, born: Date) {
+  claim if with_favorite(contents, layout, born) returns saved {
+    favorite_in(saved, layout.name, born) == layout
+  }
+}
+
+// Saving one child's favorite leaves every other child's as it was.
+pub proof fn others_are_kept(contents: [u8]?, layout: Grid, born: Date, name: Word, date: Date) {
+  require name != layout.name or date.month != born.month or date.day != born.day
+
+  claim if with_favorite(contents, layout, born) returns saved {
+    if favorite_in(contents, name, date) returns had { favorite_in(saved, name, date) == had }
+  }
+}
+
+fn damaged_file(problem: json.Error) -> Trouble {
+  path = file() catch e { return Trouble { message: "{e}" } }
+  Trouble { message: "{path.display()} is damaged: {problem}" }
+}
+
+fn read_file() -> List<u8>? {
+  io.read(file()) catch io.Error { reason: :missing, .. } { return none }
 }
 
 // Returns none if this child has no favorite.
 pub fn load(name: Word, born: Date) -> Grid? fails Trouble {
-  favorites = read_saved() catch e { fail Trouble { message: "{e}" } }
-  saved = try favorites.by_child.get(child(name, born))
-  start = NameStart { column: saved.name_column, row: saved.name_row }
-  Grid.of(saved.rows.map(row => row.char_list()), name, start)
-    else fail Trouble { message: "the saved grid is damaged" }
+  claim if succeeds {
+    any read_file returned contents { result == favorite_in(contents, name, born) }
+  }
+
+  favorite_in(read_file(), name, born) catch e {
+    fail match e {
+      json.Error(problem) => damaged_file(problem)
+      DamagedGrid(_) => Trouble { message: "the saved grid is damaged" }
+      else => Trouble { message: "{e}" }
+    }
+  }
 }
 
 // Replaces this child's favorite. A file that can't be read is left alone, as it may hold others'.
 pub fn save(layout: Grid, born: Date) fails Trouble {
-  write_saved(child(layout.name, born), SavedGrid {
-    rows: layout.rows.map(row => words.as_text(row)),
-    name_column: layout.name_start.column,
-    name_row: layout.name_start.row,
-  }) catch e {
-    fail Trouble { message: "{e}" }
-  }
-}
+  // The file is only written by an update, which takes turns with other clocks'.
+  claim never uses files except [io.make_private_folders, io.update]
+  claim if succeeds { io.update returned _ }
 
-fn write_saved(key: Str, saved: SavedGrid) {
-  io.make_private_folders(folder())
-  io.update(file(), wait: longest_wait, contents => {
-    var favorites = if contents is some(bytes) { decode(bytes) } else { SavedFavorites {} }
-    favorites.by_child[key] = saved
-    json.pretty(json.encode(favorites)).into_bytes()
-  })
+  {
+    io.make_private_folders(folder())
+    io.update(file(), wait: longest_wait, contents => {
+      claim if succeeds { result == with_favorite(contents, layout, born) }
+
+      with_favorite(contents, layout, born)
+    })
+  } catch e {
+    fail match e {
+      json.Error(problem) => damaged_file(problem)
+      else => Trouble { message: "{e}" }
+    }
+  }
 }

@@ -42,6 +42,11 @@ test "a damaged file is reported and never overwritten" {
   io.save(file(), damaged)
   expect favorite_of("Ann", march) fails Trouble { .. }
   expect save(sample("Bo"), march) fails Trouble { .. }
+  _ = favorite_of("Ann", march) catch e {
+    expect "{e}".contains("favorites.json is damaged: ")
+    none
+  }
+
   expect io.read_text(file()) == damaged
 }
 
@@ -64,4 +69,33 @@ test "clocks that save at once, on a failing disk, lose no favorite" {
   for at, name in names {
     if were_saved[at] { expect favorite_of(name, march) == sample(name) }
   }
+}
+
+test "a save that's cut off at any point leaves the old favorite or the new, and the others" {
+  save(sample("Ann"), march)
+  save(sample("Bo"), march)
+  simulate(only: [:crash], () => sim.with_crashes(() => {
+    // After a crash this starts again, as the clock does when the power comes back.
+    Disk.restart(Sim.below(3))
+    expect favorite_of("Ann", march) == sample("Ann")
+    expect [sample("Bo"), sample("Bo", 'Y')].has(favorite_of("Bo", march) else panic("it's lost"))
+    save(sample("Bo", 'Y'), march)
+  }))
+
+  expect favorite_of("Bo", march) == sample("Bo", 'Y')
+}
+
+test "a file that can't be opened isn't taken for a missing one" {
+  io.make_folders(file())
+  expect favorite_of("Ann", march) fails Trouble { .. }
+  expect save(sample("Ann"), march) fails Trouble { .. }
+}
+
+test "a file from the first version can still be read" {
+  io.make_folders(folder())
+  io.save(
+    file(),
+    `{"by_child":{"AL 03-14":{"rows":["X ","XA","XL"],"name_column":1,"name_row":1}}}`,
+  )
+  expect favorite_of("Al", march) == sample("Al")
 }

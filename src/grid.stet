@@ -56,7 +56,16 @@ pub fn NameStart.letter_in(self, name: Word, row: Size) -> Char {
 
 // Returns none unless the rows make a rectangle with the name in its place.
 pub fn Grid.of(take rows: List<List<Char>>, take name: Word, name_start: NameStart) -> Grid? {
-  claim if result is some(grid) { grid.rows == old rows and grid.name == old name }
+  claim if result is some(grid) {
+    grid.rows == old rows and grid.name == old name and grid.name_start == name_start
+  }
+
+  // Any grid can be made again from its parts.
+  claim every grid: Grid {
+    if grid.rows == old rows and grid.name == old name and grid.name_start == name_start {
+      result == grid
+    }
+  }
 
   size = Dimensions { columns: try Side.of((try rows.first()).size), rows: try Side.of(rows.size) }
   if not rows.all(row => row.size == size.columns) { return none }

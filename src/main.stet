@@ -18,6 +18,9 @@ import ./script { Script }
 import ./view
 import ./words
 
+// Nothing but saving a favorite changes a file.
+claim never uses files except [files.read, favorites.save]
+
 // Counts down to a birthday in a grid of letters, with the child's name running down it.
 data Options {
   name: Text,              // the child's name

@@ -31,6 +31,8 @@ pub fn spell(text: Str) -> Word {
 pub fn spell_name(name: Str) -> Word { spell(unicode.words(name).join(" ")) }
 
 pub fn as_text(letters: [Char]) -> Text {
+  claim result.char_list() == letters
+
   var text = ""
   for letter in letters { text.push_char(letter) }
   text
