@@ -35,7 +35,6 @@ pub fn every_remaining() -> List<Remaining> {
   }
 
   for days in 1..=max_days {
-    invariant all.has(:today) and every done: Minutes { all.has(:eve(done)) }
     invariant every done: Days {
       if done < days { all.has(:days(done)) }
     }

@@ -85,6 +85,8 @@ pub proof fn comes_back_as_it_was(contents: [u8]?, layout: Grid, born: Date) {
 pub proof fn others_are_kept(contents: [u8]?, layout: Grid, born: Date, name: Word, date: Date) {
   require name != layout.name or date.month != born.month or date.day != born.day
 
+  // No two children share a key.
+  claim child(name, date) != child(layout.name, born)
   claim if with_favorite(contents, layout, born) returns saved {
     if favorite_in(contents, name, date) returns had { favorite_in(saved, name, date) == had }
   }
