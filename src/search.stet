@@ -113,8 +113,9 @@ pub fn larger_size(
   // A binary search, on how much to grow. Terminals have more columns to spare than rows.
   var low = 0, high = 2 * max_side, smallest: Dimensions? = none
   while low < high {
-    // Until some size fits, the search keeps growing, so the last that it tries is the largest.
     invariant if smallest is none { high == 2 * max_side }
+
+    // Until some size fits, the search keeps growing, so the last that it tries is the largest.
     invariant if smallest is none and low == high {
       size == largest_size or not fits_at_once(script, largest_size, seed, effort)
     }
