@@ -61,10 +61,21 @@ fn Setup.starts_with(self, size: Dimensions) -> Bool {
   search.fits_at_once(@script, size, first_seed, @effort)
 }
 
-fn Setup.lay_out(self, size: Dimensions, seed: Int) -> Grid {
-  claim if fails NoLayout(refusal) {
-    refusal.size == size and (if refusal.larger is some(larger) { @starts_with(larger) })
+// The grid that's offered is larger and works. There's none only if the largest was tried too.
+spec fn Setup.is_good_advice(self, refusal: NoLayout) -> Bool {
+  largest = Dimensions { columns: 100, rows: 100 }
+  if refusal.larger is some(larger) {
+    larger.columns >= refusal.size.columns
+      and larger.rows >= refusal.size.rows
+      and larger != refusal.size
+      and @starts_with(larger)
+  } else {
+    refusal.size == largest or not @starts_with(largest)
   }
+}
+
+fn Setup.lay_out(self, size: Dimensions, seed: Int) -> Grid {
+  claim if fails NoLayout(refusal) { refusal.size == size and @is_good_advice(refusal) }
 
   search.find(@script, size, seed, @effort)
     else fail NoLayout { size, larger: search.larger_size(@script, size, first_seed, @effort) }
@@ -112,8 +123,8 @@ pub fn App.new(take setup: Setup, size: Dimensions?, saved: Grid? = none) -> App
   // A grid that was offered works, whatever the favorite is.
   claim if size is some(wanted) and (old setup).starts_with(wanted) { succeeds }
   claim if succeeds and size is some(wanted) { result.layout().size == wanted }
-  claim if fails NoLayout(refusal) and refusal.larger is some(larger) {
-    (old setup).starts_with(larger)
+  claim if fails NoLayout(refusal) {
+    refusal.size == (size else search.standard_size) and (old setup).is_good_advice(refusal)
   }
 
   if saved is some(favorite) and suits(favorite, setup.script) {
