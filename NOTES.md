@@ -8,8 +8,8 @@
   such as `{days}`, or begins with its days, such as `today:`. One with neither is refused, since a
   guess could wish a happy birthday on the wrong day.
 - **May words that cross the name light it on other days?** Some of its letters, but never all. A
-  new layout always leaves one dark. A favorite that was saved with other phrases, or before this was
-  checked, may not. Rules 2 and 6 then disagree, and the favorite is kept.
+  new layout always leaves one dark. A favorite that was saved with other phrases, or before this
+  was checked, may not. Rules 2 and 6 then disagree, and the favorite is kept.
 - **Is the end of a row a gap?** It's taken to be, as on any word clock.
 - **When is a 29 February birthday in other years?** On 28 February.
 

@@ -57,19 +57,46 @@ at the same time take turns.
 | `today: happy birthday` | on the birthday, beside the name |
 
 ## What's proved, and what isn't
-**Proved:**
-- The cells that are chosen for a sentence spell each of its words, in reading order, and no word
+**Proved,** for any name, phrases, grid and time:
+- **What remains.** The clock counts to the very next birthday, and it's the day on that date and no
+  other. Days are the calendar's, and in the eve's last 24 hours a part of a minute counts as a
+  whole one. Only a preview counts from anything but the real time.
+- **What's said.** A phrase is true on its days, at the times in the table above, and at no other.
+  Its number is the count, and `(s)` agrees with it. A count of days or minutes is exact, and one of
+  hours, weeks or months (twelfths of 365 days) is within half of one. Writing that number in words
+  is only tested, for all 365 counts.
+- **There's always something to say.** At any time there's a sentence, from a phrase that's true
+  then, and the grid on the screen can say it.
+- **Which cells are chosen.** They spell each of the sentence's words, in reading order, and no word
   of it takes the cell on either side of another. A greeting's words never stop or start right
-  beside the name's column.
-- Given the days or minutes that remain, a count of days or minutes is exact, and any count of
-  hours, weeks or months (twelfths of 365 days) is within half of one.
-- A suggested grid is larger than the one that failed.
+  beside the name's column. If a grid has a way to say a sentence like that, one is found.
+- **Which letters are lit.** Each cell of the face is drawn once, in its place, and each letter as
+  itself. A letter is lit just if it was chosen, or it's in the name and this is the birthday. The
+  border and the confetti are never lit, and aren't drawn over the letters.
+- **The grid that's offered** is larger than the one that failed, and the clock starts at that size,
+  with the same name and phrases. If none is offered, 100x100 was tried too.
+- **Favorites.** What a save writes reads back as the same grid, and every other child's favorite
+  reads back as it did. The clock starts on a favorite that can say the phrases, unless another size
+  is asked for, and trying other layouts doesn't change it. Nothing but saving changes a file.
 
-**Checked for every grid,** whether it's new or saved, with a proof that none skips the check:
-- The name's column holds the name, in order, and no other letter.
-- It can say every sentence on the year's list.
+**Where the proofs stop:**
+- They trust Stet's libraries for the calendar, time zones, JSON, files and the terminal. So the
+  face's proof ends at what it asks to have drawn, and the favorites' ends at the file's bytes.
+- Most of them speak of calls that return. None says that the search ends, or never panics.
+- The calendar ends with the year 9999. After that year's birthday, the clock stops with a message.
 
-**Only tested:** working out what remains from the date and time zone, writing numbers as words,
-that the year's list is complete, that the search finds layouts, that a suggested grid works,
-drawing the chosen cells and the name on the screen, the keys, and saving favorites. The search
-isn't exhaustive, so it can miss a layout in a very tight grid.
+**Checked at run time,** with a proof that no grid skips the check:
+- Every grid, new or saved, has the name in its column, in order, with no other letter. It can say
+  every sentence of the year.
+- A new layout has the size that was asked for, and no sentence of another day lights the whole
+  name. A saved favorite isn't checked for that (see [NOTES.md](NOTES.md)).
+
+**Only tested:**
+- Reading the command line, names and phrases, and that the clock's own phrases name the unit that
+  they count. Nothing checks that yours do.
+- That the true phrases take turns.
+- That the search finds layouts. It isn't exhaustive, so it can miss one in a very tight grid.
+- That a window with room shows the face, and a smaller one the sentence as text.
+- The caption, the messages, the keys, and that a preview is marked and ends.
+- That `s` saves the layout on the screen and the next run loads it, and that favorites outlast a
+  failing disk, a power cut, and clocks that save at once.
