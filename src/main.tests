@@ -121,3 +121,30 @@ test "the clock runs even if the favorites can't be read" with scenarios {
     quit(clock)
   })
 }
+
+test "f doesn't deny a favorite that was saved with other phrases" with scenarios {
+  set_time_limit(120s)
+  scenarios.run(main, autostart: false, () => {
+    first = start(`Ann 2019-03-14 "1-365 days: soon"`)
+    first.type_text("s")
+    wait_for(first, "Saved")
+    quit(first)
+
+    second = start(`Ann 2019-03-14 "1-365 days: wait"`)
+    second.type_text("f")
+    wait_for(second, "Your favorite can't say these phrases. Saving would replace it.")
+    quit(second)
+  })
+}
+
+test "f doesn't deny a favorite that can't be read" with scenarios {
+  scenarios.run(main, autostart: false, () => {
+    write_file("/data/birthday-clock/favorites.json", "oops")
+    clock = start("XDG_DATA_HOME=/data Ann 2019-03-14")
+    _ = tasks.sleep(20s)
+    wait_for(clock, "The big day")
+    clock.type_text("f")
+    wait_for(clock, "Can't read your favorite")
+    quit(clock)
+  })
+}
