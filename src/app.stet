@@ -39,6 +39,8 @@ const tour: List<Remaining> = [
 // can't leave the clock saying the wrong thing.
 const finale = List.filled(6, Remaining.today)
 
+const no_favorite_yet = "There's no favorite yet. Press s to save one."
+
 // What doesn't change while the clock runs.
 pub data Setup { script: Script, born: Date, local: Zone, effort: Effort = Effort {} }
 
@@ -120,6 +122,9 @@ pub fn App.new(take setup: Setup, size: Dimensions?, saved: Grid? = none) -> App
     succeeds and result.layout() == favorite and result.is_on_favorite()
   }
 
+  // A favorite that can't be shown isn't forgotten.
+  claim if succeeds { result.has_favorite() == (saved is not none) }
+
   // A grid that was offered works, whatever the favorite is.
   claim if size is some(wanted) and (old setup).starts_with(wanted) { succeeds }
   claim if succeeds and size is some(wanted) { result.layout().size == wanted }
@@ -177,6 +182,8 @@ pub fn App.previous_layout(edit self) {
   if @shown > 0 { @shown -= 1 }
 }
 
+spec fn App.has_favorite(self) -> Bool { @favorite is not none }
+
 pub fn App.is_on_favorite(self) -> Bool { @favorite == @shown }
 
 // Call this once the layout on the screen has been saved.
@@ -190,8 +197,11 @@ pub fn App.mark_favorite(edit self) {
 pub fn App.show_favorite(edit self) {
   claim if @favorite is not none { @is_on_favorite() }
 
+  // Only someone who has nothing to lose is asked to save.
+  claim (@notice == no_favorite_yet) == not @has_favorite()
+
   @notice.clear()
-  @shown = @favorite else return @notice.add("There's no favorite yet. Press s to save one.")
+  @shown = @favorite else return @notice.add(no_favorite_yet)
 }
 
 pub fn App.is_previewing(self) -> Bool { not @preview.is_empty() }
