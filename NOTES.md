@@ -37,7 +37,8 @@
 - A window that's too small for the grid gets the sentence as text, and the size that it needs.
 - A favorite belongs to a name with a day and month, and saving replaces that child's last one.
 - If the favorite can't say the current phrases, or can't be read, the clock says so and starts with
-  a new layout. A file of favorites that can't be read is never overwritten.
+  a new layout, and f says so again. A file of favorites that can't be read is never overwritten.
+- The favorite is read once, at the start, so one that another clock saves shows at the next run.
 - With `--grid` at another size than the favorite's, the clock starts with a new layout of that size.
 - If no first layout is found, the program exits with 1. If a later one isn't, the old one stays.
   A mistake in the command line or a phrase exits with 2.

@@ -87,21 +87,26 @@ fn suits(layout: Grid, script: Script) -> Bool {
   layout.name == script.name and layout.can_say(script.sentences)
 }
 
+// What was saved for this child when the clock started.
+pub type Saved = nothing | unreadable(Text) | found(Grid)
+
+// Where the favorite is among the layouts, or why it isn't one of them.
+type Favorite = at(Size) | not_saved | unsuited | unreadable(Text)
+
 pub type App {
   pub readonly setup: Frozen<Setup>,
   // Those seen so far, so that the user can go back to one.
   layouts: List<Grid>,
   pub readonly shown: Size = 0,
   next_seed: Int = first_seed,
-  // Where the saved favorite is among the layouts.
-  favorite: Size? = none,
+  favorite: Favorite = :not_saved,
   pub notice: Text = "",
   // A search is slower than a held key repeats, so no other starts until this is cleared.
   pub has_just_searched: Bool = false,
   // The stops of a preview that are still to come. The first is shown in place of the real time.
   preview: List<Remaining> = [],
 }
-  claim @shown < @layouts.size and (if @favorite is some(at) { at < @layouts.size })
+  claim @shown < @layouts.size and (if @favorite is :at(at) { at < @layouts.size })
   // Any grid that can be on the screen has the child's name, and can say every sentence.
   claim every layout in @layouts { layout.name == @setup.script.name }
   claim every layout in @layouts {
@@ -113,9 +118,9 @@ pub type App {
   }
 
 // Starts on the favorite, unless it can't say these phrases or another size is asked for.
-pub fn App.new(take setup: Setup, size: Dimensions?, saved: Grid? = none) -> App {
+pub fn App.new(take setup: Setup, size: Dimensions?, saved: Saved = :nothing) -> App {
   // A favorite that can say the phrases is shown as it is.
-  claim if saved is some(favorite)
+  claim if saved is :found(favorite)
       and favorite.name == (old setup).script.name
       and (every sentence in (old setup).script.sentences { favorite.lights(sentence) is not none })
       and (size else favorite.size) == favorite.size {
@@ -123,7 +128,7 @@ pub fn App.new(take setup: Setup, size: Dimensions?, saved: Grid? = none) -> App
   }
 
   // A favorite that can't be shown isn't forgotten.
-  claim if succeeds { result.has_favorite() == (saved is not none) }
+  claim if succeeds { (result.favorite is :not_saved) == (saved is :nothing) }
 
   // A grid that was offered works, whatever the favorite is.
   claim if size is some(wanted) and (old setup).starts_with(wanted) { succeeds }
@@ -132,21 +137,30 @@ pub fn App.new(take setup: Setup, size: Dimensions?, saved: Grid? = none) -> App
     refusal.size == (size else search.standard_size) and (old setup).is_good_advice(refusal)
   }
 
-  if saved is some(favorite) and suits(favorite, setup.script) {
-    var app = App { setup: Frozen.of(setup), layouts: [favorite], favorite: 0 }
+  if saved is :found(favorite) and suits(favorite, setup.script) {
+    var app = App { setup: Frozen.of(setup), layouts: [favorite], favorite: :at(0) }
     if size is some(wanted) and wanted != favorite.size { app.show_new_layout(wanted) }
     return app
   }
 
   layout = setup.lay_out(size else search.standard_size, first_seed)
-  notice = if saved is none {
-    ""
-  } else {
-    "Your favorite can't say these phrases, so here's a new layout."
+  var app = App { setup: Frozen.of(setup), layouts: [layout], next_seed: first_seed + 1 }
+  match saved {
+    :nothing => {}
+    :unreadable(problem) => {
+      app.favorite = :unreadable(problem)
+      app.notice = cant_read(problem)
+    }
+    :found(_) => {
+      app.favorite = :unsuited
+      app.notice = "Your favorite can't say these phrases, so here's a new layout."
+    }
   }
 
-  App { setup: Frozen.of(setup), layouts: [layout], next_seed: first_seed + 1, notice }
+  app
 }
+
+fn cant_read(problem: Str) -> Text { "Can't read your favorite: {problem}" }
 
 pub fn App.layout(self) -> read Grid { @layouts[@shown] }
 
@@ -167,7 +181,7 @@ fn App.show_new_layout(edit self, size: Dimensions) {
   var layout = @lay_out_with_next_seed(size)
 
   // The favorite came from one of these seeds, in an earlier run.
-  if @favorite is some(at) and layout == @layouts[at] { layout = @lay_out_with_next_seed(size) }
+  if @favorite is :at(at) and layout == @layouts[at] { layout = @lay_out_with_next_seed(size) }
   @layouts.push(layout)
   @shown = @layouts.size - 1
 }
@@ -182,26 +196,29 @@ pub fn App.previous_layout(edit self) {
   if @shown > 0 { @shown -= 1 }
 }
 
-spec fn App.has_favorite(self) -> Bool { @favorite is not none }
-
-pub fn App.is_on_favorite(self) -> Bool { @favorite == @shown }
+pub fn App.is_on_favorite(self) -> Bool { @favorite == :at(@shown) }
 
 // Call this once the layout on the screen has been saved.
 pub fn App.mark_favorite(edit self) {
-  claim @favorite == old @shown and @layouts == old @layouts
+  claim @favorite == :at(old @shown) and @layouts == old @layouts
 
-  @favorite = @shown
+  @favorite = :at(@shown)
   @notice = "Saved. The clock will start with this layout."
 }
 
 pub fn App.show_favorite(edit self) {
-  claim if @favorite is not none { @is_on_favorite() }
+  claim if @favorite is :at(_) { @is_on_favorite() }
 
   // Only someone who has nothing to lose is asked to save.
-  claim (@notice == no_favorite_yet) == not @has_favorite()
+  claim (@notice == no_favorite_yet) == (@favorite is :not_saved)
 
-  @notice.clear()
-  @shown = @favorite else return @notice.add(no_favorite_yet)
+  if @favorite is :at(at) { @shown = at }
+  @notice = match @favorite {
+    :at(_) => ""
+    :not_saved => no_favorite_yet
+    :unsuited => "Your favorite can't say these phrases. Saving would replace it."
+    :unreadable(problem) => cant_read(problem)
+  }
 }
 
 pub fn App.is_previewing(self) -> Bool { not @preview.is_empty() }

@@ -6,7 +6,7 @@ fn favorite_of(name: Str) -> Grid { App.new(setup_of(tiny_script(name)), small).
 
 test "the clock starts on the favorite, and the next layout is another" {
   size: Dimensions? = each(none, some(small))
-  var app = App.new(setup_of(tiny_script("Ann")), size, favorite_of("Ann"))
+  var app = App.new(setup_of(tiny_script("Ann")), size, :found(favorite_of("Ann")))
   expect app.layout() == favorite_of("Ann") and app.is_on_favorite()
   app.next_layout()
   expect app.layout() != favorite_of("Ann") and app.layout().size == small
@@ -14,7 +14,7 @@ test "the clock starts on the favorite, and the next layout is another" {
 
 test "a size that's asked for comes before the favorite" {
   wider = Dimensions { ..small, columns: 9 }
-  var app = App.new(setup_of(tiny_script("Ann")), wider, favorite_of("Ann"))
+  var app = App.new(setup_of(tiny_script("Ann")), wider, :found(favorite_of("Ann")))
   expect app.layout().size == wider and not app.is_on_favorite()
   app.show_favorite()
   expect app.layout() == favorite_of("Ann")
@@ -22,7 +22,7 @@ test "a size that's asked for comes before the favorite" {
 
 test "a favorite with other phrases or another name isn't shown" {
   script = each(script_of("Ann", ["1-365 days: wait"]), tiny_script("Bo"))
-  app = App.new(setup_of(script), none, favorite_of("Ann"))
+  app = App.new(setup_of(script), none, :found(favorite_of("Ann")))
   expect app.layout().size == search.standard_size and not app.is_on_favorite()
   expect app.notice.contains("Your favorite can't say")
 }

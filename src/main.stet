@@ -10,7 +10,7 @@ import time { Date }
 import unicode
 import zone
 import extra/term_ui as ui
-import ./app { App, Setup }
+import ./app { App, Saved, Setup }
 import ./favorites
 import ./grid { Dimensions }
 import ./phrase { Phrase }
@@ -69,14 +69,9 @@ fn read_setup(options: Options) -> Setup {
 }
 
 // A favorite that can't be read doesn't stop the clock.
-fn start_app(take setup: Setup, size: Dimensions?) -> App {
-  favorite = favorites.load(setup.script.name, setup.born) catch e {
-    var app = App.new(setup, size)
-    app.notice = "Can't read your favorite: {e}"
-    return app
-  }
-
-  App.new(setup, size, favorite)
+fn read_favorite(setup: Setup) -> Saved {
+  favorite = favorites.load(setup.script.name, setup.born) catch e { return :unreadable("{e}") }
+  :found(favorite else return :nothing)
 }
 
 // Takes over the terminal, runs the view until it ends, and then puts the terminal back.
@@ -100,7 +95,8 @@ fn report(exit_code: u8, message: Str) -> u8 {
 fn main() -> u8 {
   options = cli.read<Options>("birthday-clock") catch e { return cli.report(e) }
   setup = read_setup(options) catch mistake { return report(2, mistake.message) }
-  var app = start_app(setup, options.size) catch e { return report(1, "{e}") }
+  saved = read_favorite(setup)
+  var app = App.new(setup, options.size, saved) catch e { return report(1, "{e}") }
 
   ending = run_on_screen(edit app) catch e { return report(1, "can't use the terminal: {e}") }
   match ending {
