@@ -8,6 +8,16 @@ test "a count is written out, and its noun agrees with it" {
   expect said(`WEEK(S) LEFT, {WEEKS}.`, :days(14)) == "WEEKS LEFT TWO"
 }
 
+test "a word processor's punctuation is dropped, and doesn't hide a count or an (s)" {
+  line = each(`{days} sleep(s)…`, `“{days} sleep(s)”`, `({days} sleep(s))`, `¡{days} — sleep(s)!`)
+  expect said(line, :days(2)) == "TWO SLEEPS"
+}
+
+test "(s) agrees with the count even if the word goes on after it" {
+  expect said(`{days} sleep(s)🎂`, :days(2)) == "TWO SLEEPS🎂"
+  expect said(`{days} day(s)-to-go`, :days(1)) == "ONE DAY-TO-GO"
+}
+
 test "a phrase is silent when its count is" {
   expect said(`{days} days`, :today) is none
   expect said(`{hours} hours`, :days(2)) is none
