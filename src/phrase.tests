@@ -18,6 +18,36 @@ test "(s) agrees with the count even if the word goes on after it" {
   expect said(`{days} day(s)-to-go`, :days(1)) == "ONE DAY-TO-GO"
 }
 
+// All of Unicode's punctuation, but for a count's braces and the signs that stand for words.
+fn silent_marks() -> List<Char> {
+  ranges = unicode.category_ranges("P") else panic("it's a category")
+  var marks = List<Char>()
+  for range in ranges.chunks(2) {
+    for code in range[0]..=range[1] { marks.push(Char.of(u32(code)) else panic("not a character")) }
+  }
+
+  marks.filter(mark => not `{}#%&/@`.char_list().has(mark))
+}
+
+test "no punctuation around a word changes the phrase" {
+  bare = parse(`2-9 days: only {days} sleep(s) left`)
+  for mark in silent_marks() {
+    marked = ["only", `{days}`, "sleep(s)", "", "left"].map(word => "{mark}{word}{mark}")
+    expect parse("2-9 days: {marked.join(" ")}") == bare
+  }
+}
+
+test "wherever (s) is in a word, it's nothing for one and an S for more" {
+  plural = each("(s)", "(S)")
+  for before in ["day", "half-day", "🎂day"] {
+    for after in ["", "…", "-to-go", ",hooray", "🎂", "')"] {
+      line = `{days} ` + before + plural + after
+      expect said(line, :days(1)) == said(`{days} ` + before + after, :days(1))
+      expect said(line, :days(2)) == said(`{days} ` + before + "s" + after, :days(2))
+    }
+  }
+}
+
 test "a phrase is silent when its count is" {
   expect said(`{days} days`, :today) is none
   expect said(`{hours} hours`, :days(2)) is none
