@@ -28,8 +28,11 @@
 - At a time when none of the user's phrases applies, the clock says `{days} day(s) to go`, or on the
   day `happy birthday`.
 - A phrase has at most one count, since "two weeks and fourteen days" would be false.
-- Letters are shown in capitals, with their accents. Punctuation around a phrase's words is dropped.
-  A space in a name is shown as the ornament. A character with no width of its own is refused.
+- Letters are shown in capitals, with their accents. A space in a name is shown as the ornament. A
+  character with no width of its own is refused.
+- Punctuation around a phrase's words is dropped, except `# % & / @`, which stand for words. `(s)`
+  may be anywhere in a word.
+- What comes before a phrase's first colon has to be its days, so `sleeps left: {days}` is refused.
 - Cells that no word uses are filled with consonants.
 - The same name, phrases and size always give the same first layout.
 - A preview is marked PREVIEW and ends by itself, or at b or t. While it lasts, rules 2 and 3

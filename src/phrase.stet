@@ -59,20 +59,24 @@ fn parse_unit(token: Str) -> Unit? {
   Unit.from_name((try (try token.strip_prefix(`{`)).strip_suffix(`}`)).lower_ascii())
 }
 
-fn parse_word(token: Str) -> Part {
-  if token.has('{') or token.has('}') { fail PhraseError.unknown_count(token) }
-  (if token.lower_ascii().ends_with("(s)") {
-    stem = token[..token.size - 3]
-    Part.noun(words.spell(stem), words.spell("{stem}s"))
-  } else {
-    Part.plain(words.spell(token))
-  }) catch problem {
-    fail PhraseError.spelling(problem)
-  }
+// Braces mark a count, and the other signs here stand for words.
+fn is_silent(char: Char) -> Bool {
+  unicode.category(char).label.starts_with("P")
+    and char is not '{' | '}' | '#' | '%' | '&' | '/' | '@'
 }
 
-// A word clock has no cells for these.
-const punctuation = ascii_set(`.,;:!?"`)
+// A word clock has no cells for the punctuation around a word.
+fn without_punctuation(typed: Str) -> Str {
+  word = unicode.trim_where(typed, char => is_silent(char))
+
+  // A bracket may have its partner inside the word, as in "Tag(e)".
+  keeps_brackets = word.has('(') or word.has(')')
+  unicode.trim_where(typed, char => is_silent(char) and not (keeps_brackets and char is '(' | ')'))
+}
+
+fn parse_word(typed: Str) -> Word {
+  words.spell(without_punctuation(typed)) catch problem { fail PhraseError.spelling(problem) }
+}
 
 pub fn parse(line: Str) -> Phrase {
   (start, rest) = line.cut(':')
@@ -84,13 +88,19 @@ pub fn parse(line: Str) -> Phrase {
 
   var parts = List<Part>(), unit: Unit? = none
   for typed in unicode.words(rest else start) {
-    token = typed.trim_chars(punctuation)
-    if parse_unit(token) is some(counted) {
+    token = typed.replace("(S)", "(s)")
+    bare = without_punctuation(token)
+    if parse_unit(bare) is some(counted) {
       if unit is not none { fail PhraseError.two_counts }
       unit = counted
       parts.push(:number)
-    } else if not token.is_empty() {
-      parts.push(parse_word(token))
+    } else if bare.has('{') or bare.has('}') {
+      fail PhraseError.unknown_count(bare)
+    } else if token.contains("(s)") {
+      // This is filled in first, so that its brackets aren't taken for punctuation.
+      parts.push(:noun(parse_word(token.replace("(s)", "")), parse_word(token.replace("(s)", "s"))))
+    } else if not bare.is_empty() {
+      parts.push(:plain(parse_word(token)))
     }
   }
 

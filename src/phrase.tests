@@ -18,6 +18,11 @@ test "(s) agrees with the count even if the word goes on after it" {
   expect said(`{days} day(s)-to-go`, :days(1)) == "ONE DAY-TO-GO"
 }
 
+test "punctuation inside a word stays, and so does a sign that stands for one" {
+  expect said("today: it's Tag(e), (grand)son & 100% #1 <3", :today)
+    == "IT'S TAG(E) (GRAND)SON & 100% #1 <3"
+}
+
 // All of Unicode's punctuation, but for a count's braces and the signs that stand for words.
 fn silent_marks() -> List<Char> {
   ranges = unicode.category_ranges("P") else panic("it's a category")
