@@ -133,6 +133,13 @@ test "s saves a favorite, and f goes back to it" {
   expect kitchen.press("f").text().contains("Layout 2 ★")
 }
 
+test "saving doesn't hide the grid in a window of the size that was asked for" {
+  var kitchen = Kitchen.new(window: (48, 21))
+  expect lit_words(kitchen.press("b")).contains("BIRTHDAY")
+  frame = kitchen.press("s")
+  expect frame.text().contains("Saved") and lit_words(frame).contains("BIRTHDAY")
+}
+
 test "a save that fails says so, and makes no favorite" {
   var kitchen = Kitchen.new()
   kitchen.is_disk_full = true
