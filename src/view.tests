@@ -72,6 +72,27 @@ test "a small window gets the sentence as text, and the size that would do" {
   expect lit_words(enough.frame(now)).contains("BIRTHDAY")
 }
 
+test "whatever the message, only a window that's too small is told to grow" {
+  now = moment("2027-01-06T12:00:00Z")
+  var kitchen = Kitchen.new()
+  (columns, rows) = (each(47, 48, 49, 80), each(20, 21, 22, 24))
+  is_large_enough = columns >= 48 and rows >= 21
+  kitchen.session.resize((columns, rows))
+  for length in 0..80 {
+    kitchen.app.notice = "news ".repeat(length).trim()
+    frame = kitchen.frame(now)
+    expect frame.text().contains("48x21") == not is_large_enough
+
+    // The message is never cut, and the grid only gives way to one that takes over two rows.
+    expect frame.text().count("news") == length
+    if is_large_enough and length <= 2 * ((columns + 1) / 5) {
+      expect lit_words(frame) == "SIXTY SEVEN SLEEPS TO GO"
+    } else {
+      expect (lit_words(frame) + frame.text()).contains("SIXTY SEVEN SLEEPS TO GO")
+    }
+  }
+}
+
 // Types the keys at noon on 6 January, after a short pause.
 fn Kitchen.press(edit self, keys: Str) -> tui.Frame {
   noon = moment("2027-01-06T12:00:00Z")
