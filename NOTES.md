@@ -38,6 +38,8 @@
 - A preview is marked PREVIEW and ends by itself, or at b or t. While it lasts, rules 2 and 3
   follow its pretend time.
 - A window that's too small for the grid gets the sentence as text, and the size that it needs.
+- A message stays for 15 seconds. In a tight window, a long one takes the row of the keys, and if
+  that still leaves no room for the grid, the sentence is shown as text meanwhile.
 - A favorite belongs to a name with a day and month, and saving replaces that child's last one.
 - If the favorite can't say the current phrases, or can't be read, the clock says so and starts with
   a new layout, and f says so again. A file of favorites that can't be read is never overwritten.

@@ -29,9 +29,13 @@ pub fn show(edit app: App, now: Moment, save: fn(Grid, Date) fails Trouble) {
   if app.is_previewing() and ui.every("preview", preview_step) { app.advance_preview() }
   if app.has_just_searched and ui.after("rest", rest_after_search) { app.has_just_searched = false }
 
-  ui.with_size((columns, rows) => clock(app, now, columns, rows))
-  status_line(edit app, now)
-  ui.label(key_help, style: Style { dim: true }, align: :center)
+  // The timer is named after the notice, so a new one gets its full time.
+  if not app.notice.is_empty() and ui.after(app.notice, notice_time) { app.notice.clear() }
+
+  ui.with_size((columns, rows) => {
+    ui.with_size((_, free_rows) => clock(app, now, columns, rows, free_rows))
+    footer(app, now, columns, rows)
+  })
 
   if ui.is_pressed(:left) { app.previous_layout() }
   if ui.is_pressed(:right) or ui.is_pressed(:char(' ')) { app.next_layout() }
@@ -51,7 +55,8 @@ fn save_favorite(edit app: App, save: fn(Grid, Date) fails Trouble) {
   app.mark_favorite()
 }
 
-fn clock(app: App, now: Moment, columns: Size, rows: Size) {
+// `columns` and `rows` are the window's, and `free_rows` are those that the footer leaves.
+fn clock(app: App, now: Moment, columns: Size, rows: Size, free_rows: Size) {
   // The face is given this moment's cells, and lights the name just if it's the birthday.
   claim before Face.draw(face, _) {
     face.grid == app.layout()
@@ -61,9 +66,14 @@ fn clock(app: App, now: Moment, columns: Size, rows: Size) {
 
   reading = app.reading(now)
   (least_columns, least_rows) = face.least_extent(app.layout().size)
-  if columns < least_columns or rows < least_rows {
-    return plain_reading(app, reading, "{least_columns}x{least_rows + footer_rows}")
+  if columns < least_columns or rows < least_rows + footer_rows {
+    plain_reading(app, reading)
+    least_window = "{least_columns}x{least_rows + footer_rows}"
+    return ui.text("To see the grid, make this window at least {least_window}.", align: :center)
   }
+
+  // A very long notice has the face's rows for a while.
+  if free_rows < least_rows { return plain_reading(app, reading) }
 
   shown = Face {
     grid: app.layout(),
@@ -77,29 +87,29 @@ fn clock(app: App, now: Moment, columns: Size, rows: Size) {
 
 // Part of a grid could say the wrong thing, such as ONE for TWENTY ONE, so a window that's too
 // small gets the sentence as text.
-fn plain_reading(app: App, reading: Reading, least_window: Str) {
+fn plain_reading(app: App, reading: Reading) {
   bold = Style { bold: true }
   ui.text(reading.sentence.text(), style: bold, align: :center)
   if reading.left is :today {
     ui.text(words.as_text(app.layout().name), style: bold, align: :center)
   }
-
-  ui.text("To see the grid, make this window at least {least_window}.", align: :center)
 }
 
-fn status_line(edit app: App, now: Moment) {
+fn footer(app: App, now: Moment, columns: Size, rows: Size) {
+  dim = Style { dim: true }
   if app.notice.is_empty() {
-    return ui.label(
-      mark_preview(app, caption(app, now)),
-      style: Style { dim: true },
-      align: :center,
-    )
+    ui.label(mark_preview(app, caption(app, now)), style: dim, align: :center)
+  } else {
+    notice = mark_preview(app, app.notice)
+    ui.text(notice, style: Style { bold: true }, align: :center)
+
+    // The keys give up their row to a notice that wraps, if that's what the face needs.
+    notice_rows = tui.wrap([tui.Run { text: notice, style: Style {} }], columns).size
+    (_, face_rows) = face.least_extent(app.layout().size)
+    if notice_rows > 1 and face_rows + notice_rows == rows { return }
   }
 
-  ui.text(mark_preview(app, app.notice), style: Style { bold: true }, align: :center)
-
-  // The timer is named after the notice, so a new one gets its full time.
-  if ui.after(app.notice, notice_time) { app.notice.clear() }
+  ui.label(key_help, style: dim, align: :center)
 }
 
 fn mark_preview(app: App, status: Str) -> Text {
