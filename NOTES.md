@@ -9,7 +9,13 @@
   guess could wish a happy birthday on the wrong day.
 - **May words that cross the name light it on other days?** Some of its letters, but never all. A
   new layout always leaves one dark. A favorite that was saved with other phrases, or before this
-  was checked, may not. Rules 2 and 6 then disagree, and the favorite is kept.
+  was checked, may not. Rules 2 and 6 then disagree, and the favorite is kept, with no warning. To
+  see it, save Ed's first 12x6 layout of `1-365 days: cake` and `1-365 days: day`, and then start
+  with `1-365 days: cake day`. Such a favorite could instead be set aside, like one that can't say
+  the phrases.
+- **Which scripts must names and phrases be in?** A cell holds one character, and words run left to
+  right. So many Hindi and Thai names, such as प्रिया, are refused, and a Hebrew or Arabic phrase
+  is laid out backward.
 - **Is the end of a row a gap?** It's taken to be, as on any word clock.
 - **When is a 29 February birthday in other years?** On 28 February.
 

@@ -74,10 +74,12 @@ at the same time take turns.
   itself. A letter is lit just if it was chosen, or it's in the name and this is the birthday. The
   border and the confetti are never lit, and aren't drawn over the letters.
 - **The grid that's offered** is larger than the one that failed, and the clock starts at that size,
-  with the same name and phrases. If none is offered, 100x100 was tried too.
+  with the same name and phrases. If none is offered, a try at 100x100 failed too, though a longer
+  search might not have.
 - **Favorites.** What a save writes reads back as the same grid, and every other child's favorite
   reads back as it did. The clock starts on a favorite that can say the phrases, unless another size
-  is asked for, and trying other layouts doesn't change it. Nothing but saving changes a file.
+  is asked for, and trying other layouts doesn't change it. If a favorite was found, or couldn't be
+  read, the clock never says that there's none. Nothing but saving changes a file.
 
 **Where the proofs stop:**
 - They trust Stet's libraries for the calendar, time zones, JSON, files and the terminal. So the
@@ -96,7 +98,8 @@ at the same time take turns.
   they count. Nothing checks that yours do.
 - That the true phrases take turns.
 - That the search finds layouts. It isn't exhaustive, so it can miss one in a very tight grid.
-- That a window with room shows the face, and a smaller one the sentence as text.
+- That a window with room shows the face, and that only a smaller one is told to grow. That one gets
+  the sentence as text.
 - The caption, the messages, the keys, and that a preview is marked and ends.
-- That `s` saves the layout on the screen and the next run loads it, and that favorites outlast a
-  failing disk, a power cut, and clocks that save at once.
+- That `s` saves the layout on the screen, and the next run loads it or says that it can't.
+- That favorites outlast a failing disk, a power cut, and clocks that save at once.
