@@ -38,3 +38,47 @@ pub fn lit_words(frame: tui.Frame) -> Text {
 
   read.words().list().join(" ")
 }
+
+pub data ShownCell { letter: Char, is_lit: Bool }
+
+// Returns the rows of cells that are inside the face's border.
+pub fn cells_on(frame: tui.Frame) -> List<List<ShownCell>> {
+  frame.runs().filter_map(runs => {
+    row = runs.flat_map(run => run.text.char_list()
+      .map(letter => { ShownCell { letter, is_lit: run.style.reverse } }))
+
+    left = try row.find_where(cell => cell.letter == '│')
+    right = try row.find_last_where(cell => cell.letter == '│')
+    row[left + 1..right].filter(cell => cell.letter != ' ')
+  })
+}
+
+// Finds it by its ornament, so the name has to be shorter than the grid.
+fn name_column(cells: [List<ShownCell>]) -> Size {
+  columns = cells.filter_map(row => row.find_where(cell => cell.letter is '·' | '✦'))
+  columns.first() else panic("there's no ornament")
+}
+
+// Returns the letters of the name that are lit.
+pub fn lit_name(frame: tui.Frame) -> Text {
+  cells = cells_on(frame)
+  column = name_column(cells)
+  words.as_text(cells.filter(row => row[column].is_lit).map(row => row[column].letter))
+}
+
+// Like `lit_words`, but a letter that's lit by itself in the name's column is taken for the name's.
+pub fn lit_words_apart_from_name(frame: tui.Frame) -> Text {
+  cells = cells_on(frame)
+  column = name_column(cells)
+  var read = ""
+  for row in cells {
+    is_crossed = row.get(column - 1)?.is_lit == true or row.get(column + 1)?.is_lit == true
+    for at, cell in row {
+      read.push_char(if cell.is_lit and (at != column or is_crossed) { cell.letter } else { ' ' })
+    }
+
+    read.add(" ")
+  }
+
+  read.words().list().join(" ")
+}

@@ -3,7 +3,7 @@
 import tasks
 import extra/tui
 import server/scenarios { HostProcess, becomes_true, run_command, start_command, write_file }
-import ./helpers { lit_words }
+import ./helpers { cells_on, lit_name, lit_words, lit_words_apart_from_name }
 
 fn screen(clock: HostProcess) -> tui.Frame {
   var pane = tui.Pane.new(80, 24, 0)
@@ -145,6 +145,54 @@ test "f doesn't deny a favorite that can't be read" with scenarios {
     wait_for(clock, "The big day")
     clock.type_text("f")
     wait_for(clock, "Can't read your favorite")
+    quit(clock)
+  })
+}
+
+const favorites_file = "/home/.local/share/birthday-clock/favorites.json"
+
+// Writes a file of favorites with one grid, for a child who was born on 20 June.
+fn write_favorite(name: Str, rows: [Str], column: Int, row: Int) {
+  quoted = rows.map(letters => "\"{letters.replace("·", " ")}\"").join(",")
+  saved = "\"rows\":[{quoted}],\"name_column\":{column},\"name_row\":{row}"
+  write_file(favorites_file, `{"by_child":{"` + name + ` 06-20":{` + saved + `}}}`)
+}
+
+fn expect_favorite(clock: HostProcess, rows: [Str]) {
+  shown = cells_on(screen(clock)).map(row => words.as_text(row.map(cell => cell.letter)))
+  expect shown.join("/") == rows.join("/")
+
+  // A warning would take the caption's place.
+  expect screen(clock).text().contains("The big day is Sunday 20 June · Layout 1 ★")
+}
+
+// An earlier version saved this. The only A between MAKE and WISH is the name's.
+const sophias_grid = [
+  "ABOUTWONLYMDR·ONEJV",
+  "THREEMHUNDRED·FORTY",
+  "EIGHTYTWENTYW·MONTH",
+  "LZBWMLBZDRBMR·HBBBR",
+  "FIFTEENINETYD·FIFTY",
+  "SEVENTYTHIRTY·SIXTY",
+  "SIXTEENTWELVESLEEPW",
+  "EIGHTEENONETWOTHREE",
+  "FOURTEENMDHAPPYTEND",
+  "SEVENTEENBIRTHDAYBJ",
+  "FIVELEVENJWTHIRTEEN",
+  "NINETEENMAKEZAHOURS",
+  "MINUTESMONTHS·PWISH",
+  "WEEKSLEEPSZTO·UNTIL",
+  "CAKEGOWLNDJZD·WMMBJ",
+]
+
+test "a favorite comes back as it was, even if the name hides a greeting's word" with scenarios {
+  scenarios.run(main, autostart: false, () => {
+    write_favorite("SOPHIA", sophias_grid, 13, 6)
+    clock = start("Sophia 2019-06-20")
+    expect_favorite(clock, sophias_grid)
+    clock.type_text("b")
+    expect becomes_true(5s, () => lit_words_apart_from_name(screen(clock)) == "MAKE WISH")
+    expect lit_name(screen(clock)) == "SOPHIA"
     quit(clock)
   })
 }

@@ -2,7 +2,10 @@
 import unicode
 import ./app { Setup }
 import ./grid { Dimensions }
-import ./helpers { lit_words, moment, script_of, setup_of, tiny_script }
+import ./helpers {
+  cells_on, lit_name, lit_words, lit_words_apart_from_name, moment, script_of, setup_of,
+  tiny_script,
+}
 import ./search
 
 const roomy = Dimensions { columns: 22, rows: 17 }
@@ -174,6 +177,23 @@ test "b previews the birthday, until it's pressed again" {
   expect lit_in_column(preview, kitchen.app.layout().name_start.column) == "OLIVIA"
   expect preview.text().contains("PREVIEW")
   expect lit_words(kitchen.press("b")) == "SIXTY SEVEN SLEEPS TO GO"
+}
+
+test "MAKE A WISH has an A of its own, in the first six layouts of a name with an A" {
+  set_time_limit(120s)
+  name = each("Sophia", "Ava", "Noah")
+  setup = Setup { ..setup_of(script_of(name)), effort: search.Effort {} }
+  var kitchen = Kitchen { app: App.new(setup, none), session: ui.Session.new((80, 24)) }
+  for layout in 1..=6 {
+    if layout > 1 { _ = kitchen.press(right) }
+    expect lit_words_apart_from_name(kitchen.press("b")) == "HAPPY BIRTHDAY"
+    kitchen.session.advance(2s)
+    frame = kitchen.press("")
+    expect lit_words_apart_from_name(frame) == "MAKE A WISH"
+    expect lit_name(frame) == unicode.upper(name) and frame.text().contains("Layout {layout}")
+    expect cells_on(frame).map(row => row.size) == List.filled(15, 19)
+    _ = kitchen.press("b")
+  }
 }
 
 test "a preview is marked as one, and ends by itself" {
