@@ -112,6 +112,10 @@ pub type App {
   claim every layout in @layouts {
     every sentence in @setup.script.sentences { layout.lights(sentence) is not none }
   }
+  // Only the first can be an earlier run's, so only there can the name hide a greeting's word.
+  claim every at in 1..@layouts.size {
+    @layouts[at].greets_apart_from_name(@setup.script.sentences)
+  }
   // Trying other layouts leaves the favorite alone.
   claim every method except [mark_favorite] {
     @favorite == old @favorite and (old @layouts).is_prefix_of(@layouts)
@@ -125,6 +129,11 @@ pub fn App.new(take setup: Setup, size: Dimensions?, saved: Saved = :nothing) ->
       and (every sentence in (old setup).script.sentences { favorite.lights(sentence) is not none })
       and (size else favorite.size) == favorite.size {
     succeeds and result.layout() == favorite and result.is_on_favorite()
+  }
+
+  // A first layout that isn't the favorite is new, so the name hides no word of a greeting.
+  claim if succeeds and result.favorite is not :at(_) {
+    result.layouts[0].greets_apart_from_name(result.setup.script.sentences)
   }
 
   // A favorite that can't be shown isn't forgotten.

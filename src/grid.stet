@@ -194,6 +194,17 @@ pub fn Grid.can_say(self, sentences: [Sentence]) -> Bool {
   sentences.all(sentence => @lights(sentence) is not none)
 }
 
+// Whether each word of every greeting lights a cell that the name wouldn't light anyway.
+pub spec fn Grid.greets_apart_from_name(self, sentences: [Sentence]) -> Bool {
+  every sentence in sentences {
+    if sentence.is_greeting and @lights(sentence) is some(places) {
+      every place in places {
+        any column in place.start..place.end { column != @name_start.column }
+      }
+    }
+  }
+}
+
 // Whether every letter of the name is lit by a word that crosses it.
 fn Grid.is_name_lit_by(self, places: [Place]) -> Bool {
   every at, letter in @name {

@@ -20,6 +20,7 @@ spec fn is_layout_for(found: Grid, script: Script, size: Dimensions) -> Bool {
     and found.name == script.name
     and found.can_say(script.sentences)
     and found.keeps_name_for_the_day(script.sentences)
+    and found.greets_apart_from_name(script.sentences)
 }
 
 // Returns none if no layout was found, though there may still be one.

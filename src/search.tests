@@ -100,3 +100,22 @@ test "even a name that's easy to cross gets a layout that keeps it for the day" 
     expect giveaways(found, script) == 0
   }
 }
+
+// With so few letters, a word of one is nearly always in the name too.
+test "in any new layout, each word of a greeting has a cell outside the name's column" (seed: u32) {
+  set_time_limit(120s)
+  var rng = random.new(seed)
+  lines = ["today", "today", "1-365 days"].map(when => {
+    text = List.filled_by(rng.between(1, 4), _ => random_word(edit rng)).join(" ")
+    "{when}: {text}"
+  })
+
+  script = script_of(random_word(edit rng), lines.map(line => line[..]))
+  size = Dimensions { columns: rng.between(3, 12), rows: rng.between(4, 8) }
+  found = find(script, size, seed, Effort { attempts: 3, work_per_attempt: 5_000 }) else return
+  for greeting in script.sentences.filter(sentence => sentence.is_greeting) {
+    for place in found.lights(greeting) else panic("not found") {
+      expect place.start < found.name_start.column or place.end - 1 > found.name_start.column
+    }
+  }
+}
