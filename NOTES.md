@@ -26,6 +26,8 @@
 4. The clock is never lost for words: whatever the time, the grid on the screen can say something.
 5. If no layout is found, I'm told so, and the larger grid that I'm offered works.
 6. The favorite that I saved comes back just as it was, and saving one never loses another child's.
+7. In a new layout, every word of a greeting can be read apart from the name: it lights a cell
+   outside the name's column.
 
 ## Other rules that a user would notice
 - The countdown ends at local midnight, and starts again the day after. The date's year is ignored.
@@ -39,6 +41,9 @@
 - Punctuation around a phrase's words is dropped, except `# % & / @`, which stand for words. `(s)`
   may be anywhere in a word.
 - What comes before a phrase's first colon has to be its days, so `sleeps left: {days}` is refused.
+- A greeting's longer words may cross the name, and other days' words may be one of its letters.
+- A favorite that breaks rule 7 is still shown, with no warning. A greeting's word is lit within the
+  name there only if the favorite's letters have no other way to say that greeting.
 - Cells that no word uses are filled with consonants.
 - The same name, phrases and size always give the same first layout.
 - A preview is marked PREVIEW and ends by itself, or at b or t. While it lasts, rules 2 and 3

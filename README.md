@@ -69,7 +69,8 @@ at the same time take turns.
   then, and the grid on the screen can say it.
 - **Which cells are chosen.** They spell each of the sentence's words, in reading order, and no word
   of it takes the cell on either side of another. A greeting's words never stop or start right
-  beside the name's column. If a grid has a way to say a sentence like that, one is found.
+  beside the name's column. If a grid has a way to say a sentence like that, one is found. Each
+  word of a greeting gets a cell outside that column, unless the grid has no such way to say it.
 - **Which letters are lit.** Each cell of the face is drawn once, in its place, and each letter as
   itself. A letter is lit just if it was chosen, or it's in the name and this is the birthday. The
   border and the confetti are never lit, and aren't drawn over the letters.
@@ -92,6 +93,8 @@ at the same time take turns.
   every sentence of the year.
 - A new layout has the size that was asked for, and no sentence of another day lights the whole
   name. A saved favorite isn't checked for that (see [NOTES.md](NOTES.md)).
+- In a new layout, each word of a greeting lights a cell outside the name's column. A favorite is
+  shown even if it has a word that doesn't.
 
 **Only tested:**
 - Reading the command line, names and phrases, and that the clock's own phrases name the unit that

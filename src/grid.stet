@@ -94,10 +94,25 @@ spec fn is_read_before(first: Place, second: Place) -> Bool {
   first.row < second.row or (first.row == second.row and first.end < second.start)
 }
 
+// How near to the name's column a word may be. A word that crosses it is always allowed.
+pub type Nearness = anywhere | not_beside | not_beside_or_within
+
 // The name's column is lit beside a greeting, so a word that only touched it would seem to have an
-// extra letter. It may cross it.
-pub fn NameStart.touches(self, start: Size, end: Size) -> Bool {
-  end == @column or start - 1 == @column
+// extra letter, and a word of one letter that was within it wouldn't be seen at all.
+pub fn NameStart.allows(self, start: Size, end: Size, nearness: Nearness) -> Bool {
+  is_beside = end == @column or start - 1 == @column
+  match nearness {
+    :anywhere => true
+    :not_beside => not is_beside
+    :not_beside_or_within => not is_beside and not @hides(start, end)
+  }
+}
+
+// Whether the word's only cell is in the name's column.
+fn NameStart.hides(self, start: Size, end: Size) -> Bool { start == @column and end - 1 == @column }
+
+spec fn Grid.has_cell_outside_name(self, place: Place) -> Bool {
+  place.start < @name_start.column or place.end - 1 > @name_start.column
 }
 
 spec fn Grid.may_light(
@@ -105,13 +120,14 @@ spec fn Grid.may_light(
   place: Place,
   word: [Char],
   previous: Place?,
-  is_greeting: Bool,
+  nearness: Nearness,
 ) -> Bool {
   @spells(place, word)
     and (if previous is some(earlier) { is_read_before(earlier, place) })
-    and (if is_greeting {
+    and (if nearness is not :anywhere {
       place.start - 1 != @name_start.column and place.end != @name_start.column
     })
+    and (if nearness is :not_beside_or_within { @has_cell_outside_name(place) })
 }
 
 spec fn is_no_later(first: Place, second: Place) -> Bool {
@@ -119,10 +135,10 @@ spec fn is_no_later(first: Place, second: Place) -> Bool {
 }
 
 // Returns the word's first place that leaves a gap after `previous`.
-fn Grid.find(self, word: Word, previous: Place?, is_greeting: Bool) -> Place? {
-  claim if result is some(place) { @may_light(place, word, previous, is_greeting) }
+fn Grid.find(self, word: Word, previous: Place?, nearness: Nearness) -> Place? {
+  claim if result is some(place) { @may_light(place, word, previous, nearness) }
   claim every other: Place {
-    if @may_light(other, word, previous, is_greeting) {
+    if @may_light(other, word, previous, nearness) {
       result is some(place) and is_no_later(place, other)
     }
   }
@@ -131,7 +147,7 @@ fn Grid.find(self, word: Word, previous: Place?, is_greeting: Bool) -> Place? {
     from = if previous is some(earlier) and earlier.row == row { earlier.end + 1 } else { 0 }
     for start in from..=(@size.columns - word.size) {
       end = start + word.size
-      if @rows[row][start..end] == word and not (is_greeting and @name_start.touches(start, end)) {
+      if @rows[row][start..end] == word and @name_start.allows(start, end, nearness) {
         return Place { row, start, end }
       }
     }
@@ -141,14 +157,40 @@ fn Grid.find(self, word: Word, previous: Place?, is_greeting: Bool) -> Place? {
 }
 
 // Whether these places would be one way to light the sentence, if not the first.
-spec fn Grid.is_way_to_say(self, sentence: Sentence, way: [Place]) -> Bool {
+spec fn Grid.is_way_to_say(self, sentence: Sentence, way: [Place], nearness: Nearness) -> Bool {
   way.size == sentence.words.size and every i in 0..way.size {
-    @may_light(way[i], sentence.words[i], way.get(i - 1), sentence.is_greeting)
+    @may_light(way[i], sentence.words[i], way.get(i - 1), nearness)
   }
 }
 
-// Returns the place of each word, or none if the grid can't say the sentence. Each word takes its
-// first possible place, which leaves the most room for the rest.
+// Each word takes its first possible place, which leaves the most room for the rest.
+fn Grid.first_way(self, sentence: Sentence, nearness: Nearness) -> List<Place>? {
+  claim if result is some(places) {
+    @is_way_to_say(sentence, places, nearness) and every j in 0..places.size {
+      every i in 0..j { is_read_before(places[i], places[j]) }
+    }
+  }
+
+  claim every way: List<Place> {
+    if @is_way_to_say(sentence, way, nearness) { result is not none }
+  }
+
+  var places = List<Place>()
+  for at, word in sentence.words {
+    invariant places.size == at
+    invariant every way: List<Place> {
+      if at > 0 and @is_way_to_say(sentence, way, nearness) {
+        is_no_later(places[at - 1], way[at - 1])
+      }
+    }
+
+    places.push(try @find(word, places.last(), nearness))
+  }
+
+  places
+}
+
+// Returns the place of each word, or none if the grid can't say the sentence.
 pub fn Grid.lights(self, sentence: Sentence) -> List<Place>? {
   // Every word is lit, in reading order.
   claim if result is some(places) {
@@ -174,20 +216,22 @@ pub fn Grid.lights(self, sentence: Sentence) -> List<Place>? {
 
   // A sentence that's in the grid is always found.
   claim every way: List<Place> {
-    if @is_way_to_say(sentence, way) { result is not none }
-  }
-
-  var places = List<Place>()
-  for at, word in sentence.words {
-    invariant places.size == at
-    invariant every way: List<Place> {
-      if at > 0 and @is_way_to_say(sentence, way) { is_no_later(places[at - 1], way[at - 1]) }
+    if @is_way_to_say(sentence, way, if sentence.is_greeting { :not_beside } else { :anywhere }) {
+      result is not none
     }
-
-    places.push(try @find(word, places.last(), sentence.is_greeting))
   }
 
-  places
+  // The name hides a greeting's word only if the grid has no better way to say it.
+  claim every way: List<Place> {
+    if sentence.is_greeting and @is_way_to_say(sentence, way, :not_beside_or_within) {
+      result is some(places) and every place in places { @has_cell_outside_name(place) }
+    }
+  }
+
+  if not sentence.is_greeting { return @first_way(sentence, :anywhere) }
+
+  // An old favorite may have a word nowhere but within the name, and still has to be shown.
+  @first_way(sentence, :not_beside_or_within) else @first_way(sentence, :not_beside)
 }
 
 pub fn Grid.can_say(self, sentences: [Sentence]) -> Bool {
@@ -195,14 +239,20 @@ pub fn Grid.can_say(self, sentences: [Sentence]) -> Bool {
 }
 
 // Whether each word of every greeting lights a cell that the name wouldn't light anyway.
-pub spec fn Grid.greets_apart_from_name(self, sentences: [Sentence]) -> Bool {
-  every sentence in sentences {
+pub fn Grid.greets_apart_from_name(self, sentences: [Sentence]) -> Bool {
+  claim result == every sentence in sentences {
     if sentence.is_greeting and @lights(sentence) is some(places) {
       every place in places {
         any column in place.start..place.end { column != @name_start.column }
       }
     }
   }
+
+  sentences.all(sentence => {
+    not (sentence.is_greeting
+      and @lights(sentence) is some(places)
+      and places.any(place => @name_start.hides(place.start, place.end)))
+  })
 }
 
 // Whether every letter of the name is lit by a word that crosses it.

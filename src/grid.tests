@@ -46,6 +46,14 @@ test "a greeting may cross the name but not touch it" {
   expect picture("go", is_greeting: true) == "......../......../......GO/"
 }
 
+test "a greeting's word is within the name only if the greeting has no other way" {
+  expect picture("day a", is_greeting: true) == "......../DAY.A.../......../"
+
+  grid = grid_of(["OHXAXA", "XXXLXX"], "AL", 3, 0) else panic("it's a grid")
+  expect grid.lights(sentence_of("oh a"))?.last() == Place { row: 0, start: 3, end: 4 }
+  expect grid.lights(sentence_of("oh a", true))?.last() == Place { row: 0, start: 5, end: 6 }
+}
+
 test "the name's column holds the name and nothing else" {
   expect grid_of(["X ", "XA", "XL", "X "], "AL", 1, 1) is not none
   expect grid_of(["XS", "XA", "XL"], "AL", 1, 1) is none

@@ -69,8 +69,8 @@ fn Packing.fits(self, slot: Slot, row: Int, start: Size) -> Bool {
     if cell != vacant and cell != letter { return false }
   }
 
-  is_beside_name = row < @size.rows and @name_start.touches(start, start + slot.word.size)
-  not (slot.is_in_greeting and is_beside_name)
+  if not slot.is_in_greeting or row >= @size.rows { return true }
+  @name_start.allows(start, start + slot.word.size, :not_beside_or_within)
 }
 
 fn Packing.write(edit self, word: Word, row: Int, start: Int) -> Int {

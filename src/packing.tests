@@ -31,6 +31,11 @@ test "a greeting doesn't touch the name" {
   expect packed(["hey"], is_greeting: true).picture() == "...A.HEY/...L..../... ...."
 }
 
+test "a word of one letter may be the name's, unless it's in a greeting" {
+  expect packed(["oh a"]).picture() == "OH.A..../...L..../... ...."
+  expect packed(["oh a"], is_greeting: true).picture() == "OH.A.A../...L..../... ...."
+}
+
 test "a word that doesn't fit runs over" {
   packing = packed(["twenty"])
   expect packing.overflow == 6 and packing.picture().ends_with("/TWENTY..")

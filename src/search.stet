@@ -75,7 +75,10 @@ fn make_attempt(
 // Packs the words around the goal's name, and then writes the child's in its place.
 fn lay_out(script: Script, order: WordOrder, goal: Goal, effort: Effort, edit rng: Rng) -> Grid? {
   claim if result is some(found) {
-    found.size == goal.size and found.name == script.name and found.can_say(script.sentences)
+    found.size == goal.size
+      and found.name == script.name
+      and found.can_say(script.sentences)
+      and found.greets_apart_from_name(script.sentences)
   }
 
   plan = try anneal(order, goal, effort.work_per_attempt, edit rng)
@@ -88,6 +91,7 @@ fn lay_out(script: Script, order: WordOrder, goal: Goal, effort: Effort, edit rn
   found = finish(rows, script.name, plan, edit rng)
   if found.size != goal.size { panic("a layout that fits has extra rows") }
   if not found.can_say(script.sentences) { panic("a layout that fits lacks a sentence") }
+  if not found.greets_apart_from_name(script.sentences) { panic("the name hides a word") }
   found
 }
 
