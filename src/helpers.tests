@@ -49,7 +49,8 @@ pub fn cells_on(frame: tui.Frame) -> List<List<ShownCell>> {
 
     left = try row.find_where(cell => cell.letter == '│')
     right = try row.find_last_where(cell => cell.letter == '│')
-    row[left + 1..right].filter(cell => cell.letter != ' ')
+    cells = row[left + 1..right].filter(cell => cell.letter != ' ')
+    if cells.is_empty() { none } else { cells }
   })
 }
 

@@ -2,8 +2,10 @@
 // starts at 09:00 on 1 March 2027.
 import tasks
 import extra/tui
-import server/scenarios { HostProcess, becomes_true, run_command, start_command, write_file }
-import ./helpers { cells_on, lit_name, lit_words, lit_words_apart_from_name }
+import server/scenarios {
+  HostProcess, becomes_true, move_clock, read_file, run_command, start_command, write_file,
+}
+import ./helpers { cells_on, lit_name, lit_words, lit_words_apart_from_name, moment }
 
 fn screen(clock: HostProcess) -> tui.Frame {
   var pane = tui.Pane.new(80, 24, 0)
@@ -158,9 +160,12 @@ fn write_favorite(name: Str, rows: [Str], column: Int, row: Int) {
   write_file(favorites_file, `{"by_child":{"` + name + ` 06-20":{` + saved + `}}}`)
 }
 
+fn letters_on(clock: HostProcess) -> List<Text> {
+  cells_on(screen(clock)).map(row => words.as_text(row.map(cell => cell.letter)))
+}
+
 fn expect_favorite(clock: HostProcess, rows: [Str]) {
-  shown = cells_on(screen(clock)).map(row => words.as_text(row.map(cell => cell.letter)))
-  expect shown.join("/") == rows.join("/")
+  expect letters_on(clock).join("/") == rows.join("/")
 
   // A warning would take the caption's place.
   expect screen(clock).text().contains("The big day is Sunday 20 June · Layout 1 ★")
@@ -193,6 +198,74 @@ test "a favorite comes back as it was, even if the name hides a greeting's word"
     clock.type_text("b")
     expect becomes_true(5s, () => lit_words_apart_from_name(screen(clock)) == "MAKE WISH")
     expect lit_name(screen(clock)) == "SOPHIA"
+    quit(clock)
+  })
+}
+
+// CAKE crosses the E of this name, and the DAY of BIRTHDAY crosses its D.
+const eds_grid = [
+  "NRVDHWVR·HMH",
+  "RJPMVHPW·HML",
+  "PDPLHZZN·VMH",
+  "HAPPYCAKEDAY",
+  "PZHBIRTHDAYD",
+  "LWNRDZZJ·BBL",
+]
+
+fn set_date(date: Str) { move_clock(moment("{date}T09:00:00Z") - Clock.now()) }
+
+fn expect_set_aside(clock: HostProcess) {
+  reason = "Your favorite would light the name before the birthday"
+  wait_for(clock, "{reason}, so here's a new layout.")
+  layout = letters_on(clock)
+  expect layout.map(row => row.char_count()) == List.filled(15, 19)
+
+  _ = tasks.sleep(16s)
+  wait_for(clock, "Layout 1")
+  expect not screen(clock).text().contains("★")
+
+  clock.type_text("f")
+  wait_for(clock, "{reason}. Saving would replace it.")
+  expect letters_on(clock) == layout
+}
+
+test "a favorite that would light the name early is set aside, and kept" with scenarios {
+  set_time_limit(120s)
+  scenarios.run(main, autostart: false, () => {
+    set_date("2027-01-07")
+    write_favorite("ED", eds_grid, 8, 3)
+    saved = read_file(favorites_file)
+
+    first = start(`Ed 2019-06-20 "1-365 days: cake day"`)
+    expect lit_words(screen(first)) == "CAKE DAY" and lit_name(screen(first)) != "ED"
+    expect_set_aside(first)
+    quit(first)
+    expect read_file(favorites_file) == saved
+
+    second = start(`Ed 2019-06-20 "1-365 days: cake" "1-365 days: day"`)
+    expect_favorite(second, eds_grid)
+    quit(second)
+  })
+}
+
+test "a favorite that would light the name on the eve is set aside all year" with scenarios {
+  set_time_limit(120s)
+  scenarios.run(main, autostart: false, () => {
+    (date, said) = each(("2027-01-07", "CAKE"), ("2027-06-20", "HAPPY BIRTHDAY"))
+    set_date(date)
+    write_favorite("ED", eds_grid, 8, 3)
+    clock = start(`Ed 2019-06-20 "tomorrow: cake day" "2-365 days: cake"`)
+    expect lit_words_apart_from_name(screen(clock)) == said
+    expect_set_aside(clock)
+    quit(clock)
+  })
+}
+
+test "a favorite is shown if only a greeting crosses the whole name" with scenarios {
+  scenarios.run(main, autostart: false, () => {
+    write_favorite("ED", eds_grid, 8, 3)
+    clock = start(`Ed 2019-06-20 "1-365 days: cake" "today: cake day"`)
+    expect_favorite(clock, eds_grid)
     quit(clock)
   })
 }
