@@ -112,6 +112,8 @@ pub type App {
   claim every layout in @layouts {
     every sentence in @setup.script.sentences { layout.lights(sentence) is not none }
   }
+  // None of them lights the whole name on another day, whether it's new or was saved.
+  claim every layout in @layouts { layout.keeps_name_for_the_day(@setup.script.sentences) }
   // Only the first can be an earlier run's, so only there can the name hide a greeting's word.
   claim every at in 1..@layouts.size {
     @layouts[at].greets_apart_from_name(@setup.script.sentences)
@@ -259,6 +261,14 @@ pub fn App.reading(self, now: Moment) -> Reading {
   claim not result.sentence.words.is_empty()
     and result.sentence.is_greeting == (result.left is :today)
   claim @layout().lights(result.sentence) == result.places
+
+  // Until the birthday, some letter of the name is dark.
+  claim if result.left is not :today {
+    column = @layout().name_start.column
+    any row in 0..@layout().rows.size {
+      @layout().rows[row][column] != grid.ornament and not grid.is_lit(result.places, row, column)
+    }
+  }
 
   // Only a preview shows anything but the real time.
   claim if not @is_previewing() {
