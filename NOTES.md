@@ -7,12 +7,6 @@
 - **How does a phrase know when it's true?** The spec doesn't say. Here a phrase has a count in it,
   such as `{days}`, or begins with its days, such as `today:`. One with neither is refused, since a
   guess could wish a happy birthday on the wrong day.
-- **May words that cross the name light it on other days?** Some of its letters, but never all. A
-  new layout always leaves one dark. A favorite that was saved with other phrases, or before this
-  was checked, may not. Rules 2 and 6 then disagree, and the favorite is kept, with no warning. To
-  see it, save Ed's first 12x6 layout of `1-365 days: cake` and `1-365 days: day`, and then start
-  with `1-365 days: cake day`. Such a favorite could instead be set aside, like one that can't say
-  the phrases.
 - **Which scripts must names and phrases be in?** A cell holds one character, and words run left to
   right. So many Hindi and Thai names, such as प्रिया, are refused, and a Hebrew or Arabic phrase
   is laid out backward.
@@ -21,11 +15,13 @@
 
 ## Rules that must always hold
 1. Every sentence lights its words in reading order, with a gap between neighboring words.
-2. The name's column spells the name exactly, and lights up on the birthday and no other day.
+2. The name's column spells the name exactly, and lights up on the birthday. No grid on the screen,
+   new or saved, lights the whole name on any other day. This outranks showing the favorite.
 3. The clock tells the truth about how long is left.
 4. The clock is never lost for words: whatever the time, the grid on the screen can say something.
 5. If no layout is found, I'm told so, and the larger grid that I'm offered works.
 6. The favorite that I saved comes back just as it was, and saving one never loses another child's.
+   One that's set aside is never changed or lost, unless I save over it.
 7. In a new layout, every word of a greeting can be read apart from the name: it lights a cell
    outside the name's column.
 
@@ -41,7 +37,7 @@
 - Punctuation around a phrase's words is dropped, except `# % & / @`, which stand for words. `(s)`
   may be anywhere in a word.
 - What comes before a phrase's first colon has to be its days, so `sleeps left: {days}` is refused.
-- A greeting's longer words may cross the name, and other days' words may be one of its letters.
+- A greeting's longer words may cross the name, and other days' words may use some of its letters.
 - A favorite that breaks rule 7 is still shown, with no warning. A greeting's word is lit within the
   name there only if the favorite's letters have no other way to say that greeting.
 - Cells that no word uses are filled with consonants.
@@ -52,8 +48,10 @@
 - A message stays for 15 seconds. In a tight window, a long one takes the row of the keys, and if
   that still leaves no room for the grid, the sentence is shown as text meanwhile.
 - A favorite belongs to a name with a day and month, and saving replaces that child's last one.
-- If the favorite can't say the current phrases, or can't be read, the clock says so and starts with
-  a new layout, and f says so again. A file of favorites that can't be read is never overwritten.
+- A favorite is set aside if any of the year's sentences would light its whole name before the
+  birthday, or if it can't say the current phrases, or can't be read. The clock gives the first of
+  those reasons that's true and starts with a new layout, and f gives it again.
+- A file of favorites that can't be read is never overwritten.
 - The favorite is read once, at the start, so one that another clock saves shows at the next run.
 - With `--grid` at another size than the favorite's, the clock starts with a new layout of that size.
 - If no first layout is found, the program exits with 1. If a later one isn't, the old one stays.

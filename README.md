@@ -40,6 +40,8 @@ found, the clock says so, and names a larger grid that works.
 | q | Quits |
 
 Favorites are kept in `birthday-clock/favorites.json`, under `$XDG_DATA_HOME` or `~/.local/share`.
+One that can't say your phrases, or would light the whole name before the birthday, is set aside.
+It stays saved unless you press s, and comes back with phrases that suit it.
 
 ## Phrases
 With no phrases, the clock has its own. Give yours on the command line, or one on each line of a
@@ -74,13 +76,16 @@ at the same time take turns.
 - **Which letters are lit.** Each cell of the face is drawn once, in its place, and each letter as
   itself. A letter is lit just if it was chosen, or it's in the name and this is the birthday. The
   border and the confetti are never lit, and aren't drawn over the letters.
+- **The name is for the birthday.** On any other day, some letter or mark of it is dark, whether
+  the grid is new or a favorite. A preview goes by its pretend day.
 - **The grid that's offered** is larger than the one that failed, and the clock starts at that size,
   with the same name and phrases. If none is offered, a try at 100x100 failed too, though a longer
   search might not have.
 - **Favorites.** What a save writes reads back as the same grid, and every other child's favorite
-  reads back as it did. The clock starts on a favorite that can say the phrases, unless another size
-  is asked for, and trying other layouts doesn't change it. If a favorite was found, or couldn't be
-  read, the clock never says that there's none. Nothing but saving changes a file.
+  reads back as it did. The clock starts on a favorite that can say the phrases and keeps the name
+  for the birthday, unless another size is asked for, and trying other layouts doesn't change it. If
+  a favorite was found, or couldn't be read, the clock never says that there's none. Nothing but
+  saving changes a file.
 
 **Where the proofs stop:**
 - They trust Stet's libraries for the calendar, time zones, JSON, files and the terminal. So the
@@ -90,9 +95,8 @@ at the same time take turns.
 
 **Checked at run time,** with a proof that no grid skips the check:
 - Every grid, new or saved, has the name in its column, in order, with no other letter. It can say
-  every sentence of the year.
-- A new layout has the size that was asked for, and no sentence of another day lights the whole
-  name. A saved favorite isn't checked for that (see [NOTES.md](NOTES.md)).
+  every sentence of the year, and no sentence of another day lights the whole name.
+- A new layout has the size that was asked for.
 - In a new layout, each word of a greeting lights a cell outside the name's column. A favorite is
   shown even if it has a word that doesn't.
 

@@ -83,15 +83,23 @@ fn Setup.lay_out(self, size: Dimensions, seed: Int) -> Grid {
     else fail NoLayout { size, larger: search.larger_size(@script, size, first_seed, @effort) }
 }
 
-fn suits(layout: Grid, script: Script) -> Bool {
-  layout.name == script.name and layout.can_say(script.sentences)
+// Why a favorite is set aside.
+table Flaw    | reason: Str {
+  lights_name | "Your favorite would light the name before the birthday"
+  lacks_words | "Your favorite can't say these phrases"
+}
+
+fn flaw_in(layout: Grid, script: Script) -> Flaw? {
+  if not layout.keeps_name_for_the_day(script.sentences) { return :lights_name }
+  if layout.name != script.name or not layout.can_say(script.sentences) { return :lacks_words }
+  none
 }
 
 // What was saved for this child when the clock started.
 pub type Saved = nothing | unreadable(Text) | found(Grid)
 
 // Where the favorite is among the layouts, or why it isn't one of them.
-type Favorite = at(Size) | not_saved | unsuited | unreadable(Text)
+type Favorite = at(Size) | not_saved | set_aside(Flaw) | unreadable(Text)
 
 pub type App {
   pub readonly setup: Frozen<Setup>,
@@ -123,12 +131,13 @@ pub type App {
     @favorite == old @favorite and (old @layouts).is_prefix_of(@layouts)
   }
 
-// Starts on the favorite, unless it can't say these phrases or another size is asked for.
+// Starts on the favorite, unless it has a flaw with these phrases or another size is asked for.
 pub fn App.new(take setup: Setup, size: Dimensions?, saved: Saved = :nothing) -> App {
-  // A favorite that can say the phrases is shown as it is.
+  // A favorite that can say the phrases, and keeps the name for the day, is shown as it is.
   claim if saved is :found(favorite)
       and favorite.name == (old setup).script.name
       and (every sentence in (old setup).script.sentences { favorite.lights(sentence) is not none })
+      and favorite.keeps_name_for_the_day((old setup).script.sentences)
       and (size else favorite.size) == favorite.size {
     succeeds and result.layout() == favorite and result.is_on_favorite()
   }
@@ -141,6 +150,13 @@ pub fn App.new(take setup: Setup, size: Dimensions?, saved: Saved = :nothing) ->
   // A favorite that can't be shown isn't forgotten.
   claim if succeeds { (result.favorite is :not_saved) == (saved is :nothing) }
 
+  // It's said to light the name early just if it would.
+  claim if succeeds {
+    (result.favorite == :set_aside(:lights_name))
+      == (saved is :found(favorite)
+        and not favorite.keeps_name_for_the_day((old setup).script.sentences))
+  }
+
   // A grid that was offered works, whatever the favorite is.
   claim if size is some(wanted) and (old setup).starts_with(wanted) { succeeds }
   claim if succeeds and size is some(wanted) { result.layout().size == wanted }
@@ -148,27 +164,26 @@ pub fn App.new(take setup: Setup, size: Dimensions?, saved: Saved = :nothing) ->
     refusal.size == (size else search.standard_size) and (old setup).is_good_advice(refusal)
   }
 
-  if saved is :found(favorite) and suits(favorite, setup.script) {
-    var app = App { setup: Frozen.of(setup), layouts: [favorite], favorite: :at(0) }
-    if size is some(wanted) and wanted != favorite.size { app.show_new_layout(wanted) }
-    return app
+  (unshown, notice): (Favorite, Text) = match saved {
+    :nothing => (:not_saved, "")
+    :unreadable(problem) => (:unreadable(problem), cant_read(problem))
+    :found(favorite) => if flaw_in(favorite, setup.script) is some(flaw) {
+      (:set_aside(flaw), "{flaw.reason}, so here's a new layout.")
+    } else {
+      var app = App { setup: Frozen.of(setup), layouts: [favorite], favorite: :at(0) }
+      if size is some(wanted) and wanted != favorite.size { app.show_new_layout(wanted) }
+      return app
+    }
   }
 
   layout = setup.lay_out(size else search.standard_size, first_seed)
-  var app = App { setup: Frozen.of(setup), layouts: [layout], next_seed: first_seed + 1 }
-  match saved {
-    :nothing => {}
-    :unreadable(problem) => {
-      app.favorite = :unreadable(problem)
-      app.notice = cant_read(problem)
-    }
-    :found(_) => {
-      app.favorite = :unsuited
-      app.notice = "Your favorite can't say these phrases, so here's a new layout."
-    }
+  App {
+    setup: Frozen.of(setup),
+    layouts: [layout],
+    next_seed: first_seed + 1,
+    favorite: unshown,
+    notice,
   }
-
-  app
 }
 
 fn cant_read(problem: Str) -> Text { "Can't read your favorite: {problem}" }
@@ -227,7 +242,7 @@ pub fn App.show_favorite(edit self) {
   @notice = match @favorite {
     :at(_) => ""
     :not_saved => no_favorite_yet
-    :unsuited => "Your favorite can't say these phrases. Saving would replace it."
+    :set_aside(flaw) => "{flaw.reason}. Saving would replace it."
     :unreadable(problem) => cant_read(problem)
   }
 }

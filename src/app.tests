@@ -26,3 +26,19 @@ test "a favorite with other phrases or another name isn't shown" {
   expect app.layout().size == search.standard_size and not app.is_on_favorite()
   expect app.notice.contains("Your favorite can't say")
 }
+
+// Its CAKE and DAY cross the whole name.
+fn eds_favorite() -> Grid {
+  rows = ["HAPPYCAKEDAY", "PZHBIRTHDAYD"].map(row => row.char_list())
+  Grid.of(rows, ['E', 'D'], grid.NameStart { column: 8, row: 0 }) else panic("it's a grid")
+}
+
+test "a favorite that would light the name is set aside at any size, and whatever else it lacks" {
+  size: Dimensions? = each(none, some(eds_favorite().size), some(Dimensions { ..small, rows: 9 }))
+  script = script_of("Ed", ["1-365 days: cake day", each("today: happy", "today: hooray")])
+  var app = App.new(setup_of(script), size, :found(eds_favorite()))
+  expect app.notice.contains("would light the name before the birthday")
+  app.show_favorite()
+  expect app.layout() != eds_favorite() and not app.is_on_favorite()
+  expect app.notice.contains("would light the name before the birthday")
+}

@@ -269,3 +269,19 @@ test "a favorite is shown if only a greeting crosses the whole name" with scenar
     quit(clock)
   })
 }
+
+test "s replaces a favorite that was set aside" with scenarios {
+  set_time_limit(120s)
+  scenarios.run(main, autostart: false, () => {
+    write_favorite("ED", eds_grid, 8, 3)
+    first = start(`Ed 2019-06-20 "1-365 days: cake day"`)
+    first.type_text("s")
+    wait_for(first, "Saved")
+    saved = letters_on(first)
+    quit(first)
+
+    second = start(`Ed 2019-06-20 "1-365 days: cake day"`)
+    expect_favorite(second, saved.map(row => row[..]))
+    quit(second)
+  })
+}
