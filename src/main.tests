@@ -77,6 +77,39 @@ test "a mistake is explained before the screen opens" with scenarios {
   })
 }
 
+test "a Hebrew or Arabic phrase is refused, as it would be laid out backward" with scenarios {
+  scenarios.run(main, autostart: false, () => {
+    line = each("1-365 days: מזל טוב", "today: happy عيد")
+    write_file("phrases.txt", line)
+    message = refusal("Noa 2019-06-20 {each("\"{line}\"", "--phrases phrases.txt")}", 2)
+    expect message.starts_with("can't use the phrase \"{line}\": ")
+    expect message.contains("the grid reads from left to right")
+  })
+}
+
+test "a name runs downward in any script that can fill the cells" with scenarios {
+  set_time_limit(120s)
+  scenarios.run(main, autostart: false, () => {
+    (arguments, name, greeting) = each(
+      ("נועה 2019-06-20", "נועה", "HAPPY BIRTHDAY"),
+      (`Мария 2019-06-20 "today: с днём рождения"`, "МАРИЯ", "С ДНЁМ РОЖДЕНИЯ"),
+    )
+
+    clock = start(arguments)
+    clock.type_text("b")
+    wait_for(clock, "PREVIEW")
+    expect lit_name(screen(clock)) == name and lit_words_apart_from_name(screen(clock)) == greeting
+    quit(clock)
+  })
+}
+
+test "a name or a phrase with a mark that can't fill a cell is refused" with scenarios {
+  scenarios.run(main, autostart: false, () => {
+    arguments = each("प्रिया 2019-06-20", `Noa 2019-06-20 "today: प्रिया"`)
+    expect refusal(arguments, 2).ends_with("the character U+094D can't fill a cell")
+  })
+}
+
 test "it says so if there's no terminal" with scenarios {
   scenarios.run(main, autostart: false, () => {
     expect refusal("Ann 2019-03-14", 1).starts_with("can't use the terminal")
