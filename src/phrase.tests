@@ -23,15 +23,19 @@ test "punctuation inside a word stays, and so does a sign that stands for one" {
     == "IT'S TAG(E) (GRAND)SON & 100% #1 <3"
 }
 
-// All of Unicode's punctuation, but for a count's braces and the signs that stand for words.
-fn silent_marks() -> List<Char> {
-  ranges = unicode.category_ranges("P") else panic("it's a category")
-  var marks = List<Char>()
+fn chars_with(property: Str) -> List<Char> {
+  ranges = unicode.property_ranges(property) else panic("{property} isn't a property")
+  var chars = List<Char>()
   for range in ranges.chunks(2) {
-    for code in range[0]..=range[1] { marks.push(Char.of(u32(code)) else panic("not a character")) }
+    for code in range[0]..=range[1] { chars.push(Char.of(u32(code)) else panic("not a character")) }
   }
 
-  marks.filter(mark => not `{}#%&/@`.char_list().has(mark))
+  chars
+}
+
+// All of Unicode's punctuation, but for a count's braces and the signs that stand for words.
+fn silent_marks() -> List<Char> {
+  chars_with("P").filter(mark => not `{}#%&/@`.char_list().has(mark))
 }
 
 test "no punctuation around a word changes the phrase" {
@@ -51,6 +55,54 @@ test "wherever (s) is in a word, it's nothing for one and an S for more" {
       expect said(line, :days(2)) == said(`{days} ` + before + "s" + after, :days(2))
     }
   }
+}
+
+// The scripts that Unicode 17 has as written from right to left.
+const leftward_scripts = "Adlm Arab Armi Avst Chrs Cprt Elym Gara Hatr Hebr Hung Khar Lydi Mand "
+  + "Mani Mend Merc Mero Narb Nbat Nkoo Orkh Ougr Palm Phli Phlp Phnx Prti Rohg Samr Sarb Sidt "
+  + "Sogd Sogo Syrc Thaa Yezi"
+
+fn leftward_letters() -> List<Char> {
+  chars = leftward_scripts.words().list().flat_map(script => chars_with("scx={script}"))
+  chars.filter(char => unicode.is_letter(char))
+}
+
+fn complaint(line: Str) -> Text {
+  _ = parse(line) catch e { return "{e}" }
+  ""
+}
+
+test "one letter of any script that runs from right to left is enough to refuse a phrase" {
+  for letter in leftward_letters() {
+    // The last three have another mistake too, which it would be no use to mend.
+    for line in [
+      "today: {letter}",
+      "today: happy a{letter}z day",
+      `{days} ` + "“{letter}(s)”",
+      "today: {letter}\u{5b8}",
+      "{letter}: cake",
+      "{letter}",
+    ] {
+      expect complaint(line).contains("the grid reads from left to right")
+    }
+  }
+}
+
+// Some letters, such as U+0958, are normalized to another letter and a mark.
+fn can_fill_a_cell(letter: Char) -> Bool {
+  unicode.nfc("{letter}").char_list().all(char => unicode.char_width(char) > 0)
+}
+
+test "every other letter that can fill a cell is accepted" {
+  leftward = Set.of(leftward_letters())
+  others = chars_with("L").filter(char => not leftward.has(char) and can_fill_a_cell(char))
+  for letters in others.chunks(1000) {
+    expect complaint("today: {letters.map(letter => "{letter}").join(" ")}") == ""
+  }
+}
+
+test "digits and punctuation from those scripts aren't letters" {
+  expect said("today: ١٢ cakes؟", :today) == "١٢ CAKES"
 }
 
 test "a phrase is silent when its count is" {
