@@ -7,9 +7,6 @@
 - **How does a phrase know when it's true?** The spec doesn't say. Here a phrase has a count in it,
   such as `{days}`, or begins with its days, such as `today:`. One with neither is refused, since a
   guess could wish a happy birthday on the wrong day.
-- **Which scripts must names and phrases be in?** A cell holds one character, and words run left to
-  right. So many Hindi and Thai names, such as प्रिया, are refused, and a Hebrew or Arabic phrase
-  is laid out backward.
 - **Is the end of a row a gap?** It's taken to be, as on any word clock.
 - **When is a 29 February birthday in other years?** On 28 February.
 
@@ -34,6 +31,8 @@
 - A phrase has at most one count, since "two weeks and fourteen days" would be false.
 - Letters are shown in capitals, with their accents. A space in a name is shown as the ornament. A
   character with no width of its own is refused.
+- A phrase with a letter of a right-to-left script is refused for that, before any other mistake in
+  it. Such a script's digits and punctuation don't count as letters.
 - Punctuation around a phrase's words is dropped, except `# % & / @`, which stand for words. `(s)`
   may be anywhere in a word.
 - What comes before a phrase's first colon has to be its days, so `sleeps left: {days}` is refused.

@@ -58,6 +58,12 @@ at the same time take turns.
 | `2-6 days: almost there` | on those days. `7 days:` and `tomorrow:` work too |
 | `today: happy birthday` | on the birthday, beside the name |
 
+There are two limits on what you can write:
+- **The grid reads from left to right,** so a phrase is refused if it has a letter of Hebrew, Arabic
+  or another script that's written from right to left. A name may have them, since it runs downward.
+- **A cell holds one character,** so a name or a phrase is refused if it has a mark that can't fill
+  one, as प्रिया and many other Hindi and Thai words do. Accented letters such as ë are fine.
+
 ## What's proved, and what isn't
 **Proved,** for any name, phrases, grid and time:
 - **What remains.** The clock counts to the very next birthday, and it's the day on that date and no
@@ -103,6 +109,7 @@ at the same time take turns.
 **Only tested:**
 - Reading the command line, names and phrases, and that the clock's own phrases name the unit that
   they count. Nothing checks that yours do.
+- That a right-to-left letter gets its phrase refused, which is tested for every letter of Unicode.
 - That the true phrases take turns.
 - That the search finds layouts. It isn't exhaustive, so it can miss one in a very tight grid.
 - That a window with room shows the face, and that only a smaller one is told to grow. That one gets

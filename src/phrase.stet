@@ -19,6 +19,7 @@ pub type Phrase { parts: List<Part>, unit: Unit?, days: DayRange }
   claim @parts.has(:number) == (@unit is not none)
 
 pub type PhraseError =
+  | right_to_left
   | no_words
   | no_time
   | never_said
@@ -31,6 +32,8 @@ pub type PhraseError =
 PhraseError is Shown {
   fn text(self) -> Text {
     match self {
+      :right_to_left =>
+        "it has a letter that's written from right to left, and the grid reads from left to right"
       :no_words => "it has no words"
       :no_time => `it needs a count such as {days}, or a start such as "today:" or "2-6 days:"`
       :never_said => "its count is never used on its days"
@@ -78,7 +81,19 @@ fn parse_word(typed: Str) -> Word {
   words.spell(without_punctuation(typed)) catch problem { fail PhraseError.spelling(problem) }
 }
 
+// Unicode keeps these ranges for Hebrew, Arabic and the other scripts that run from right to left.
+fn is_right_to_left_letter(char: Char) -> Bool {
+  match Int(char) {
+    0x590..=0x8ff | 0xfb1d..=0xfdff | 0xfe70..=0xfeff | 0x10800..=0x10fff | 0x1e800..=0x1efff =>
+      unicode.is_letter(char)
+    else => false
+  }
+}
+
 pub fn parse(line: Str) -> Phrase {
+  // This comes first, since mending any other mistake wouldn't help.
+  if line.char_list().any(char => is_right_to_left_letter(char)) { fail PhraseError.right_to_left }
+
   (start, rest) = line.cut(':')
   days: DayRange? = if rest is none {
     none
