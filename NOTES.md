@@ -1,14 +1,9 @@
 # Notes
 
 ## Open questions about the spec
-- **Does "the name's column spells it exactly" mean the whole column?** It's taken to. The column
-  has the name in consecutive rows and no other letter. Its other cells hold an ornament, which no
-  word crosses.
-- **How does a phrase know when it's true?** The spec doesn't say. Here a phrase has a count in it,
-  such as `{days}`, or begins with its days, such as `today:`. One with neither is refused, since a
-  guess could wish a happy birthday on the wrong day.
-- **Is the end of a row a gap?** It's taken to be, as on any word clock.
-- **When is a 29 February birthday in other years?** On 28 February.
+- **Is a name lit whole if only its punctuation is dark?** It's taken not to be, since a hyphen, a
+  dot or an apostrophe has a cell, and lights up on the birthday. So another day's words could light
+  both letters of `E.T.`, though never of `E T`.
 
 ## Rules that must always hold
 1. Every sentence lights its words in reading order, with a gap between neighboring words.
@@ -23,6 +18,12 @@
    outside the name's column.
 
 ## Other rules that a user would notice
+- The whole column is the name's. It has the name in consecutive rows, and its other cells hold an
+  ornament, which no word crosses.
+- The end of a row is a gap.
+- A phrase says when it's true, by a count such as `{days}` or a start such as `today:`. One with
+  neither is refused.
+- A 29 February birthday falls on the 28th in other years.
 - The countdown ends at local midnight, and starts again the day after. The date's year is ignored.
 - Days are counted by the calendar. A part of a minute counts as a whole one.
 - Each phrase that's true is lit for 8 seconds at a time.
