@@ -177,7 +177,6 @@ fn Grid.first_way(self, sentence: Sentence, nearness: Nearness) -> List<Place>? 
 
   var places = List<Place>()
   for at, word in sentence.words {
-    invariant places.size == at
     invariant every way: List<Place> {
       if at > 0 and @is_way_to_say(sentence, way, nearness) {
         is_no_later(places[at - 1], way[at - 1])
