@@ -4,21 +4,21 @@ A birthday countdown to leave running in a terminal. It packs all of a year's se
 grid, sharing letters where it can, and lights the ones that say how long remains. On the day, the
 child's name lights up down one column. Here the lit letters are in capitals:
 
-    o n l y a b o u t w o n e l l · v n d
-    t h r e e p h u n d r e d v f o r t y
-    e i g h t y h a p p y b t w e l v e h
-    f i f t e e n i n e t y z t h i r t y
-    t w e n t y f i f t y n e l e v e n v
-    S I X T Y s e v e n t y r z f i v e h
-    S E V E N t e e n t w o n e m a k e z
-    t h i r t e e n s i x t e e n · t e n
-    f o u r t e e n i n e t e e n · d a l
-    t h r e e i g h t e e n l z m · h l b
-    d b j m v v j l p m v n h d v · w v b
-    b i r t h d a y m i n u t e s · l d v
-    w i s h o u r S L E E P S h b · n h m
-    w e e k s w u n t i l r v r z · j d d
-    m o n t h s c a k e T O z G O · b v w
+    a b o u t w o j · o n l y z o n e z j
+    t h r e e r w l · h u n d r e d z m h
+    t w e n t y v h · t e n i n e t y v w
+    e i g h t y r b · t h i r t y m a k e
+    h a p p y b v z · f i f t y f o r t y
+    t h i r t e e n · s e v e n t y p p z
+    S I X T Y l m r · S E V E N t e e n p
+    f o u r t e e n · n i n e t e e n m z
+    f i f t e e n z · s i x t e e n t w o
+    t w e l v e w d o n e i g h t e e n r
+    t h r e e j r e l e v e n f i v e w z
+    w e e k s w p m i n u t e S L E E P S
+    h o u r s v v j v u n t i l v c a k e
+    m o n t h s m w i s h T O r G O w n h
+    b w b i r t h d a y b d b w d b w d n
 
 ## Running it
 
@@ -83,7 +83,8 @@ There are two limits on what you can write:
   itself. A letter is lit just if it was chosen, or it's in the name and this is the birthday. The
   border and the confetti are never lit, and aren't drawn over the letters.
 - **The name is for the birthday.** On any other day, some letter or mark of it is dark, whether
-  the grid is new or a favorite. A preview goes by its pretend day.
+  the grid is new or a favorite. That rests on a check of each grid, below. A preview goes by its
+  pretend day.
 - **The grid that's offered** is larger than the one that failed, and the clock starts at that size,
   with the same name and phrases. If none is offered, a try at 100x100 failed too, though a longer
   search might not have.
@@ -115,5 +116,6 @@ There are two limits on what you can write:
 - That a window with room shows the face, and that only a smaller one is told to grow. That one gets
   the sentence as text.
 - The caption, the messages, the keys, and that a preview is marked and ends.
+- That the clock says why a favorite was set aside.
 - That `s` saves the layout on the screen, and the next run loads it or says that it can't.
 - That favorites outlast a failing disk, a power cut, and clocks that save at once.
