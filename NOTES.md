@@ -1,21 +1,30 @@
 # Notes
 
 ## Open questions about the spec
-- **Is a name lit whole if only its punctuation is dark?** It's taken not to be, since a hyphen, a
-  dot or an apostrophe has a cell, and lights up on the birthday. So another day's words could light
-  both letters of `E.T.`, though never of `E T`.
+- **What should a start by name and date do if that child's remembered phrases can't be used?** It's
+  taken to be a favorite that can't be read: the clock says why, and runs with its own phrases and a
+  new layout. Nothing saved changes unless s is pressed.
+- **Should `--list` show a child who's left out of the family clock?** It does, as they're still
+  saved. One whose name or date can't be used has no place in the order, so they're named on
+  standard error instead, and the exit code is still 0.
 
 ## Rules that must always hold
 1. Every sentence lights its words in reading order, with a gap between neighboring words.
 2. The name's column spells the name exactly, and lights up on the birthday. No grid on the screen,
-   new or saved, lights the whole name on any other day. This outranks showing the favorite.
+   new or saved, lights the whole name on any other day. This outranks showing the favorite. A name is
+   lit whole once its letters and digits are, whatever its punctuation.
 3. The clock tells the truth about how long is left.
 4. The clock is never lost for words: whatever the time, the grid on the screen can say something.
 5. If no layout is found, I'm told so, and the larger grid that I'm offered works.
-6. The favorite that I saved comes back just as it was, and saving one never loses another child's.
-   One that's set aside is never changed or lost, unless I save over it.
+6. The favorite that I saved comes back just as it was. One that's set aside, or whose child is left
+   out, is never changed or lost, unless I save over it or forget that child.
 7. In a new layout, every word of a greeting can be read apart from the name: it lights a cell
    outside the name's column.
+8. Left alone, the family clock lights each of its children's names on that child's birthday, and
+   never counts to a birthday while another comes sooner.
+9. What's on the screen is all one child's: grid, phrases, count and caption.
+10. Saving or forgetting one child never changes or loses anything of another's, even if two clocks
+    do it at once.
 
 ## Other rules that a user would notice
 - The whole column is the name's. It has the name in consecutive rows, and its other cells hold an
@@ -38,6 +47,7 @@
   may be anywhere in a word.
 - What comes before a phrase's first colon has to be its days, so `sleeps left: {days}` is refused.
 - A greeting's longer words may cross the name, and other days' words may use some of its letters.
+- A name with no letter or digit, such as `★`, is lit whole once all of its marks are.
 - A favorite that breaks rule 7 is still shown, with no warning. A greeting's word is lit within the
   name there only if the favorite's letters have no other way to say that greeting.
 - Cells that no word uses are filled with consonants.
@@ -47,12 +57,26 @@
 - A window that's too small for the grid gets the sentence as text, and the size that it needs.
 - A message stays for 15 seconds. In a tight window, a long one takes the row of the keys, and if
   that still leaves no room for the grid, the sentence is shown as text meanwhile.
-- A favorite belongs to a name with a day and month, and saving replaces that child's last one.
+- A child is a name, ignoring case, with a day and month. Saving replaces all that was kept for that
+  child: the layout, the name as typed, the full date and the phrases.
+- A child who's saved with no phrases has the clock's own. A `--phrases` file with none in it goes
+  back to those.
+- The caption and `--list` give the name as typed, but with a space for a tab or a line break.
 - A favorite is set aside if any of the year's sentences would light its whole name before the
   birthday, or if it can't say the current phrases, or can't be read. The clock gives the first of
   those reasons that's true and starts with a new layout, and f gives it again.
-- A file of favorites that can't be read is never overwritten.
-- The favorite is read once, at the start, so one that another clock saves shows at the next run.
+- A file of favorites that can't be read is never overwritten. A value of the wrong kind, such as a
+  number in place of the phrases, makes the whole file unreadable.
+- The file is read once, at the start, so what another clock saves or forgets shows at the next run.
 - With `--grid` at another size than the favorite's, the clock starts with a new layout of that size.
 - If no first layout is found, the program exits with 1. If a later one isn't, the old one stays.
   A mistake in the command line or a phrase exits with 2.
+- The family's turns change on the minute and the half minute, so the first may be short. Phrases
+  keep their own time, whoever is on the screen.
+- A key's hold lasts its minute even past midnight, but ends if the computer's clock is set back to
+  before the key.
+- ↑ and ↓ do nothing in a clock that was started with a name and date, and its help leaves them out.
+- A child's own message waits until they're on the screen. The one that names those who are left out
+  comes first, and ends early at any key that the clock knows.
+- A child is also left out if their saved name or date was changed to another child's.
+- A grid that the family clock offers is to be given with that child's name and date.
