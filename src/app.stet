@@ -277,11 +277,12 @@ pub fn App.reading(self, now: Moment) -> Reading {
     and result.sentence.is_greeting == (result.left is :today)
   claim @layout().lights(result.sentence) == result.places
 
-  // Until the birthday, some letter of the name is dark.
+  // Until the birthday, some letter or digit of the name is dark.
   claim if result.left is not :today {
     column = @layout().name_start.column
     any row in 0..@layout().rows.size {
-      @layout().rows[row][column] != grid.ornament and not grid.is_lit(result.places, row, column)
+      grid.is_needed_in(@layout().name, @layout().rows[row][column])
+        and not grid.is_lit(result.places, row, column)
     }
   }
 

@@ -1,5 +1,6 @@
 // The grid of letters, and which of them a sentence lights. However a grid was made, by the search
 // or from a saved file, the clock's rules are kept here.
+import unicode
 import ./phrase { Sentence }
 import ./words { Word }
 
@@ -254,20 +255,36 @@ pub fn Grid.greets_apart_from_name(self, sentences: [Sentence]) -> Bool {
   })
 }
 
-// Whether every letter of the name is lit by a word that crosses it.
+fn is_letter_or_digit(char: Char) -> Bool { unicode.is_letter(char) or unicode.is_digit(char) }
+
+// Whether the name isn't whole while this character of it is dark. Punctuation doesn't count,
+// unless the name has nothing else.
+pub fn is_needed_in(name: Word, char: Char) -> Bool {
+  claim result
+    == (char != ornament
+      and (unicode.is_letter(char)
+        or unicode.is_digit(char)
+        or every other in name { not unicode.is_letter(other) and not unicode.is_digit(other) }))
+
+  char != ornament
+    and (is_letter_or_digit(char) or not name.any(other => is_letter_or_digit(other)))
+}
+
+// Whether every letter and digit of the name is lit by a word that crosses it.
 fn Grid.is_name_lit_by(self, places: [Place]) -> Bool {
   every at, letter in @name {
-    letter == ornament or is_lit(places, @name_start.row + at, @name_start.column)
+    not is_needed_in(@name, letter) or is_lit(places, @name_start.row + at, @name_start.column)
   }
 }
 
 // Words may cross the name, but only a greeting's may light the whole of it.
 pub fn Grid.keeps_name_for_the_day(self, sentences: [Sentence]) -> Bool {
-  // On other days, some letter of the name is dark.
+  // On other days, some letter or digit of the name is dark.
   claim result == every sentence in sentences {
     if not sentence.is_greeting and @lights(sentence) is some(places) {
       any row in 0..@rows.size {
-        @rows[row][@name_start.column] != ornament and not is_lit(places, row, @name_start.column)
+        is_needed_in(@name, @rows[row][@name_start.column])
+          and not is_lit(places, row, @name_start.column)
       }
     }
   }

@@ -65,6 +65,26 @@ test "the name's column holds the name and nothing else" {
   expect grid_of([], "AL", 0, 0) is none
 }
 
+test "a name is lit whole once its letters and digits are, whatever its punctuation" {
+  (name, said, is_kept) = each(
+    ("E.T.", "xe xt", false),
+    ("E.T.", "xe", true),
+    ("O'-N", "xo xn", false),
+    ("E T", "xe xt", false),
+    ("É♥", "xé", false),
+    ("R2", "xr", true),
+    ("R2", "xr x2", false),
+    // With no letter or digit, its marks are all that there is.
+    ("★ ★", "x★", true),
+    ("★ ★", "x★ x★", false),
+  )
+
+  rows = name.char_list().map(char => "X{char}")
+  grid = grid_of(rows.map(row => row[..]), name, 1, 0) else panic("it's a grid")
+  expect grid.can_say([sentence_of(said)])
+  expect grid.keeps_name_for_the_day([sentence_of(said)]) == is_kept
+}
+
 // Tries every place for every word, in the rows written as one text with a bar after each.
 fn can_read(text: Str, sentence: [Text]) -> Bool {
   word = sentence.first() else return true

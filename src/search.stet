@@ -67,7 +67,8 @@ fn make_attempt(
   // One sentence crosses the whole name, so try again with no word through its first letter. The
   // letters beside that one may still happen to spell a word with it.
   var barred: Word = copy script.name
-  barred[0] = grid.ornament
+  first_letter = try script.name.find_where(char => grid.is_needed_in(script.name, char))
+  barred[first_letter] = grid.ornament
   second = try lay_out(script, order, Goal { ..goal, name: barred }, effort, edit rng)
   if second.keeps_name_for_the_day(script.sentences) { second } else { none }
 }

@@ -101,6 +101,19 @@ test "even a name that's easy to cross gets a layout that keeps it for the day" 
   }
 }
 
+test "a name's punctuation isn't all that stays dark on another day" {
+  set_time_limit(120s)
+  (name, letters) = each(("E.T.", 2), ("'E", 1), ("(N)", 1), ("...", 3))
+  script = script_of(name)
+  for seed in 1..=3 {
+    found = find(script, Dimensions { columns: 22, rows: 17 }, seed, quick) else panic("no layout")
+    for sentence in script.sentences.filter(sentence => not sentence.is_greeting) {
+      places = found.lights(sentence) else panic("not found")
+      expect places.count(place => place.start <= found.name_start.column < place.end) < letters
+    }
+  }
+}
+
 // With so few letters, a word of one is nearly always in the name too.
 test "in any new layout, each word of a greeting has a cell outside the name's column" (seed: u32) {
   set_time_limit(120s)
