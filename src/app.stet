@@ -2,6 +2,7 @@
 // what time it is.
 import time { Date }
 import zone { Zone }
+import ./child { Child, Mistake }
 import ./countdown { Remaining }
 import ./grid { Dimensions, Grid, Place }
 import ./phrase { Sentence }
@@ -42,7 +43,17 @@ const finale = List.filled(6, Remaining.today)
 const no_favorite_yet = "There's no favorite yet. Press s to save one."
 
 // What doesn't change while the clock runs.
-pub data Setup { script: Script, born: Date, local: Zone, effort: Effort = Effort {} }
+pub data Setup { child: Child, script: Script, local: Zone, effort: Effort = Effort {} }
+  where script.name == child.capitals
+
+pub fn Setup.new(take child: Child, take local: Zone) -> Setup fails Mistake {
+  phrases = child.phrases.map(line => phrase.parse(line) catch e {
+    fail Mistake { message: "can't use the phrase \"{line}\": {e}" }
+  })
+
+  script = Script.new(child.capitals, phrases)
+  Setup { child, script, local }
+}
 
 pub data NoLayout { size: Dimensions, larger: Dimensions? }
 
@@ -263,7 +274,7 @@ pub fn App.advance_preview(edit self) {
 }
 
 pub fn App.next_birthday(self, now: Moment) -> Date {
-  countdown.next_birthday(@setup.born, @setup.local.to_local(now).date)
+  countdown.next_birthday(@setup.child.born, @setup.local.to_local(now).date)
 }
 
 // What the clock says at one moment.
@@ -288,13 +299,13 @@ pub fn App.reading(self, now: Moment) -> Reading {
 
   // Only a preview shows anything but the real time.
   claim if not @is_previewing() {
-    result.left == countdown.remaining(@setup.born, @setup.local, now)
+    result.left == countdown.remaining(@setup.child.born, @setup.local, now)
   }
 
   (left, turn) = if @preview.first() is some(stop) {
     (stop, @preview.size)
   } else {
-    (countdown.remaining(@setup.born, @setup.local, now), now.seconds() / seconds_per_turn)
+    (countdown.remaining(@setup.child.born, @setup.local, now), now.seconds() / seconds_per_turn)
   }
 
   sentence = @setup.script.sentence(left, turn)

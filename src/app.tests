@@ -1,12 +1,12 @@
-import ./helpers { script_of, setup_of, tiny_script }
+import ./helpers { setup_of, tiny_setup }
 
 const small = Dimensions { columns: 8, rows: 5 }
 
-fn favorite_of(name: Str) -> Grid { App.new(setup_of(tiny_script(name)), small).layout() }
+fn favorite_of(name: Str) -> Grid { App.new(tiny_setup(name), small).layout() }
 
 test "the clock starts on the favorite, and the next layout is another" {
   size: Dimensions? = each(none, some(small))
-  var app = App.new(setup_of(tiny_script("Ann")), size, :found(favorite_of("Ann")))
+  var app = App.new(tiny_setup("Ann"), size, :found(favorite_of("Ann")))
   expect app.layout() == favorite_of("Ann") and app.is_on_favorite()
   app.next_layout()
   expect app.layout() != favorite_of("Ann") and app.layout().size == small
@@ -14,15 +14,15 @@ test "the clock starts on the favorite, and the next layout is another" {
 
 test "a size that's asked for comes before the favorite" {
   wider = Dimensions { ..small, columns: 9 }
-  var app = App.new(setup_of(tiny_script("Ann")), wider, :found(favorite_of("Ann")))
+  var app = App.new(tiny_setup("Ann"), wider, :found(favorite_of("Ann")))
   expect app.layout().size == wider and not app.is_on_favorite()
   app.show_favorite()
   expect app.layout() == favorite_of("Ann")
 }
 
 test "a favorite with other phrases or another name isn't shown" {
-  script = each(script_of("Ann", ["1-365 days: wait"]), tiny_script("Bo"))
-  app = App.new(setup_of(script), none, :found(favorite_of("Ann")))
+  setup = each(setup_of("Ann", ["1-365 days: wait"]), tiny_setup("Bo"))
+  app = App.new(setup, none, :found(favorite_of("Ann")))
   expect app.layout().size == search.standard_size and not app.is_on_favorite()
   expect app.notice.contains("Your favorite can't say")
 }
@@ -35,8 +35,8 @@ fn eds_favorite() -> Grid {
 
 test "a favorite that would light the name is set aside at any size, and whatever else it lacks" {
   size: Dimensions? = each(none, some(eds_favorite().size), some(Dimensions { ..small, rows: 9 }))
-  script = script_of("Ed", ["1-365 days: cake day", each("today: happy", "today: hooray")])
-  var app = App.new(setup_of(script), size, :found(eds_favorite()))
+  setup = setup_of("Ed", ["1-365 days: cake day", each("today: happy", "today: hooray")])
+  var app = App.new(setup, size, :found(eds_favorite()))
   expect app.notice.contains("would light the name before the birthday")
   app.show_favorite()
   expect app.layout() != eds_favorite() and not app.is_on_favorite()

@@ -2,6 +2,7 @@ import time
 import zone
 import extra/tui
 import ./app { Setup }
+import ./child { Child }
 import ./phrase
 import ./script { Script }
 import ./search
@@ -15,14 +16,22 @@ pub fn script_of(name: Str, lines: [Str] = []) -> Script {
 pub const quick = search.Effort { attempts: 3, work_per_attempt: 300_000 }
 
 // The shortest script that covers a whole year: SOON and YAY.
-pub fn tiny_script(name: Str) -> Script { script_of(name, ["1-365 days: soon", "today: yay"]) }
+const tiny_phrases = ["1-365 days: soon", "today: yay"]
+
+pub fn tiny_script(name: Str) -> Script { script_of(name, tiny_phrases) }
 
 pub fn moment(text: Str) -> Moment { time.parse(text) else panic("not a time: {text}") }
 
-// The birthday is 14 March, in UTC.
-pub fn setup_of(take script: Script) -> Setup {
-  born = time.Date { year: 2019, month: 3, day: 14 }
-  Setup { script, born, local: zone.Zone.new_utc(), effort: quick }
+pub fn date(text: Str) -> time.Date { time.Date.parse(text) else panic("not a date: {text}") }
+
+// The clock is in UTC.
+pub fn setup_of(name: Str, lines: [Str] = [], born: Str = "2019-03-14") -> Setup {
+  child = Child.new(name, date(born), lines.map(line => Text(line)))
+  Setup { ..Setup.new(child, zone.Zone.new_utc()), effort: quick }
+}
+
+pub fn tiny_setup(name: Str, born: Str = "2019-03-14") -> Setup {
+  setup_of(name, tiny_phrases, born)
 }
 
 // Reads the lit letters as a person would. A word ends at a dark cell or at the end of its row.

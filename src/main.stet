@@ -11,12 +11,10 @@ import unicode
 import zone
 import extra/term_ui as ui
 import ./app { App, Saved, Setup }
+import ./child { Child, Mistake }
 import ./favorites
 import ./grid { Dimensions }
-import ./phrase { Phrase }
-import ./script { Script }
 import ./view
-import ./words
 
 // Nothing but saving a favorite changes a file.
 claim never uses files except [files.read, favorites.save]
@@ -41,10 +39,7 @@ Options is cli.Cli {
 // How long the program has to finish after a signal such as SIGTERM.
 const time_to_stop = 5s
 
-// A reason not to start.
-type Mistake { message: Text }
-
-fn read_phrases(options: Options) -> List<Phrase> {
+fn read_phrases(options: Options) -> List<Text> {
   var lines = copy options.phrases
   if options.phrase_file is some(file) {
     text = io.read_text(file.path()) catch e { fail Mistake { message: "can't read {e}" } }
@@ -54,23 +49,21 @@ fn read_phrases(options: Options) -> List<Phrase> {
     }
   }
 
-  lines.map(line => phrase.parse(line) catch e {
-    fail Mistake { message: "can't use the phrase \"{line}\": {e}" }
-  })
+  lines
 }
 
 fn read_setup(options: Options) -> Setup {
-  name = words.spell_name(options.name) catch e {
-    fail Mistake { message: "can't use that name: {e}" }
-  }
-
+  child = Child.new(options.name, options.born, read_phrases(options))
   local = zone.local(system.time_zone()) catch e { fail Mistake { message: "{e}" } }
-  Setup { script: Script.new(name, read_phrases(options)), born: options.born, local }
+  Setup.new(child, local)
 }
 
 // A favorite that can't be read doesn't stop the clock.
 fn read_favorite(setup: Setup) -> Saved {
-  favorite = favorites.load(setup.script.name, setup.born) catch e { return :unreadable("{e}") }
+  favorite = favorites.load(setup.script.name, setup.child.born) catch e {
+    return :unreadable("{e}")
+  }
+
   :found(favorite else return :nothing)
 }
 

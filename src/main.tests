@@ -6,6 +6,7 @@ import server/scenarios {
   HostProcess, becomes_true, move_clock, read_file, run_command, start_command, write_file,
 }
 import ./helpers { cells_on, lit_name, lit_words, lit_words_apart_from_name, moment }
+import ./words
 
 fn screen(clock: HostProcess) -> tui.Frame {
   var pane = tui.Pane.new(80, 24, 0)
@@ -177,7 +178,7 @@ test "f doesn't deny a favorite that can't be read" with scenarios {
     write_file("/data/birthday-clock/favorites.json", "oops")
     clock = start("XDG_DATA_HOME=/data Ann 2019-03-14")
     _ = tasks.sleep(20s)
-    wait_for(clock, "The big day")
+    wait_for(clock, "Ann's big day")
     clock.type_text("f")
     wait_for(clock, "Can't read your favorite")
     quit(clock)
@@ -197,11 +198,11 @@ fn letters_on(clock: HostProcess) -> List<Text> {
   cells_on(screen(clock)).map(row => words.as_text(row.map(cell => cell.letter)))
 }
 
-fn expect_favorite(clock: HostProcess, rows: [Str]) {
+fn expect_favorite(clock: HostProcess, name: Str, rows: [Str]) {
   expect letters_on(clock).join("/") == rows.join("/")
 
   // A warning would take the caption's place.
-  expect screen(clock).text().contains("The big day is Sunday 20 June · Layout 1 ★")
+  expect screen(clock).text().contains("{name}'s big day is Sunday 20 June · Layout 1 ★")
 }
 
 // An earlier version saved this. The only A between MAKE and WISH is the name's.
@@ -227,7 +228,7 @@ test "a favorite comes back as it was, even if the name hides a greeting's word"
   scenarios.run(main, autostart: false, () => {
     write_favorite("SOPHIA", sophias_grid, 13, 6)
     clock = start("Sophia 2019-06-20")
-    expect_favorite(clock, sophias_grid)
+    expect_favorite(clock, "Sophia", sophias_grid)
     clock.type_text("b")
     expect becomes_true(5s, () => lit_words_apart_from_name(screen(clock)) == "MAKE WISH")
     expect lit_name(screen(clock)) == "SOPHIA"
@@ -276,7 +277,7 @@ test "a favorite that would light the name early is set aside, and kept" with sc
     expect read_file(favorites_file) == saved
 
     second = start(`Ed 2019-06-20 "1-365 days: cake" "1-365 days: day"`)
-    expect_favorite(second, eds_grid)
+    expect_favorite(second, "Ed", eds_grid)
     quit(second)
   })
 }
@@ -298,7 +299,7 @@ test "a favorite is shown if only a greeting crosses the whole name" with scenar
   scenarios.run(main, autostart: false, () => {
     write_favorite("ED", eds_grid, 8, 3)
     clock = start(`Ed 2019-06-20 "1-365 days: cake" "today: cake day"`)
-    expect_favorite(clock, eds_grid)
+    expect_favorite(clock, "Ed", eds_grid)
     quit(clock)
   })
 }
@@ -314,7 +315,7 @@ test "s replaces a favorite that was set aside" with scenarios {
     quit(first)
 
     second = start(`Ed 2019-06-20 "1-365 days: cake day"`)
-    expect_favorite(second, saved.map(row => row[..]))
+    expect_favorite(second, "Ed", saved.map(row => row[..]))
     quit(second)
   })
 }

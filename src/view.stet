@@ -47,7 +47,7 @@ pub fn show(edit app: App, now: Moment, save: fn(Grid, Date) fails Trouble) {
 }
 
 fn save_favorite(edit app: App, save: fn(Grid, Date) fails Trouble) {
-  save(app.layout(), app.setup.born) catch e {
+  save(app.layout(), app.setup.child.born) catch e {
     app.notice = "Not saved: {e}"
     return
   }
@@ -119,5 +119,5 @@ fn mark_preview(app: App, status: Str) -> Text {
 fn caption(app: App, now: Moment) -> Text {
   date = zone.format("%A %-d %B", app.next_birthday(now).start_of_day())
   star = if app.is_on_favorite() { " ★" } else { "" }
-  "The big day is {date} · Layout {app.shown + 1}{star}"
+  "{app.setup.child.name_on_one_line()}'s big day is {date} · Layout {app.shown + 1}{star}"
 }

@@ -3,8 +3,7 @@ import unicode
 import ./app { Setup }
 import ./grid { Dimensions }
 import ./helpers {
-  cells_on, lit_name, lit_words, lit_words_apart_from_name, moment, script_of, setup_of,
-  tiny_script,
+  cells_on, lit_name, lit_words, lit_words_apart_from_name, moment, setup_of, tiny_setup,
 }
 import ./search
 
@@ -13,7 +12,7 @@ const roomy = Dimensions { columns: 22, rows: 17 }
 type Kitchen { app: App, session: ui.Session, is_disk_full: Bool = false }
 
 fn Kitchen.new(name: Str = "Olivia", window: (Int, Int) = (80, 24)) -> Kitchen {
-  Kitchen { app: App.new(setup_of(script_of(name)), roomy), session: ui.Session.new(window) }
+  Kitchen { app: App.new(setup_of(name), roomy), session: ui.Session.new(window) }
 }
 
 fn Kitchen.frame(edit self, now: Moment) -> tui.Frame {
@@ -28,10 +27,16 @@ test "the lit letters say how long remains" {
   var kitchen = Kitchen.new()
   frame = kitchen.frame(moment("2027-01-06T12:00:00Z"))
   expect lit_words(frame) == "SIXTY SEVEN SLEEPS TO GO"
-  expect frame.text().contains("The big day is Sunday 14 March")
+  expect frame.text().contains("Olivia's big day is Sunday 14 March")
   expect lit_words(kitchen.frame(moment("2027-01-06T12:00:08Z"))) == "ABOUT TEN WEEKS UNTIL CAKE"
   expect lit_words(kitchen.frame(moment("2027-03-13T23:59:12Z"))) == "ONE SLEEP TO GO"
   expect lit_words(kitchen.frame(moment("2027-03-13T23:59:20Z"))) == "ONLY ONE MINUTE TO GO"
+}
+
+test "the caption has the name as it was typed, on one line" {
+  (name, shown) = each(("zoë McCoy", "zoë McCoy"), ("Anna\nLee", "Anna Lee"))
+  var kitchen = Kitchen.new(name)
+  expect kitchen.press("").text().contains("{shown}'s big day is Sunday 14 March · Layout 1")
 }
 
 test "all year, the screen lights the sentence and nothing else" {
@@ -127,7 +132,7 @@ test "a held key doesn't pile up searches" {
 test "if no other layout is found, it says so for a while and keeps the old one" {
   // With so little effort, a tight grid fits for some seeds and not for others.
   effort = search.Effort { attempts: 1, work_per_attempt: 1 }
-  setup = Setup { ..setup_of(tiny_script("Al")), effort }
+  setup = Setup { ..tiny_setup("Al"), effort }
   tight = search.larger_size(setup.script, Dimensions { columns: 1, rows: 1 }, 1, effort)
   var kitchen = Kitchen {
     app: App.new(setup, tight else panic("no size")),
@@ -142,7 +147,7 @@ test "if no other layout is found, it says so for a while and keeps the old one"
     expect frame.text().contains("--grid") and lit_words(frame) == "SOON"
     expect kitchen.app.layout() == before
     kitchen.session.advance(15s)
-    expect kitchen.press("").text().contains("The big day")
+    expect kitchen.press("").text().contains("Al's big day")
     return
   }
 
@@ -182,7 +187,7 @@ test "b previews the birthday, until it's pressed again" {
 test "MAKE A WISH has an A of its own, in the first six layouts of a name with an A" {
   set_time_limit(120s)
   name = each("Sophia", "Ava", "Noah")
-  setup = Setup { ..setup_of(script_of(name)), effort: search.Effort {} }
+  setup = Setup { ..setup_of(name), effort: search.Effort {} }
   var kitchen = Kitchen { app: App.new(setup, none), session: ui.Session.new((80, 24)) }
   for layout in 1..=6 {
     if layout > 1 { _ = kitchen.press(right) }
@@ -219,7 +224,7 @@ test "whatever is pressed, in any window, the clock keeps going" (
 ) {
   set_time_limit(120s)
   effort = search.Effort { attempts: 1, work_per_attempt: 1_000 }
-  app = App.new(Setup { ..setup_of(tiny_script("Al")), effort }, Dimensions { columns: 9, rows: 4 })
+  app = App.new(Setup { ..tiny_setup("Al"), effort }, Dimensions { columns: 9, rows: 4 })
   var kitchen = Kitchen { app, session: ui.Session.new((window.0, window.1)) }
   keys = [left, right, "s", "f", "b", "t", "x"]
   for choice in choices.first_items(20) { _ = kitchen.press(keys[choice % keys.size]) }

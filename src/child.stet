@@ -1,0 +1,30 @@
+// A grandchild, as the user described them. It's all that a clock needs to be started again.
+import time { Date }
+import ./words { Word }
+
+pub type Child {
+  // As it was typed.
+  pub readonly name: Text,
+  // The name as the grid spells it.
+  pub readonly capitals: Word,
+  pub readonly born: Date,
+  // As they were typed. With none, the clock has its own.
+  pub readonly phrases: List<Text>,
+}
+
+// Something that was given for a child can't be used.
+pub data Mistake { message: Text }
+
+pub Mistake is Shown {
+  fn text(self) -> Text { @message }
+}
+
+pub fn Child.new(name: Str, born: Date, take phrases: List<Text> = []) -> Child fails Mistake {
+  capitals = words.spell_name(name) catch e { fail Mistake { message: "can't use that name: {e}" } }
+  Child { name, capitals, born, phrases }
+}
+
+// A name may have been typed with a tab or a line break between its parts.
+pub fn Child.name_on_one_line(self) -> Text {
+  words.as_text(@name.char_list().map(char => if char.is_unsafe_to_print() { ' ' } else { char }))
+}
