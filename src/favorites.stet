@@ -1,14 +1,20 @@
-// Keeps one favorite layout for each child, in a file under the user's home. The letters themselves
-// are saved, and not a seed, so a favorite outlasts any change to the search.
+// Keeps each child with one favorite layout, in a file under the user's home. The letters
+// themselves are saved, and not a seed, so a favorite outlasts any change to the search.
 import io
 import json { Json }
 import settings
 import time { Date }
+import ./child { Child }
 import ./grid { Grid, NameStart }
 import ./words { Word }
 
-data SavedGrid { rows: List<Text>, name_column: Size, name_row: Size }
-data SavedFavorites { by_child: Map<Text, SavedGrid> = Map() }
+// The date is kept as text, so that a damaged one doesn't make the whole file unreadable.
+data SavedChild { name: Text, born: Text, phrases: List<Text> }
+
+// An older favorite has no child, and isn't in the family.
+data SavedGrid { rows: List<Text>, name_column: Size, name_row: Size, child: SavedChild? = none }
+
+pub type SavedFavorites { by_child: Map<Text, SavedGrid> = Map() }
 SavedFavorites is Json { is_saved = true }
 
 pub data Trouble { message: Text }
@@ -30,19 +36,18 @@ fn file() -> Path { "{folder()}/favorites.json" }
 
 // Cousins may share a name, and twins a birthday. The year is left out, as it is from the
 // countdown.
-fn child(name: Word, born: Date) -> Text {
+fn key(name: Word, born: Date) -> Text {
   "{words.as_text(name)} {born.month.zero_pad(2)}-{born.day.zero_pad(2)}"
 }
 
-data DamagedGrid {}
-
-fn SavedGrid.of(layout: Grid) -> SavedGrid {
+fn SavedGrid.of(layout: Grid, child: Child) -> SavedGrid {
   claim result.layout(layout.name) == layout
 
   SavedGrid {
     rows: layout.rows.map(row => words.as_text(row)),
     name_column: layout.name_start.column,
     name_row: layout.name_start.row,
+    child: SavedChild { name: child.name, born: child.born.text(), phrases: child.phrases },
   }
 }
 
@@ -58,37 +63,55 @@ fn decode(contents: [u8]?) -> SavedFavorites {
   json.decode_saved<SavedFavorites>(contents else return SavedFavorites {})
 }
 
-fn favorite_in(contents: [u8]?, name: Word, born: Date) -> Grid? {
-  favorites = decode(contents)
-  saved = try favorites.by_child.get(child(name, born))
-  saved.layout(name) else fail DamagedGrid {}
+// Returns none if this child has no favorite.
+pub fn SavedFavorites.layout_of(self, child: Child) -> Grid? fails Trouble {
+  saved = try @by_child.get(key(child.capitals, child.born))
+  saved.layout(child.capitals) else fail Trouble { message: "the saved grid is damaged" }
+}
+
+// Returns none if this child isn't in the family.
+pub fn SavedFavorites.phrases_of(self, child: Child) -> List<Text>? {
+  saved = try @by_child.get(key(child.capitals, child.born))
+  saved.child?.phrases
 }
 
 // Returns what the file holds after a save.
-fn with_favorite(contents: [u8]?, layout: Grid, born: Date) -> List<u8> {
+fn with_favorite(contents: [u8]?, layout: Grid, child: Child) -> List<u8> {
   // It's refused just if the file can't be read.
   claim succeeds == (decode(contents) succeeds)
 
   var favorites = decode(contents)
-  favorites.by_child[child(layout.name, born)] = SavedGrid.of(layout)
+  favorites.by_child[key(child.capitals, child.born)] = SavedGrid.of(layout, child)
   json.pretty(json.encode(favorites)).into_bytes()
 }
 
-// Rule 6, of the file's bytes: a favorite is read back just as it was saved.
-pub proof fn comes_back_as_it_was(contents: [u8]?, layout: Grid, born: Date) {
-  claim if with_favorite(contents, layout, born) returns saved {
-    favorite_in(saved, layout.name, born) == layout
+// Rule 6, of the file's bytes: a favorite is read back just as it was saved, with its phrases.
+pub proof fn comes_back_as_it_was(contents: [u8]?, layout: Grid, child: Child) {
+  require layout.name == child.capitals
+
+  claim if with_favorite(contents, layout, child) returns saved {
+    decode(saved).layout_of(child) == layout and decode(saved).phrases_of(child) == child.phrases
   }
 }
 
-// Saving one child's favorite leaves every other child's as it was.
-pub proof fn others_are_kept(contents: [u8]?, layout: Grid, born: Date, name: Word, date: Date) {
-  require name != layout.name or date.month != born.month or date.day != born.day
+spec fn are_different(one: Child, other: Child) -> Bool {
+  one.capitals != other.capitals
+    or one.born.month != other.born.month
+    or one.born.day != other.born.day
+}
 
-  // No two children share a key.
-  claim child(name, date) != child(layout.name, born)
-  claim if with_favorite(contents, layout, born) returns saved {
-    if favorite_in(contents, name, date) returns had { favorite_in(saved, name, date) == had }
+pub proof fn no_key_is_shared(one: Child, other: Child) {
+  claim (key(one.capitals, one.born) != key(other.capitals, other.born))
+    == are_different(one, other)
+}
+
+// Rule 10: saving one child leaves all that's kept under any other key as it was, even if it's
+// damaged.
+pub proof fn others_are_kept(contents: [u8]?, layout: Grid, child: Child, other: Text) {
+  require other != key(child.capitals, child.born)
+
+  claim if with_favorite(contents, layout, child) returns saved {
+    decode(saved).by_child.get(other) == decode(contents).by_child.get(other)
   }
 }
 
@@ -101,23 +124,24 @@ fn read_file() -> List<u8>? {
   io.read(file()) catch io.Error { reason: :missing, .. } { return none }
 }
 
-// Returns none if this child has no favorite.
-pub fn load(name: Word, born: Date) -> Grid? fails Trouble {
+pub fn load() -> SavedFavorites fails Trouble {
   claim if succeeds {
-    any read_file returned contents { result == favorite_in(contents, name, born) }
+    any read_file returned contents { result == decode(contents) }
   }
 
-  favorite_in(read_file(), name, born) catch e {
+  decode(read_file()) catch e {
     fail match e {
       json.Error(problem) => damaged_file(problem)
-      DamagedGrid(_) => Trouble { message: "the saved grid is damaged" }
       else => Trouble { message: "{e}" }
     }
   }
 }
 
-// Replaces this child's favorite. A file that can't be read is left alone, as it may hold others'.
-pub fn save(layout: Grid, born: Date) fails Trouble {
+// Replaces all that's kept for this child. A file that can't be read is left alone, as it may hold
+// others'.
+pub fn save(layout: Grid, child: Child) fails Trouble {
+  require layout.name == child.capitals
+
   // The file is only written by an update, which takes turns with other clocks'.
   claim never uses files except [io.make_private_folders, io.update]
   claim if succeeds { io.update returned _ }
@@ -125,9 +149,9 @@ pub fn save(layout: Grid, born: Date) fails Trouble {
   {
     io.make_private_folders(folder())
     io.update(file(), wait: longest_wait, contents => {
-      claim if succeeds { result == with_favorite(contents, layout, born) }
+      claim if succeeds { result == with_favorite(contents, layout, child) }
 
-      with_favorite(contents, layout, born)
+      with_favorite(contents, layout, child)
     })
   } catch e {
     fail match e {

@@ -16,32 +16,47 @@ fn sample(name: Str, letter: Char = 'X') -> Grid {
   Grid.of(rows, spelled, NameStart { column: 1, row: 1 }) else panic("it's a grid")
 }
 
-fn favorite_of(name: Str, born: Date) -> Grid? { load(words.spell_name(name), born) }
+fn save_sample(name: Str, born: Date, letter: Char = 'X') {
+  save(sample(name, letter), Child.new(name, born, ["today: {name} {letter}"]))
+}
+
+fn favorite_of(name: Str, born: Date) -> Grid? { load().layout_of(Child.new(name, born)) }
+
+fn phrases_of(name: Str, born: Date) -> List<Text>? { load().phrases_of(Child.new(name, born)) }
 
 test "a favorite comes back as it was, until it's replaced" {
   name = each("Ann", "Zoë O'Neil", "../小明")
   expect favorite_of(name, march) is none
-  save(sample(name), march)
+  save_sample(name, march)
   expect favorite_of(name, march) == sample(name)
   expect favorite_of(name, Date { ..march, year: 2027 }) == sample(name)
-  save(sample(name, 'Y'), march)
+  save_sample(name, march, 'Y')
   expect favorite_of(name, march) == sample(name, 'Y')
 }
 
 test "each child has their own" {
-  save(sample("Ann"), march)
-  save(sample("Bo"), march)
-  save(sample("Ann", 'Y'), june)
+  save_sample("Ann", march)
+  save_sample("Bo", march)
+  save_sample("Ann", june, 'Y')
   expect favorite_of("Ann", march) == sample("Ann") and favorite_of("Bo", march) == sample("Bo")
   expect favorite_of("Ann", june) == sample("Ann", 'Y') and favorite_of("Bo", june) is none
 }
 
+test "saving again replaces the name as typed, the date and the phrases" {
+  save_sample("Ann", march)
+  expect phrases_of("ANN", march) == ["today: Ann X"] and phrases_of("Ann", june) is none
+
+  save(sample("Ann"), Child.new(" ann", Date { ..march, year: 2020 }))
+  expect load().by_child.values().map(saved => saved.child)
+    == [SavedChild { name: " ann", born: "2020-03-14", phrases: [] }]
+}
+
 test "a damaged file is reported and never overwritten" {
-  save(sample("Ann"), march)
+  save_sample("Ann", march)
   damaged = each("", `{"by_child":`, `{"by_child":{},"newer":1}`)
   io.save(file(), damaged)
   expect favorite_of("Ann", march) fails Trouble { .. }
-  expect save(sample("Bo"), march) fails Trouble { .. }
+  expect save_sample("Bo", march) fails Trouble { .. }
   _ = favorite_of("Ann", march) catch e {
     expect "{e}".contains("favorites.json is damaged: ")
     none
@@ -51,16 +66,16 @@ test "a damaged file is reported and never overwritten" {
 }
 
 test "a grid that was edited to misspell the name is refused" {
-  save(sample("Ann"), march)
+  save_sample("Ann", march)
   io.save(file(), io.read_text(file()).replace("XA", "XE"))
   expect favorite_of("Ann", march) fails Trouble { .. }
 }
 
 test "clocks that save at once, on a failing disk, lose no favorite" {
-  save(sample("Ann"), march)
+  save_sample("Ann", march)
   names = ["Bo", "Cy", "Di"]
   were_saved = simulate(() => tasks.map(names, name => {
-    save(sample(name), march) catch _ { return false }
+    save_sample(name, march) catch _ { return false }
     true
   }))
 
@@ -72,14 +87,14 @@ test "clocks that save at once, on a failing disk, lose no favorite" {
 }
 
 test "a save that's cut off at any point leaves the old favorite or the new, and the others" {
-  save(sample("Ann"), march)
-  save(sample("Bo"), march)
+  save_sample("Ann", march)
+  save_sample("Bo", march)
   simulate(only: [:crash], () => sim.with_crashes(() => {
     // After a crash this starts again, as the clock does when the power comes back.
     Disk.restart(Sim.below(3))
     expect favorite_of("Ann", march) == sample("Ann")
     expect [sample("Bo"), sample("Bo", 'Y')].has(favorite_of("Bo", march) else panic("it's lost"))
-    save(sample("Bo", 'Y'), march)
+    save_sample("Bo", march, 'Y')
   }))
 
   expect favorite_of("Bo", march) == sample("Bo", 'Y')
@@ -88,7 +103,7 @@ test "a save that's cut off at any point leaves the old favorite or the new, and
 test "a file that can't be opened isn't taken for a missing one" {
   io.make_folders(file())
   expect favorite_of("Ann", march) fails Trouble { .. }
-  expect save(sample("Ann"), march) fails Trouble { .. }
+  expect save_sample("Ann", march) fails Trouble { .. }
 }
 
 test "a file from the first version can still be read" {
@@ -98,4 +113,8 @@ test "a file from the first version can still be read" {
     `{"by_child":{"AL 03-14":{"rows":["X ","XA","XL"],"name_column":1,"name_row":1}}}`,
   )
   expect favorite_of("Al", march) == sample("Al")
+
+  // Another child's save leaves it as an older favorite.
+  save_sample("Bo", march)
+  expect favorite_of("Al", march) == sample("Al") and phrases_of("Al", march) is none
 }

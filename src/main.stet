@@ -12,7 +12,7 @@ import zone
 import extra/term_ui as ui
 import ./app { App, Saved, Setup }
 import ./child { Child, Mistake }
-import ./favorites
+import ./favorites { SavedFavorites }
 import ./grid { Dimensions }
 import ./view
 
@@ -52,19 +52,28 @@ fn read_phrases(options: Options) -> List<Text> {
   lines
 }
 
-fn read_setup(options: Options) -> Setup {
-  child = Child.new(options.name, options.born, read_phrases(options))
-  local = zone.local(system.time_zone()) catch e { fail Mistake { message: "{e}" } }
-  Setup.new(child, local)
+fn favorite_of(child: Child, kept: SavedFavorites) -> Saved {
+  favorite = kept.layout_of(child) catch e { return :unreadable("{e}") }
+  :found(favorite else return :nothing)
 }
 
-// A favorite that can't be read doesn't stop the clock.
-fn read_favorite(setup: Setup) -> Saved {
-  favorite = favorites.load(setup.script.name, setup.child.born) catch e {
-    return :unreadable("{e}")
+// Nothing that was saved stops the clock, even if it can't be read or used.
+fn read_setup(options: Options) -> (Setup, Saved) {
+  typed = Child.new(options.name, options.born, read_phrases(options))
+  local = zone.local(system.time_zone()) catch e { fail Mistake { message: "{e}" } }
+  as_typed = Setup.new(typed, local)
+  kept = favorites.load() catch e { return (as_typed, :unreadable("{e}")) }
+
+  gives_phrases = not options.phrases.is_empty() or options.phrase_file is not none
+  if not gives_phrases and kept.phrases_of(typed) is some(phrases) {
+    remembered = Setup.new(Child.new(typed.name, typed.born, phrases), local) catch e {
+      return (as_typed, :unreadable("{e}"))
+    }
+
+    return (remembered, favorite_of(typed, kept))
   }
 
-  :found(favorite else return :nothing)
+  (as_typed, favorite_of(typed, kept))
 }
 
 // Takes over the terminal, runs the view until it ends, and then puts the terminal back.
@@ -72,7 +81,7 @@ fn run_on_screen(edit app: App) -> ui.Ending {
   (ending, received) = terminal.full_screen(time_to_stop, screen => with ScreenIo = screen.io() {
     options = ui.Options { uses_mouse: false }
     ui.run(edit app, options, (edit draft, edit provider) => with ui.View = edit provider {
-      view.show(edit draft, Clock.now(), (layout, born) => favorites.save(layout, born))
+      view.show(edit draft, Clock.now(), (layout, child) => favorites.save(layout, child))
     })
   })
 
@@ -87,8 +96,7 @@ fn report(exit_code: u8, message: Str) -> u8 {
 
 fn main() -> u8 {
   options = cli.read<Options>("birthday-clock") catch e { return cli.report(e) }
-  setup = read_setup(options) catch mistake { return report(2, mistake.message) }
-  saved = read_favorite(setup)
+  (setup, saved) = read_setup(options) catch mistake { return report(2, mistake.message) }
   var app = App.new(setup, options.size, saved) catch e { return report(1, "{e}") }
 
   ending = run_on_screen(edit app) catch e { return report(1, "can't use the terminal: {e}") }

@@ -319,3 +319,57 @@ test "s replaces a favorite that was set aside" with scenarios {
     quit(second)
   })
 }
+
+// Starts a child's clock, and presses s. Returns the grid that was saved.
+fn remember(arguments: Str) -> List<Text> {
+  clock = start(arguments)
+  clock.type_text("s")
+  wait_for(clock, "Saved")
+  saved = letters_on(clock)
+  quit(clock)
+  saved
+}
+
+const olivia = `Olivia 2019-03-14 "only {days} sleep(s) until cake" "today: hip hip hooray"`
+
+fn edit_favorites(from: Str, to: Str) {
+  text = read_file(favorites_file) else panic("nothing was saved")
+  expect text.contains(from)
+  write_file(favorites_file, text.replace(from, to))
+}
+
+test "a child's phrases are remembered, unless others are given" with scenarios {
+  set_time_limit(120s)
+  scenarios.run(main, autostart: false, () => {
+    set_date("2027-01-07")
+    write_file("own.txt", `{days} day(s) for her`)
+    saved = remember("Olivia 2019-03-14 --phrases own.txt")
+    write_file("own.txt", "# There are none now.")
+
+    again = start("olivia 2000-03-14")
+    expect letters_on(again) == saved and lit_words(screen(again)) == "SIXTY SIX DAYS FOR HER"
+    wait_for(again, "olivia's big day is Sunday 14 March · Layout 1 ★")
+    quit(again)
+
+    (given, word) = each((`"{days} to wait"`, "WAIT"), ("--phrases own.txt", "SLEEPS"))
+    other = start("Olivia 2019-03-14 {given}")
+    wait_for(other, "Your favorite can't say these phrases")
+    expect becomes_true(30s, () => lit_words(screen(other)).contains(word))
+    quit(other)
+  })
+}
+
+test "a child's own clock runs even if the remembered phrases can't be used" with scenarios {
+  set_time_limit(120s)
+  scenarios.run(main, autostart: false, () => {
+    _ = remember(olivia)
+    edit_favorites(`only {days} sleep(s) until cake`, `{years} to go`)
+    saved = read_file(favorites_file)
+
+    clock = start("Olivia 2019-03-14")
+    wait_for(clock, `Can't read your favorite: can't use the phrase "{years} to go"`)
+    expect becomes_true(30s, () => lit_words(screen(clock)) == "THIRTEEN SLEEPS TO GO")
+    quit(clock)
+    expect read_file(favorites_file) == saved
+  })
+}

@@ -1,9 +1,9 @@
 // What the screen shows, and what each key does.
-import time { Date }
 import zone
 import extra/term_ui as ui
 import extra/tui { Style }
 import ./app { App, Reading }
+import ./child { Child }
 import ./face { Face }
 import ./favorites { Trouble }
 import ./grid { Grid }
@@ -21,7 +21,7 @@ const key_help = "←→ layouts · s save · f favorite · b birthday · t tour
 // The rows below the face: the caption and the keys.
 const footer_rows = 2
 
-pub fn show(edit app: App, now: Moment, save: fn(Grid, Date) fails Trouble) {
+pub fn show(edit app: App, now: Moment, save: fn(Grid, Child) fails Trouble) {
   claim before App.reading(_, moment) { moment == now }
 
   // The timer's only job is to make the view run again.
@@ -46,8 +46,8 @@ pub fn show(edit app: App, now: Moment, save: fn(Grid, Date) fails Trouble) {
   if ui.is_pressed(:char('q')) { ui.quit() }
 }
 
-fn save_favorite(edit app: App, save: fn(Grid, Date) fails Trouble) {
-  save(app.layout(), app.setup.child.born) catch e {
+fn save_favorite(edit app: App, save: fn(Grid, Child) fails Trouble) {
+  save(app.layout(), app.setup.child) catch e {
     app.notice = "Not saved: {e}"
     return
   }
