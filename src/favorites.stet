@@ -4,7 +4,7 @@ import io
 import json { Json }
 import settings
 import time { Date }
-import ./child { Child }
+import ./child { Child, LeftOut, Mistake }
 import ./grid { Grid, NameStart }
 import ./words { Word }
 
@@ -73,6 +73,35 @@ pub fn SavedFavorites.layout_of(self, child: Child) -> Grid? fails Trouble {
 pub fn SavedFavorites.phrases_of(self, child: Child) -> List<Text>? {
   saved = try @by_child.get(key(child.capitals, child.born))
   saved.child?.phrases
+}
+
+fn SavedChild.read(self, saved_key: Str) -> Child fails Mistake {
+  born = Date.parse(@born) else fail Mistake { message: "can't use the date \"{@born}\"" }
+  child = Child.new(@name, born, @phrases)
+
+  // Otherwise s could write this child over another, and --forget wouldn't find them.
+  if key(child.capitals, born) != saved_key {
+    fail Mistake { message: "the name and date don't match the favorite's, {saved_key}" }
+  }
+
+  child
+}
+
+// Returns the remembered children, apart from those whose name or date can't be used.
+pub fn SavedFavorites.family(self) -> (List<Child>, List<LeftOut>) {
+  var children = List<Child>(), left_out = List<LeftOut>()
+  for saved_key, favorite in @by_child {
+    saved = favorite.child else continue
+    child = saved.read(saved_key) catch e {
+      name = if saved.name.is_blank() { saved_key } else { saved.name }
+      left_out.push(LeftOut { name, reason: e.message })
+      continue
+    }
+
+    children.push(child)
+  }
+
+  (children, left_out)
 }
 
 // Returns what the file holds after a save.

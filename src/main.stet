@@ -1,4 +1,5 @@
 // birthday-clock NAME DATE [PHRASE...]
+// birthday-clock --list
 //
 // Reads the command line, lays out the grid, and shows the clock until the user quits.
 import cli
@@ -21,11 +22,12 @@ claim never uses files except [files.read, favorites.save]
 
 // Counts down to a birthday in a grid of letters, with the child's name running down it.
 data Options {
-  name: Text,              // the child's name
-  born: Date,              // the birthday, such as 2019-03-14
+  name: Text?,             // the child's name
+  born: Date?,             // the birthday, such as 2019-03-14
   phrases: List<Text>,     // what to say, such as "only {days} sleep(s) to go" or "today: hooray"
   phrase_file: cli.File?,  // read phrases from this file, one on each line
   size: Dimensions?,       // the grid's columns and rows, which are usually 19x15
+  list: Bool,              // print the family, with the next birthday first
 }
 
 Options is cli.Cli {
@@ -34,6 +36,24 @@ Options is cli.Cli {
   phrases as "PHRASE"
   phrase_file as "--phrases FILE"
   size as "--grid SIZE"
+}
+
+// A child's phrases may be given on the command line, in a file or both.
+fn Options.gives_phrases(self) -> Bool { not @phrases.is_empty() or @phrase_file is not none }
+
+type Command = own_clock(name: Text, born: Date) | list
+
+fn Options.command(self) -> Command fails Mistake {
+  has_extras = @gives_phrases() or @size is not none
+  if @list {
+    if @name is not none or has_extras { fail Mistake { message: "--list takes nothing else" } }
+    return :list
+  }
+
+  (some(name), some(born)) = (@name, @born)
+    else fail Mistake { message: "give a child's name and date, such as Olivia 2019-03-14" }
+
+  :own_clock(name, born)
 }
 
 // How long the program has to finish after a signal such as SIGTERM.
@@ -57,16 +77,19 @@ fn favorite_of(child: Child, kept: SavedFavorites) -> Saved {
   :found(favorite else return :nothing)
 }
 
+fn local_zone() -> zone.Zone fails Mistake {
+  zone.local(system.time_zone()) catch e { fail Mistake { message: "{e}" } }
+}
+
 // Nothing that was saved stops the clock, even if it can't be read or used.
-fn read_setup(options: Options) -> (Setup, Saved) {
-  typed = Child.new(options.name, options.born, read_phrases(options))
-  local = zone.local(system.time_zone()) catch e { fail Mistake { message: "{e}" } }
+fn read_setup(name: Str, born: Date, options: Options) -> (Setup, Saved) {
+  typed = Child.new(name, born, read_phrases(options))
+  local = local_zone()
   as_typed = Setup.new(typed, local)
   kept = favorites.load() catch e { return (as_typed, :unreadable("{e}")) }
 
-  gives_phrases = not options.phrases.is_empty() or options.phrase_file is not none
-  if not gives_phrases and kept.phrases_of(typed) is some(phrases) {
-    remembered = Setup.new(Child.new(typed.name, typed.born, phrases), local) catch e {
+  if not options.gives_phrases() and kept.phrases_of(typed) is some(phrases) {
+    remembered = Setup.new(Child.new(name, born, phrases), local) catch e {
       return (as_typed, :unreadable("{e}"))
     }
 
@@ -94,14 +117,38 @@ fn report(exit_code: u8, message: Str) -> u8 {
   io.report(exit_code, "birthday-clock: {system.unquoted_line(message)}")
 }
 
-fn main() -> u8 {
-  options = cli.read<Options>("birthday-clock") catch e { return cli.report(e) }
-  (setup, saved) = read_setup(options) catch mistake { return report(2, mistake.message) }
+fn run_own_clock(name: Str, born: Date, options: Options) -> u8 {
+  (setup, saved) = read_setup(name, born, options) catch mistake {
+    return report(2, mistake.message)
+  }
+
   var app = App.new(setup, options.size, saved) catch e { return report(1, "{e}") }
 
   ending = run_on_screen(edit app) catch e { return report(1, "can't use the terminal: {e}") }
   match ending {
     :quit => 0
     :interrupted => 130  // as a shell reports Ctrl-C
+  }
+}
+
+fn list_family() -> u8 {
+  local = local_zone() catch mistake { return report(2, mistake.message) }
+  kept = favorites.load() catch e { return report(1, "{e}") }
+  (children, left_out) = kept.family()
+  today = local.to_local(Clock.now()).date
+  for child in children.sorted_by(child => child.rank(today)) {
+    Console.print(child.listing(today))
+  }
+
+  for child in left_out { _ = report(0, "{child}") }
+  0
+}
+
+fn main() -> u8 {
+  options = cli.read<Options>("birthday-clock") catch e { return cli.report(e) }
+  command = options.command() catch mistake { return report(2, mistake.message) }
+  match command {
+    :own_clock(name, born) => run_own_clock(name, born, options)
+    :list => list_family()
   }
 }

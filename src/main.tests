@@ -3,7 +3,8 @@
 import tasks
 import extra/tui
 import server/scenarios {
-  HostProcess, becomes_true, move_clock, read_file, run_command, start_command, write_file,
+  CommandResult, HostProcess, becomes_true, main_host, move_clock, read_file, run_command,
+  start_command, write_file,
 }
 import ./helpers { cells_on, lit_name, lit_words, lit_words_apart_from_name, moment }
 import ./words
@@ -371,5 +372,101 @@ test "a child's own clock runs even if the remembered phrases can't be used" wit
     expect becomes_true(30s, () => lit_words(screen(clock)) == "THIRTEEN SLEEPS TO GO")
     quit(clock)
     expect read_file(favorites_file) == saved
+  })
+}
+
+fn set_time(time: Str) { move_clock(moment("{time}Z") - Clock.now()) }
+
+// The grids that were saved.
+data Grids { olivia: List<Text>, noah: List<Text>, mia: List<Text> }
+
+// Makes the family that most of the tests below use, at noon on 7 January 2027.
+fn make_family() -> Grids {
+  write_file("noah.txt", "\{days} day(s) for noah\ntoday: well done\n")
+  grids = Grids {
+    olivia: remember(olivia),
+    noah: remember("Noah 2021-06-20 --phrases noah.txt"),
+    mia: remember("Mia 2021-06-20"),
+  }
+
+  main_host().edit_disk(disk => disk.files.retain((path, _) => not path.ends_with("noah.txt")))
+  expect read_file("noah.txt") is none
+  set_time("2027-01-07T12:00:00")
+  grids
+}
+
+fn listed(environment: Str = "") -> List<Text> {
+  outcome = run_command("HOME=/home {environment} --list")
+  expect outcome.exit_code == 0 and outcome.stderr == ""
+  outcome.stdout.lines().map(line => Text(line))
+}
+
+test "--list prints the family in order" with scenarios {
+  set_time_limit(120s)
+  scenarios.run(main, autostart: false, () => {
+    expect listed() == []
+    _ = make_family()
+    expect listed() == [
+      "Olivia 2019-03-14: in 66 days",
+      "Mia 2021-06-20: in 164 days",
+      "Noah 2021-06-20: in 164 days",
+    ]
+
+    set_date("2027-06-19")
+    expect listed()
+      == ["Mia 2021-06-20: tomorrow", "Noah 2021-06-20: tomorrow", "Olivia 2019-03-14: in 269 days"]
+    expect listed("TZ=XXX-15")[0] == "Mia 2021-06-20: today"
+  })
+}
+
+test "names are listed as typed, and ordered in capitals" with scenarios {
+  set_time_limit(120s)
+  scenarios.run(main, autostart: false, () => {
+    for name in ["Bo", "al"] { _ = remember("{name} 2019-03-14 '1-365 days: soon'") }
+    expect listed() == ["al 2019-03-14: in 13 days", "Bo 2019-03-14: in 13 days"]
+  })
+}
+
+test "an older favorite's child joins the family at the next s" with scenarios {
+  scenarios.run(main, autostart: false, () => {
+    set_date("2027-01-07")
+    write_favorite("SOPHIA", sophias_grid, 13, 6)
+    expect listed() == []
+
+    clock = start("Sophia 2019-06-20")
+    expect_favorite(clock, "Sophia", sophias_grid)
+    clock.type_text("s")
+    wait_for(clock, "Saved")
+    quit(clock)
+    expect listed() == ["Sophia 2019-06-20: in 164 days"]
+  })
+}
+
+test "--list names a child whose name or date can't be used, and prints the rest" with scenarios {
+  set_time_limit(120s)
+  scenarios.run(main, autostart: false, () => {
+    for child in ["Al 2019-03-14", "Bo 2020-03-02"] { _ = remember("{child} '1-365 days: soon'") }
+    (from, to, name, reason) = each(
+      ("2019-03-14", "2019-02-30", "Al", `can't use the date "2019-02-30"`),
+      ("2019-03-14", "2019-03-15", "Al", "the name and date don't match the favorite's, AL 03-14"),
+      (`"Al"`, `""`, "AL 03-14", "can't use that name: it has no letters"),
+    )
+
+    edit_favorites(from, to)
+    expect run_command("HOME=/home --list") == CommandResult {
+      exit_code: 0,
+      stdout: "Bo 2020-03-02: tomorrow\n",
+      stderr: "birthday-clock: {name} is left out, but stays saved: {reason}.\n",
+    }
+  })
+}
+
+test "anything extra with --list is a mistake, and so is a name with no date" with scenarios {
+  scenarios.run(main, autostart: false, () => {
+    for extra in ["Ann", "Ann 2019-03-14", "--grid 21x16", "--phrases own.txt"] {
+      expect refusal("HOME=/home --list {extra}", 2) == "--list takes nothing else"
+    }
+
+    expect refusal("HOME=/home Ann", 2).starts_with("give a child's name and date")
   })
 }
