@@ -63,6 +63,10 @@ fn decode(contents: [u8]?) -> SavedFavorites {
   json.decode_saved<SavedFavorites>(contents else return SavedFavorites {})
 }
 
+fn encode(favorites: SavedFavorites) -> List<u8> {
+  json.pretty(json.encode(favorites)).into_bytes()
+}
+
 // Returns none if this child has no favorite.
 pub fn SavedFavorites.layout_of(self, child: Child) -> Grid? fails Trouble {
   saved = try @by_child.get(key(child.capitals, child.born))
@@ -111,7 +115,22 @@ fn with_favorite(contents: [u8]?, layout: Grid, child: Child) -> List<u8> {
 
   var favorites = decode(contents)
   favorites.by_child[key(child.capitals, child.born)] = SavedGrid.of(layout, child)
-  json.pretty(json.encode(favorites)).into_bytes()
+  encode(favorites)
+}
+
+data NoSuchChild {}
+
+// Returns what the file holds once this child is forgotten.
+fn without_child(contents: [u8]?, child: Child) -> List<u8> {
+  // It's refused just if the file can't be read, or has nothing for this child.
+  claim succeeds
+    == (decode(contents) returns had and had.by_child.has(key(child.capitals, child.born)))
+
+  var favorites = decode(contents)
+  forgotten = key(child.capitals, child.born)
+  if not favorites.by_child.has(forgotten) { fail NoSuchChild {} }
+  favorites.by_child.retain((saved_key, _) => saved_key != forgotten)
+  encode(favorites)
 }
 
 // Rule 6, of the file's bytes: a favorite is read back just as it was saved, with its phrases.
@@ -141,6 +160,16 @@ pub proof fn others_are_kept(contents: [u8]?, layout: Grid, child: Child, other:
 
   claim if with_favorite(contents, layout, child) returns saved {
     decode(saved).by_child.get(other) == decode(contents).by_child.get(other)
+  }
+}
+
+// Forgetting a child removes all of theirs, and nothing else.
+pub proof fn only_one_is_forgotten(contents: [u8]?, child: Child, other: Text) {
+  require other != key(child.capitals, child.born)
+
+  claim if without_child(contents, child) returns saved {
+    not decode(saved).by_child.has(key(child.capitals, child.born))
+      and decode(saved).by_child.get(other) == decode(contents).by_child.get(other)
   }
 }
 
@@ -188,4 +217,26 @@ pub fn save(layout: Grid, child: Child) fails Trouble {
       else => Trouble { message: "{e}" }
     }
   }
+}
+
+// Removes this child and the favorite, even an older or a damaged one. Returns false if there's
+// none.
+pub fn forget(child: Child) -> Bool fails Trouble {
+  claim never uses files except [io.update]
+  claim if succeeds and result { io.update returned _ }
+
+  io.update(file(), wait: longest_wait, contents => {
+    claim if succeeds { result == without_child(contents, child) }
+
+    without_child(contents, child)
+  }) catch e {
+    fail match e {
+      // The folder is missing until the first save.
+      NoSuchChild(_) | io.Error { reason: :missing, .. } => return false
+      json.Error(problem) => damaged_file(problem)
+      else => Trouble { message: "{e}" }
+    }
+  }
+
+  true
 }

@@ -57,6 +57,7 @@ test "a damaged file is reported and never overwritten" {
   io.save(file(), damaged)
   expect favorite_of("Ann", march) fails Trouble { .. }
   expect save_sample("Bo", march) fails Trouble { .. }
+  expect forget(Child.new("Ann", march)) fails Trouble { .. }
   _ = favorite_of("Ann", march) catch e {
     expect "{e}".contains("favorites.json is damaged: ")
     none
@@ -100,10 +101,29 @@ test "a save that's cut off at any point leaves the old favorite or the new, and
   expect favorite_of("Bo", march) == sample("Bo", 'Y')
 }
 
+test "forgetting one child while others are saved and forgotten, on a failing disk, loses no other" {
+  for name in ["Ann", "Bo", "Cy"] { save_sample(name, march) }
+  were_done = simulate(() => tasks.map(["Bo", "Cy", "Di"], name => {
+    if name != "Di" {
+      return forget(Child.new(name, march)) catch _ { false }
+    }
+
+    save_sample(name, march) catch _ { return false }
+    true
+  }))
+
+  Disk.restart(Sim.below(9))
+  expect favorite_of("Ann", march) == sample("Ann") and phrases_of("Ann", march) == ["today: Ann X"]
+  if were_done[0] { expect favorite_of("Bo", march) is none }
+  if were_done[1] { expect favorite_of("Cy", march) is none }
+  if were_done[2] { expect favorite_of("Di", march) == sample("Di") }
+}
+
 test "a file that can't be opened isn't taken for a missing one" {
   io.make_folders(file())
   expect favorite_of("Ann", march) fails Trouble { .. }
   expect save_sample("Ann", march) fails Trouble { .. }
+  expect forget(Child.new("Ann", march)) fails Trouble { .. }
 }
 
 test "a file from the first version can still be read" {

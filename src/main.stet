@@ -1,5 +1,6 @@
 // birthday-clock NAME DATE [PHRASE...]
 // birthday-clock --list
+// birthday-clock --forget NAME DATE
 //
 // Reads the command line, lays out the grid, and shows the clock until the user quits.
 import cli
@@ -17,8 +18,8 @@ import ./favorites { SavedFavorites }
 import ./grid { Dimensions }
 import ./view
 
-// Nothing but saving a favorite changes a file.
-claim never uses files except [files.read, favorites.save]
+// Nothing but saving or forgetting a child changes a file.
+claim never uses files except [files.read, favorites.save, favorites.forget]
 
 // Counts down to a birthday in a grid of letters, with the child's name running down it.
 data Options {
@@ -28,6 +29,7 @@ data Options {
   phrase_file: cli.File?,  // read phrases from this file, one on each line
   size: Dimensions?,       // the grid's columns and rows, which are usually 19x15
   list: Bool,              // print the family, with the next birthday first
+  forget: Bool,            // remove the child with this NAME and DATE, and the favorite
 }
 
 Options is cli.Cli {
@@ -41,19 +43,27 @@ Options is cli.Cli {
 // A child's phrases may be given on the command line, in a file or both.
 fn Options.gives_phrases(self) -> Bool { not @phrases.is_empty() or @phrase_file is not none }
 
-type Command = own_clock(name: Text, born: Date) | list
+type Command = own_clock(name: Text, born: Date) | list | forget(name: Text, born: Date)
 
 fn Options.command(self) -> Command fails Mistake {
   has_extras = @gives_phrases() or @size is not none
   if @list {
-    if @name is not none or has_extras { fail Mistake { message: "--list takes nothing else" } }
+    if @name is not none or @forget or has_extras {
+      fail Mistake { message: "--list takes nothing else" }
+    }
+
     return :list
   }
 
   (some(name), some(born)) = (@name, @born)
     else fail Mistake { message: "give a child's name and date, such as Olivia 2019-03-14" }
 
-  :own_clock(name, born)
+  if not @forget { return :own_clock(name, born) }
+  if has_extras {
+    fail Mistake { message: "--forget takes only a name and a date" }
+  }
+
+  :forget(name, born)
 }
 
 // How long the program has to finish after a signal such as SIGTERM.
@@ -144,11 +154,26 @@ fn list_family() -> u8 {
   0
 }
 
+fn forget_child(name: Str, born: Date) -> u8 {
+  child = Child.new(name, born) catch mistake { return report(2, mistake.message) }
+  was_saved = favorites.forget(child) catch e { return report(1, "{e}") }
+  if not was_saved {
+    return report(
+      2,
+      "nothing is saved for {child.name_on_one_line()} with the day and month of {born}",
+    )
+  }
+
+  Console.print("Forgot {child.name_on_one_line()}.")
+  0
+}
+
 fn main() -> u8 {
   options = cli.read<Options>("birthday-clock") catch e { return cli.report(e) }
   command = options.command() catch mistake { return report(2, mistake.message) }
   match command {
     :own_clock(name, born) => run_own_clock(name, born, options)
     :list => list_family()
+    :forget(name, born) => forget_child(name, born)
   }
 }

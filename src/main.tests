@@ -3,8 +3,8 @@
 import tasks
 import extra/tui
 import server/scenarios {
-  CommandResult, HostProcess, becomes_true, main_host, move_clock, read_file, run_command,
-  start_command, write_file,
+  CommandResult, HostProcess, becomes_true, check_all_or_nothing, check_concurrent, main_host,
+  move_clock, read_file, run_command, start_command, write_file,
 }
 import ./helpers { cells_on, lit_name, lit_words, lit_words_apart_from_name, moment }
 import ./words
@@ -463,10 +463,76 @@ test "--list names a child whose name or date can't be used, and prints the rest
 
 test "anything extra with --list is a mistake, and so is a name with no date" with scenarios {
   scenarios.run(main, autostart: false, () => {
-    for extra in ["Ann", "Ann 2019-03-14", "--grid 21x16", "--phrases own.txt"] {
+    for extra in ["Ann", "Ann 2019-03-14", "--forget", "--grid 21x16", "--phrases own.txt"] {
       expect refusal("HOME=/home --list {extra}", 2) == "--list takes nothing else"
     }
 
     expect refusal("HOME=/home Ann", 2).starts_with("give a child's name and date")
+  })
+}
+
+test "--forget removes one child, and changes nothing if there's no such child" with scenarios {
+  set_time_limit(120s)
+  scenarios.run(main, autostart: false, () => {
+    expect refusal("HOME=/home --forget Mia 2021-06-20", 2).starts_with("nothing is saved for Mia")
+    expect read_file(favorites_file) is none
+
+    _ = make_family()
+    expect run_command("HOME=/home --forget mia 2000-06-20")
+      == CommandResult { exit_code: 0, stdout: "Forgot mia.\n" }
+    expect listed() == ["Olivia 2019-03-14: in 66 days", "Noah 2021-06-20: in 164 days"]
+
+    saved = read_file(favorites_file)
+    for mistake in [
+      "--forget mia 2000-06-20",
+      "--forget Noah 2021-06-21",
+      "--forget",
+      "--forget Noah",
+      "--forget Noah 2021-06-20 'today: yay'",
+      "--forget Noah 2021-06-20 --phrases noah.txt",
+      "--forget Noah 2021-06-20 --grid 21x16",
+      "--forget Noah 2021-06-20 --list",
+      "--grid 21x16",
+    ] {
+      _ = refusal("HOME=/home {mistake}", 2)
+      expect read_file(favorites_file) == saved
+    }
+  })
+}
+
+test "--forget removes an older or a damaged favorite too" with scenarios {
+  scenarios.run(main, autostart: false, () => {
+    write_favorite("SOPHIA", sophias_grid, each(13, 99), 6)
+    expect run_command("HOME=/home --forget Sophia 2019-06-20").stdout == "Forgot Sophia.\n"
+    expect read_file(favorites_file)?.contains("SOPHIA") == false
+  })
+}
+
+// Three children with damaged grids, whom --list and --forget take as they do any others.
+fn write_three_children() {
+  entries = ["AL", "BO", "CY"].map(name => {
+    child = "\"name\":\"{name}\",\"born\":\"2019-03-14\",\"phrases\":[]"
+    "\"{name} 03-14\":" + `{"rows":[],"name_column":0,"name_row":0,"child":{` + child + "}}"
+  })
+
+  write_file(favorites_file, `{"by_child":{` + entries.join(",") + "}}")
+}
+
+test "--forget takes turns with another, and does all or nothing" with scenarios {
+  set_time_limit(120s)
+  scenarios.run(main, autostart: false, () => {
+    write_three_children()
+    forget_al = "HOME=/home --forget Al 2019-03-14"
+    reads: List<Text> = ["HOME=/home --list"]
+    if each(true, false) {
+      check_concurrent(
+        forget_al,
+        "HOME=/home --forget {each("Al", "Bo")} 2019-03-14",
+        reads,
+        busy: ["busy"],
+      )
+    } else {
+      check_all_or_nothing(forget_al, reads: reads)
+    }
   })
 }
