@@ -273,8 +273,10 @@ pub fn App.advance_preview(edit self) {
   if @is_previewing() { _ = @preview.remove(0) }
 }
 
+pub fn App.today(self, now: Moment) -> Date { @setup.local.to_local(now).date }
+
 pub fn App.next_birthday(self, now: Moment) -> Date {
-  countdown.next_birthday(@setup.child.born, @setup.local.to_local(now).date)
+  countdown.next_birthday(@setup.child.born, @today(now))
 }
 
 // What the clock says at one moment.

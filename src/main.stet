@@ -1,4 +1,4 @@
-// birthday-clock NAME DATE [PHRASE...]
+// birthday-clock [NAME DATE [PHRASE...]]
 // birthday-clock --list
 // birthday-clock --forget NAME DATE
 //
@@ -14,6 +14,7 @@ import zone
 import extra/term_ui as ui
 import ./app { App, Saved, Setup }
 import ./child { Child, Mistake }
+import ./family { Family }
 import ./favorites { SavedFavorites }
 import ./grid { Dimensions }
 import ./view
@@ -21,7 +22,8 @@ import ./view
 // Nothing but saving or forgetting a child changes a file.
 claim never uses files except [files.read, favorites.save, favorites.forget]
 
-// Counts down to a birthday in a grid of letters, with the child's name running down it.
+// Counts down to a birthday in a grid of letters, with the child's name running down it. With no
+// arguments, it shows whichever saved child's birthday is next.
 data Options {
   name: Text?,             // the child's name
   born: Date?,             // the birthday, such as 2019-03-14
@@ -43,7 +45,11 @@ Options is cli.Cli {
 // A child's phrases may be given on the command line, in a file or both.
 fn Options.gives_phrases(self) -> Bool { not @phrases.is_empty() or @phrase_file is not none }
 
-type Command = own_clock(name: Text, born: Date) | list | forget(name: Text, born: Date)
+type Command =
+  | family_clock
+  | own_clock(name: Text, born: Date)
+  | list
+  | forget(name: Text, born: Date)
 
 fn Options.command(self) -> Command fails Mistake {
   has_extras = @gives_phrases() or @size is not none
@@ -53,6 +59,14 @@ fn Options.command(self) -> Command fails Mistake {
     }
 
     return :list
+  }
+
+  if @name is none and not @forget {
+    if has_extras {
+      fail Mistake { message: "--grid and --phrases need a child's name and date" }
+    }
+
+    return :family_clock
   }
 
   (some(name), some(born)) = (@name, @born)
@@ -110,10 +124,10 @@ fn read_setup(name: Str, born: Date, options: Options) -> (Setup, Saved) {
 }
 
 // Takes over the terminal, runs the view until it ends, and then puts the terminal back.
-fn run_on_screen(edit app: App) -> ui.Ending {
+fn run_on_screen(edit family: Family) -> ui.Ending {
   (ending, received) = terminal.full_screen(time_to_stop, screen => with ScreenIo = screen.io() {
     options = ui.Options { uses_mouse: false }
-    ui.run(edit app, options, (edit draft, edit provider) => with ui.View = edit provider {
+    ui.run(edit family, options, (edit draft, edit provider) => with ui.View = edit provider {
       view.show(edit draft, Clock.now(), (layout, child) => favorites.save(layout, child))
     })
   })
@@ -127,18 +141,39 @@ fn report(exit_code: u8, message: Str) -> u8 {
   io.report(exit_code, "birthday-clock: {system.unquoted_line(message)}")
 }
 
+fn run_clock(take family: Family) -> u8 {
+  ending = run_on_screen(edit family) catch e { return report(1, "can't use the terminal: {e}") }
+  match ending {
+    :quit => 0
+    :interrupted => 130  // as a shell reports Ctrl-C
+  }
+}
+
 fn run_own_clock(name: Str, born: Date, options: Options) -> u8 {
   (setup, saved) = read_setup(name, born, options) catch mistake {
     return report(2, mistake.message)
   }
 
-  var app = App.new(setup, options.size, saved) catch e { return report(1, "{e}") }
+  app = App.new(setup, options.size, saved) catch e { return report(1, "{e}") }
+  run_clock(Family.new([app], Clock.now()))
+}
 
-  ending = run_on_screen(edit app) catch e { return report(1, "can't use the terminal: {e}") }
-  match ending {
-    :quit => 0
-    :interrupted => 130  // as a shell reports Ctrl-C
+const no_family = "there's no family yet. To add a child, start with their name and date, such as "
+  + "Olivia 2019-03-14, and press s"
+
+fn run_family_clock() -> u8 {
+  local = local_zone() catch mistake { return report(2, mistake.message) }
+  kept = favorites.load() catch e { return report(1, "{e}") }
+  (children, _) = kept.family()
+  if children.is_empty() { return report(2, no_family) }
+
+  apps = children.map(
+    child => App.new(Setup.new(child, local), none, favorite_of(child, kept))
+  ) catch e {
+    return report(1, "{e}")
   }
+
+  run_clock(Family.new(apps, Clock.now()))
 }
 
 fn list_family() -> u8 {
@@ -172,6 +207,7 @@ fn main() -> u8 {
   options = cli.read<Options>("birthday-clock") catch e { return cli.report(e) }
   command = options.command() catch mistake { return report(2, mistake.message) }
   match command {
+    :family_clock => run_family_clock()
     :own_clock(name, born) => run_own_clock(name, born, options)
     :list => list_family()
     :forget(name, born) => forget_child(name, born)

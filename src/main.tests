@@ -432,6 +432,7 @@ test "an older favorite's child joins the family at the next s" with scenarios {
     set_date("2027-01-07")
     write_favorite("SOPHIA", sophias_grid, 13, 6)
     expect listed() == []
+    expect refusal("HOME=/home", 2).contains("To add a child, start with their name and date")
 
     clock = start("Sophia 2019-06-20")
     expect_favorite(clock, "Sophia", sophias_grid)
@@ -533,6 +534,123 @@ test "--forget takes turns with another, and does all or nothing" with scenarios
       )
     } else {
       check_all_or_nothing(forget_al, reads: reads)
+    }
+  })
+}
+
+test "the family clock needs a family, and takes no options" with scenarios {
+  scenarios.run(main, autostart: false, () => {
+    expect refusal("HOME=/home", 2).starts_with("there's no family yet. To add a child")
+    expect refusal("HOME=/home {each("--grid 21x16", "--phrases own.txt")}", 2)
+      == "--grid and --phrases need a child's name and date"
+  })
+}
+
+// The ornament changes on the birthday.
+fn expect_child(clock: HostProcess, name: Str, grid: [Text]) {
+  wait_for(clock, "{name}'s big day is ")
+  expect letters_on(clock).map(row => row.replace("✦", "·")) == grid
+}
+
+fn sleep_until(time: Str) { _ = tasks.sleep(moment("{time}Z") - Clock.now()) }
+
+test "the family clock moves on at the midnight that ends a birthday" with scenarios {
+  set_time_limit(120s)
+  scenarios.run(main, autostart: false, () => {
+    grids = make_family()
+    set_time("2027-03-14T23:59:00")
+    clock = start("")
+    sleep_until("2027-03-14T23:59:59")
+    expect_child(clock, "Olivia", grids.olivia)
+    expect lit_words_apart_from_name(screen(clock)) == "HIP HIP HOORAY"
+    expect lit_name(screen(clock)) == "OLIVIA"
+
+    for (time, name) in [
+      ("00:01", "Mia"),
+      ("00:29", "Mia"),
+      ("00:31", "Noah"),
+      ("00:59", "Noah"),
+      ("01:01", "Mia"),
+    ] {
+      sleep_until("2027-03-15T00:{time}")
+      expect screen(clock).text().contains("{name}'s big day is Sunday 20 June · Layout 1 ★")
+      expect_child(clock, name, if name == "Mia" { grids.mia } else { grids.noah })
+      if name == "Noah" {
+        expect lit_words(screen(clock)) == "NINETY SEVEN DAYS FOR NOAH"
+      }
+    }
+
+    set_time("2027-06-20T23:59:00")
+    sleep_until("2027-06-20T23:59:15")
+    expect lit_name(screen(clock)) == "MIA"
+    sleep_until("2027-06-20T23:59:45")
+    expect lit_name(screen(clock)) == "NOAH"
+      and lit_words_apart_from_name(screen(clock)) == "WELL DONE"
+    sleep_until("2027-06-21T00:00:01")
+    expect lit_words(screen(clock)) == "ONLY TWO HUNDRED SIXTY SEVEN SLEEPS UNTIL CAKE"
+    wait_for(clock, "Olivia's big day is Tuesday 14 March")
+    quit(clock)
+  })
+}
+
+test "children of 28 and 29 February share the day, except in a leap year" with scenarios {
+  set_time_limit(120s)
+  scenarios.run(main, autostart: false, () => {
+    for child in ["Leo 2020-02-29", "Ada 2022-02-28"] { _ = remember(child) }
+    set_date("2027-01-07")
+    expect listed() == ["Ada 2022-02-28: in 52 days", "Leo 2020-02-29: in 52 days"]
+
+    clock = start("")
+    for (date, names) in [
+      ("2027-02-28", "ADA LEO"),
+      ("2028-02-28", "ADA ADA"),
+      ("2028-02-29", "LEO LEO"),
+    ] {
+      set_date(date)
+      lit = ["15", "45"].map(second => {
+        sleep_until("{date}T09:00:{second}")
+        lit_name(screen(clock))
+      })
+
+      expect lit.join(" ") == names
+    }
+
+    quit(clock)
+  })
+}
+
+test "other phrases reach the family clock only if they're saved" with scenarios {
+  set_time_limit(120s)
+  scenarios.run(main, autostart: false, () => {
+    grids = make_family()
+    own = start(`Olivia 2019-03-14 "{days} to wait"`)
+    wait_for(own, "Your favorite can't say these phrases")
+    expect lit_words(screen(own)) == "SIXTY SIX TO WAIT"
+    (key, grid, said) = each(
+      ("", grids.olivia, "ONLY SIXTY SIX SLEEPS UNTIL CAKE"),
+      ("s", letters_on(own), "SIXTY SIX TO WAIT"),
+    )
+
+    own.type_text(key)
+    quit(own)
+
+    clock = start("")
+    expect_child(clock, "Olivia", grid)
+    expect lit_words(screen(clock)) == said and screen(clock).text().contains("★")
+    quit(clock)
+  })
+}
+
+test "a file that's cut off stops each of the family's commands, and is left alone" with scenarios {
+  set_time_limit(120s)
+  scenarios.run(main, autostart: false, () => {
+    _ = make_family()
+    whole = read_file(favorites_file) else panic("nothing was saved")
+    half = whole[..whole.size / 2]
+    write_file(favorites_file, half)
+    for arguments in ["", "--list", "--forget Mia 2021-06-20"] {
+      expect refusal("HOME=/home {arguments}", 1).contains("favorites.json is damaged: ")
+      expect read_file(favorites_file) == half
     }
   })
 }

@@ -5,6 +5,7 @@ import extra/tui { Style }
 import ./app { App, Reading }
 import ./child { Child }
 import ./face { Face }
+import ./family { Family }
 import ./favorites { Trouble }
 import ./grid { Grid }
 import ./words
@@ -21,29 +22,43 @@ const key_help = "←→ layouts · s save · f favorite · b birthday · t tour
 // The rows below the face: the caption and the keys.
 const footer_rows = 2
 
-pub fn show(edit app: App, now: Moment, save: fn(Grid, Child) fails Trouble) {
+pub fn show(edit family: Family, now: Moment, save: fn(Grid, Child) fails Trouble) {
   claim before App.reading(_, moment) { moment == now }
 
-  // The timer's only job is to make the view run again.
-  _ = ui.every("beat", beat)
+  if ui.every("beat", beat) { family.keep_time(now) }
+
+  // Each child's timers start afresh.
+  ui.component("{family.on_screen}", () => run_timers(edit family.current()))
+
+  draw(family, now)
+
+  if ui.is_pressed(:left) { family.current().previous_layout() }
+  if ui.is_pressed(:right) or ui.is_pressed(:char(' ')) { family.current().next_layout() }
+  if ui.is_pressed(:char('s')) { save_favorite(edit family.current(), save) }
+  if ui.is_pressed(:char('f')) { family.current().show_favorite() }
+  if ui.is_pressed(:char('b')) { family.current().toggle_birthday_preview() }
+  if ui.is_pressed(:char('t')) { family.current().toggle_tour() }
+  if ui.is_pressed(:char('q')) { ui.quit() }
+}
+
+fn run_timers(edit app: App) {
   if app.is_previewing() and ui.every("preview", preview_step) { app.advance_preview() }
   if app.has_just_searched and ui.after("rest", rest_after_search) { app.has_just_searched = false }
 
   // The timer is named after the notice, so a new one gets its full time.
   if not app.notice.is_empty() and ui.after(app.notice, notice_time) { app.notice.clear() }
+}
 
+fn draw(family: Family, now: Moment) {
+  // Rule 9: the face and the caption are one child's.
+  claim before clock(app) { identical(app, family.shown(now)) }
+  claim before footer(app) { identical(app, family.shown(now)) }
+
+  app = family.shown(now)
   ui.with_size((columns, rows) => {
     ui.with_size((_, free_rows) => clock(app, now, columns, rows, free_rows))
     footer(app, now, columns, rows)
   })
-
-  if ui.is_pressed(:left) { app.previous_layout() }
-  if ui.is_pressed(:right) or ui.is_pressed(:char(' ')) { app.next_layout() }
-  if ui.is_pressed(:char('s')) { save_favorite(edit app, save) }
-  if ui.is_pressed(:char('f')) { app.show_favorite() }
-  if ui.is_pressed(:char('b')) { app.toggle_birthday_preview() }
-  if ui.is_pressed(:char('t')) { app.toggle_tour() }
-  if ui.is_pressed(:char('q')) { ui.quit() }
 }
 
 fn save_favorite(edit app: App, save: fn(Grid, Child) fails Trouble) {

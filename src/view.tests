@@ -9,15 +9,19 @@ import ./search
 
 const roomy = Dimensions { columns: 22, rows: 17 }
 
-type Kitchen { app: App, session: ui.Session, is_disk_full: Bool = false }
+type Kitchen { family: Family, session: ui.Session, is_disk_full: Bool = false }
+
+fn Kitchen.of(take app: App, window: (Int, Int) = (80, 24)) -> Kitchen {
+  Kitchen { family: Family.new([app], Moment.epoch()), session: ui.Session.new(window) }
+}
 
 fn Kitchen.new(name: Str = "Olivia", window: (Int, Int) = (80, 24)) -> Kitchen {
-  Kitchen { app: App.new(setup_of(name), roomy), session: ui.Session.new(window) }
+  Kitchen.of(App.new(setup_of(name), roomy), window)
 }
 
 fn Kitchen.frame(edit self, now: Moment) -> tui.Frame {
   @session.render((edit provider) => with ui.View = edit provider {
-    show(edit @app, now, (_, _) => if @is_disk_full {
+    show(edit @family, now, (_, _) => if @is_disk_full {
       fail Trouble { message: "the disk is full" }
     })
   })
@@ -48,7 +52,7 @@ test "all year, the screen lights the sentence and nothing else" {
   hours = List.filled_by(24, hour => birthday - 1h * (hour + 1))
   for start in days + minutes + hours {
     for now in [start, start + 8s, start + 16s] {
-      expect lit_words(kitchen.frame(now)) == kitchen.app.reading(now).sentence.text()
+      expect lit_words(kitchen.frame(now)) == kitchen.family.current().reading(now).sentence.text()
     }
   }
 }
@@ -68,7 +72,8 @@ test "on the day, the name lights up down its column, with a greeting" {
   name = each("Olivia", "Zoë", "Mary-Jane")
   var kitchen = Kitchen.new(name)
   frame = kitchen.frame(moment("2027-03-14T00:00:00Z"))
-  expect lit_in_column(frame, kitchen.app.layout().name_start.column) == unicode.upper(name)
+  expect lit_in_column(frame, kitchen.family.current().layout().name_start.column)
+    == unicode.upper(name)
   expect lit_words(frame).words().filter(word => word.char_count() > 1) == ["HAPPY", "BIRTHDAY"]
 }
 
@@ -87,7 +92,7 @@ test "whatever the message, only a window that's too small is told to grow" {
   is_large_enough = columns >= 48 and rows >= 21
   kitchen.session.resize((columns, rows))
   for length in 0..80 {
-    kitchen.app.notice = "news ".repeat(length).trim()
+    kitchen.family.current().notice = "news ".repeat(length).trim()
     frame = kitchen.frame(now)
     expect frame.text().contains("48x21") == not is_large_enough
 
@@ -134,18 +139,15 @@ test "if no other layout is found, it says so for a while and keeps the old one"
   effort = search.Effort { attempts: 1, work_per_attempt: 1 }
   setup = Setup { ..tiny_setup("Al"), effort }
   tight = search.larger_size(setup.script, Dimensions { columns: 1, rows: 1 }, 1, effort)
-  var kitchen = Kitchen {
-    app: App.new(setup, tight else panic("no size")),
-    session: ui.Session.new((80, 24)),
-  }
+  var kitchen = Kitchen.of(App.new(setup, tight else panic("no size")))
 
   for _ in 0..50 {
-    before = copy kitchen.app.layout()
+    before = copy kitchen.family.current().layout()
     frame = kitchen.press(right)
     if not frame.text().contains("No layout was found") { continue }
 
     expect frame.text().contains("--grid") and lit_words(frame) == "SOON"
-    expect kitchen.app.layout() == before
+    expect kitchen.family.current().layout() == before
     kitchen.session.advance(15s)
     expect kitchen.press("").text().contains("Al's big day")
     return
@@ -173,13 +175,13 @@ test "a save that fails says so, and makes no favorite" {
   var kitchen = Kitchen.new()
   kitchen.is_disk_full = true
   expect kitchen.press("s").text().contains("Not saved: the disk is full")
-  expect not kitchen.app.is_on_favorite()
+  expect not kitchen.family.current().is_on_favorite()
 }
 
 test "b previews the birthday, until it's pressed again" {
   var kitchen = Kitchen.new()
   preview = kitchen.press("b{right}s")
-  expect lit_in_column(preview, kitchen.app.layout().name_start.column) == "OLIVIA"
+  expect lit_in_column(preview, kitchen.family.current().layout().name_start.column) == "OLIVIA"
   expect preview.text().contains("PREVIEW")
   expect lit_words(kitchen.press("b")) == "SIXTY SEVEN SLEEPS TO GO"
 }
@@ -188,7 +190,7 @@ test "MAKE A WISH has an A of its own, in the first six layouts of a name with a
   set_time_limit(120s)
   name = each("Sophia", "Ava", "Noah")
   setup = Setup { ..setup_of(name), effort: search.Effort {} }
-  var kitchen = Kitchen { app: App.new(setup, none), session: ui.Session.new((80, 24)) }
+  var kitchen = Kitchen.of(App.new(setup, none))
   for layout in 1..=6 {
     if layout > 1 { _ = kitchen.press(right) }
     expect lit_words_apart_from_name(kitchen.press("b")) == "HAPPY BIRTHDAY"
@@ -225,10 +227,10 @@ test "whatever is pressed, in any window, the clock keeps going" (
   set_time_limit(120s)
   effort = search.Effort { attempts: 1, work_per_attempt: 1_000 }
   app = App.new(Setup { ..tiny_setup("Al"), effort }, Dimensions { columns: 9, rows: 4 })
-  var kitchen = Kitchen { app, session: ui.Session.new((window.0, window.1)) }
+  var kitchen = Kitchen.of(app, (window.0, window.1))
   keys = [left, right, "s", "f", "b", "t", "x"]
   for choice in choices.first_items(20) { _ = kitchen.press(keys[choice % keys.size]) }
 
   kitchen.session.resize((80, 24))
-  expect kitchen.app.is_previewing() or lit_words(kitchen.press("")) == "SOON"
+  expect kitchen.family.current().is_previewing() or lit_words(kitchen.press("")) == "SOON"
 }

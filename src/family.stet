@@ -1,0 +1,51 @@
+// Chooses whose clock is on the screen. One that was started for one child is a family of one.
+import ./app { App }
+
+// How long each of the children who share the next birthday is shown.
+const seconds_per_turn = 30
+
+pub type Family {
+  apps: List<App>,
+  // Who was on the screen at the last beat. Keys act on this child, even if the turn has ended
+  // since, because the user hasn't seen the next one yet.
+  pub readonly on_screen: Size,
+}
+  claim @on_screen < @apps.size
+
+pub fn Family.new(take apps: List<App>, now: Moment) -> Family {
+  require not apps.is_empty()
+
+  on_screen = whose_turn(apps, now, turn_at(now))
+  Family { apps, on_screen }
+}
+
+// Returns the children's positions, in the family's order.
+fn in_order(apps: [App], now: Moment) -> List<Size> {
+  positions: List<Size> = List.filled_by(apps.size, at => at)
+  positions.sorted_by(at => apps[at].setup.child.rank(apps[at].today(now)))
+}
+
+fn days_to_go(app: App, now: Moment) -> Int { app.setup.child.days_to_go(app.today(now)) }
+
+fn turn_at(now: Moment) -> Int { now.seconds().floor_div(seconds_per_turn) }
+
+// Those who share the next birthday take turns.
+fn whose_turn(apps: [App], now: Moment, turn: Int) -> Size {
+  require not apps.is_empty()
+  claim result < apps.size
+
+  order = in_order(apps, now)
+  next_up = order.filter(at => days_to_go(apps[at], now) == days_to_go(apps[order[0]], now))
+  next_up[turn.floor_mod(next_up.size)]
+}
+
+fn Family.choice(self, now: Moment) -> Size { whose_turn(@apps, now, turn_at(now)) }
+
+// The clock to draw at this moment.
+pub fn Family.shown(self, now: Moment) -> read App { @apps[@choice(now)] }
+
+// The clock that keys act on.
+pub fn Family.current(self) -> edit App { @apps[@on_screen] }
+
+// Call this at each beat.
+pub fn Family.keep_time(edit self, now: Moment) { @on_screen = @choice(now) }
