@@ -43,8 +43,14 @@ const finale = List.filled(6, Remaining.today)
 const no_favorite_yet = "There's no favorite yet. Press s to save one."
 
 // What doesn't change while the clock runs.
-pub data Setup { child: Child, script: Script, local: Zone, effort: Effort = Effort {} }
-  where script.name == child.capitals
+pub data Setup {
+  child: Child,
+  script: Script,
+  local: Zone,
+  // It's false if the clock was started with this child's name and date.
+  is_in_family_clock: Bool = false,
+  effort: Effort = Effort {},
+} where script.name == child.capitals
 
 pub fn Setup.new(take child: Child, take local: Zone) -> Setup fails Mistake {
   phrases = child.phrases.map(line => phrase.parse(line) catch e {
@@ -67,6 +73,12 @@ NoLayout is Shown {
 
     "No layout was found for a grid of {@size}. {advice}"
   }
+}
+
+// The family clock takes no --grid, so the one that's offered wouldn't work by itself there.
+pub fn Setup.explain(self, refusal: NoLayout) -> Text {
+  needs_child = @is_in_family_clock and refusal.larger is not none
+  if needs_child { "{refusal}, after this child's name and date" } else { "{refusal}" }
 }
 
 // Whether the clock is sure to start with this size, as App.new claims.
@@ -210,7 +222,7 @@ pub fn App.next_layout(edit self) {
     @shown += 1
   } else {
     @has_just_searched = true
-    @show_new_layout(@layout().size) catch e { @notice = "{e}" }
+    @show_new_layout(@layout().size) catch e { @notice = @setup.explain(e) }
   }
 }
 
@@ -268,6 +280,8 @@ fn App.toggle_preview(edit self, stops: [Remaining]) {
   @notice.clear()
   @preview = if @is_previewing() { [] } else { copy stops }
 }
+
+pub fn App.end_preview(edit self) { @preview.clear() }
 
 pub fn App.advance_preview(edit self) {
   if @is_previewing() { _ = @preview.remove(0) }

@@ -161,17 +161,18 @@ fn run_own_clock(name: Str, born: Date, options: Options) -> u8 {
 const no_family = "there's no family yet. To add a child, start with their name and date, such as "
   + "Olivia 2019-03-14, and press s"
 
+fn family_app(child: Child, local: zone.Zone, kept: SavedFavorites) -> App {
+  setup = Setup { ..Setup.new(child, local), is_in_family_clock: true }
+  App.new(setup, none, favorite_of(child, kept))
+}
+
 fn run_family_clock() -> u8 {
   local = local_zone() catch mistake { return report(2, mistake.message) }
   kept = favorites.load() catch e { return report(1, "{e}") }
   (children, _) = kept.family()
   if children.is_empty() { return report(2, no_family) }
 
-  apps = children.map(
-    child => App.new(Setup.new(child, local), none, favorite_of(child, kept))
-  ) catch e {
-    return report(1, "{e}")
-  }
+  apps = children.map(child => family_app(child, local, kept)) catch e { return report(1, "{e}") }
 
   run_clock(Family.new(apps, Clock.now()))
 }

@@ -654,3 +654,86 @@ test "a file that's cut off stops each of the family's commands, and is left alo
     }
   })
 }
+
+const up = "\x1b[A"
+const down = "\x1b[B"
+const right = "\x1b[C"
+
+test "the arrows show each child's own grid and phrases, for a minute" with scenarios {
+  set_time_limit(120s)
+  scenarios.run(main, autostart: false, () => {
+    grids = make_family()
+    clock = start("")
+    expect_child(clock, "Olivia", grids.olivia)
+    expect lit_words(screen(clock)) == "ONLY SIXTY SIX SLEEPS UNTIL CAKE"
+    wait_for(clock, "Olivia's big day is Sunday 14 March · Layout 1 ★")
+
+    clock.type_text(down)
+    expect_child(clock, "Mia", grids.mia)
+    clock.type_text(down)
+    expect_child(clock, "Noah", grids.noah)
+    expect lit_words(screen(clock)) == "ONE HUNDRED SIXTY FOUR DAYS FOR NOAH"
+    clock.type_text(down)
+    expect_child(clock, "Olivia", grids.olivia)
+
+    clock.type_text(up)
+    _ = tasks.sleep(55s)
+    expect letters_on(clock) == grids.noah
+    _ = tasks.sleep(10s)
+    expect letters_on(clock) == grids.olivia
+    quit(clock)
+
+    own = start("olivia 2019-03-14")
+    own.type_text(down)
+    _ = tasks.sleep(1s)
+    expect_child(own, "olivia", grids.olivia)
+    expect lit_words(screen(own)) == "ONLY SIXTY SIX SLEEPS UNTIL CAKE"
+    wait_for(own, "★")
+    quit(own)
+  })
+}
+
+test "s in the family clock saves the child on the screen, and no other" with scenarios {
+  set_time_limit(120s)
+  scenarios.run(main, autostart: false, () => {
+    grids = make_family()
+    first = start("")
+    first.type_text("{down}{right}s")
+    wait_for(first, "Saved")
+    mias_second = letters_on(first)
+    expect mias_second != grids.mia
+    quit(first)
+
+    second = start("")
+    expect_child(second, "Olivia", grids.olivia)
+    expect lit_words(screen(second)) == "ONLY SIXTY SIX SLEEPS UNTIL CAKE"
+    second.type_text(down)
+    expect_child(second, "Mia", mias_second)
+    second.type_text(down)
+    expect_child(second, "Noah", grids.noah)
+    expect lit_words(screen(second)) == "ONE HUNDRED SIXTY FOUR DAYS FOR NOAH"
+    quit(second)
+  })
+}
+
+test "a family clock's save keeps what others have saved and forgotten since it started"
+    with scenarios {
+  set_time_limit(120s)
+  scenarios.run(main, autostart: false, () => {
+    _ = make_family()
+    (clock, own) = (start(""), start("Al 2020-01-08 '1-365 days: soon'"))
+    expect run_command("HOME=/home --forget Mia 2021-06-20").exit_code == 0
+    for saver in [clock, own] { saver.type_text("s") }
+    for saver in [clock, own] { wait_for(saver, "Saved") }
+    expect listed() == [
+      "Al 2020-01-08: tomorrow",
+      "Olivia 2019-03-14: in 66 days",
+      "Noah 2021-06-20: in 164 days",
+    ]
+
+    // The family is read once, at the start.
+    clock.type_text(down)
+    wait_for(clock, "Mia's big day")
+    for saver in [clock, own] { quit(saver) }
+  })
+}

@@ -18,6 +18,7 @@ const notice_time = 15s
 // This never wraps, as the library's help would, so the size that a small window is told to be is
 // right.
 const key_help = "←→ layouts · s save · f favorite · b birthday · t tour · q quit"
+const family_key_help = "↑↓ children · " + key_help
 
 // The rows below the face: the caption and the keys.
 const footer_rows = 2
@@ -32,13 +33,28 @@ pub fn show(edit family: Family, now: Moment, save: fn(Grid, Child) fails Troubl
 
   draw(family, now)
 
-  if ui.is_pressed(:left) { family.current().previous_layout() }
-  if ui.is_pressed(:right) or ui.is_pressed(:char(' ')) { family.current().next_layout() }
-  if ui.is_pressed(:char('s')) { save_favorite(edit family.current(), save) }
-  if ui.is_pressed(:char('f')) { family.current().show_favorite() }
-  if ui.is_pressed(:char('b')) { family.current().toggle_birthday_preview() }
-  if ui.is_pressed(:char('t')) { family.current().toggle_tour() }
+  if family.current().setup.is_in_family_clock {
+    if is_pressed(edit family, :down, now) { family.go(:next, now) }
+    if is_pressed(edit family, :up, now) { family.go(:previous, now) }
+  }
+
+  if is_pressed(edit family, :left, now) { family.current().previous_layout() }
+  if is_pressed(edit family, :right, now) or is_pressed(edit family, :char(' '), now) {
+    family.current().next_layout()
+  }
+
+  if is_pressed(edit family, :char('s'), now) { save_favorite(edit family.current(), save) }
+  if is_pressed(edit family, :char('f'), now) { family.current().show_favorite() }
+  if is_pressed(edit family, :char('b'), now) { family.current().toggle_birthday_preview() }
+  if is_pressed(edit family, :char('t'), now) { family.current().toggle_tour() }
   if ui.is_pressed(:char('q')) { ui.quit() }
+}
+
+// Any key that the clock knows holds the child on the screen.
+fn is_pressed(edit family: Family, key: tui.Key, now: Moment) -> Bool {
+  if not ui.is_pressed(key) { return false }
+  family.hold(now)
+  true
 }
 
 fn run_timers(edit app: App) {
@@ -124,7 +140,8 @@ fn footer(app: App, now: Moment, columns: Size, rows: Size) {
     if notice_rows > 1 and face_rows + notice_rows == rows { return }
   }
 
-  ui.label(key_help, style: dim, align: :center)
+  help = if app.setup.is_in_family_clock { family_key_help } else { key_help }
+  ui.label(help, style: dim, align: :center)
 }
 
 fn mark_preview(app: App, status: Str) -> Text {

@@ -106,13 +106,14 @@ test "whatever the message, only a window that's too small is told to grow" {
   }
 }
 
-// Types the keys at noon on 6 January, after a short pause.
-fn Kitchen.press(edit self, keys: Str) -> tui.Frame {
-  noon = moment("2027-01-06T12:00:00Z")
+const noon = moment("2027-01-06T12:00:00Z")
+
+// Types the keys after a short pause.
+fn Kitchen.press(edit self, keys: Str, now: Moment = noon) -> tui.Frame {
   @session.advance(100ms)
-  _ = @frame(noon)
+  _ = @frame(now)
   @session.send_keys(keys)
-  @frame(noon)
+  @frame(now)
 }
 
 const left = "\x1b[D"
@@ -137,7 +138,7 @@ test "a held key doesn't pile up searches" {
 test "if no other layout is found, it says so for a while and keeps the old one" {
   // With so little effort, a tight grid fits for some seeds and not for others.
   effort = search.Effort { attempts: 1, work_per_attempt: 1 }
-  setup = Setup { ..tiny_setup("Al"), effort }
+  setup = Setup { ..tiny_setup("Al"), effort, is_in_family_clock: each(false, true) }
   tight = search.larger_size(setup.script, Dimensions { columns: 1, rows: 1 }, 1, effort)
   var kitchen = Kitchen.of(App.new(setup, tight else panic("no size")))
 
@@ -147,6 +148,7 @@ test "if no other layout is found, it says so for a while and keeps the old one"
     if not frame.text().contains("No layout was found") { continue }
 
     expect frame.text().contains("--grid") and lit_words(frame) == "SOON"
+    expect frame.text().contains("name and date") == setup.is_in_family_clock
     expect kitchen.family.current().layout() == before
     kitchen.session.advance(15s)
     expect kitchen.press("").text().contains("Al's big day")
@@ -233,4 +235,82 @@ test "whatever is pressed, in any window, the clock keeps going" (
 
   kitchen.session.resize((80, 24))
   expect kitchen.family.current().is_previewing() or lit_words(kitchen.press("")) == "SOON"
+}
+
+const up = "\x1b[A"
+const down = "\x1b[B"
+
+// Al and Bo share the next birthday, and Al's turn begins at noon.
+fn Kitchen.of_family() -> Kitchen {
+  apps = [("Cy", "2019-06-20"), ("Bo", "2019-03-14"), ("Al", "2019-03-14")].map(((name, born)) => {
+    phrases = ["\{days} for {name}", "today: yay"]
+    setup = setup_of(name, phrases.map(line => line[..]), born)
+    App.new(Setup { ..setup, is_in_family_clock: true }, roomy)
+  })
+
+  var kitchen = Kitchen { family: Family.new(apps, noon), session: ui.Session.new((80, 24)) }
+  _ = kitchen.frame(noon)
+  kitchen
+}
+
+// Returns the screen once the view has had a beat at this time.
+fn Kitchen.beat_at(edit self, now: Moment) -> tui.Frame {
+  @session.advance(beat)
+  @frame(now)
+}
+
+fn whose(frame: tui.Frame) -> Text { lit_words(frame).words().last() else panic("nothing is lit") }
+
+test "the arrows go through the family in order, and wrap around" {
+  var kitchen = Kitchen.of_family()
+  expect [down, down, down, up, up].map(key => whose(kitchen.press(key))).join(" ")
+    == "BO CY AL CY BO"
+  expect kitchen.press("")
+    .text()
+    .contains("↑↓ children · ←→ layouts · s save · f favorite · b birthday · t tour · q quit")
+}
+
+test "up and down end a preview, and each child stays on the same layout" {
+  var kitchen = Kitchen.of_family()
+  second = kitchen.press(right).text()
+  expect kitchen.press(each("b", "t")).text().contains("PREVIEW")
+  (away, back) = each((down, up), (up, down))
+  other = kitchen.press(away).text()
+  expect other.contains("Layout 1") and not other.contains("PREVIEW")
+  expect kitchen.press(back).text() == second and second.contains("Layout 2")
+}
+
+test "up and down do nothing in one child's own clock" {
+  var kitchen = Kitchen.new()
+  before = kitchen.press("bf").text()
+  expect kitchen.press(each(up, down)).text() == before and not before.contains("↑")
+}
+
+test "a key that the clock knows holds the child for a minute after the last one" {
+  var kitchen = Kitchen.of_family()
+  _ = kitchen.press("f", noon)
+  key = each(left, right, " ", "s", "f", "b", "t", down + up, "x")
+  _ = kitchen.press(key, noon + 40s)
+  held_until = noon + if key == "x" { 60s } else { 100s }
+
+  // Without the hold, Bo's turns would begin at 30 and 90 seconds.
+  for now in [noon + 45s, noon + 59s, noon + 95s, noon + 99.999s, noon + 100s] {
+    _ = kitchen.beat_at(now)
+    expect kitchen.family.shown(now).setup.child.name == if now < held_until { "Al" } else { "Bo" }
+  }
+}
+
+test "a hold and its preview end if the computer sleeps, or its clock is set back" {
+  var kitchen = Kitchen.of_family()
+  expect kitchen.press("{up}t").text().contains("PREVIEW")
+  expect whose(kitchen.beat_at(noon + each(1h, -1h))) == "AL"
+  expect lit_words(kitchen.press(up, noon + 1s)) == "ONE HUNDRED SIXTY FIVE FOR CY"
+}
+
+test "a key acts on the child who's on the screen, even if the turn has just ended" {
+  var kitchen = Kitchen.of_family()
+  expect whose(kitchen.beat_at(noon + 29.9s)) == "AL"
+  kitchen.session.send_keys("s")
+  frame = kitchen.frame(noon + 30.1s)
+  expect whose(frame) == "AL" and frame.text().contains("Saved")
 }
