@@ -14,14 +14,16 @@ pub type Family {
   pub readonly on_screen: Size,
   // When a key was last pressed, until its hold ends.
   last_key: Moment? = none,
+  // Names the children who are left out. It's shown before any child's own notice.
+  pub notice: Text = "",
 }
   claim @on_screen < @apps.size
 
-pub fn Family.new(take apps: List<App>, now: Moment) -> Family {
+pub fn Family.new(take apps: List<App>, now: Moment, notice: Str = "") -> Family {
   require not apps.is_empty()
 
   on_screen = whose_turn(apps, now, turn_at(now))
-  Family { apps, on_screen }
+  Family { apps, on_screen, notice }
 }
 
 // Returns the children's positions, in the family's order.
@@ -70,7 +72,10 @@ pub fn Family.keep_time(edit self, now: Moment) {
 }
 
 // Call this at each key that the clock knows.
-pub fn Family.hold(edit self, now: Moment) { @last_key = now }
+pub fn Family.hold(edit self, now: Moment) {
+  @last_key = now
+  @notice.clear()
+}
 
 pub table Direction | step: Int {
   next              | 1

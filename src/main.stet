@@ -13,7 +13,7 @@ import unicode
 import zone
 import extra/term_ui as ui
 import ./app { App, Saved, Setup }
-import ./child { Child, Mistake }
+import ./child { Child, LeftOut, Mistake }
 import ./family { Family }
 import ./favorites { SavedFavorites }
 import ./grid { Dimensions }
@@ -161,20 +161,27 @@ fn run_own_clock(name: Str, born: Date, options: Options) -> u8 {
 const no_family = "there's no family yet. To add a child, start with their name and date, such as "
   + "Olivia 2019-03-14, and press s"
 
-fn family_app(child: Child, local: zone.Zone, kept: SavedFavorites) -> App {
+fn family_app(child: Child, local: zone.Zone, kept: SavedFavorites) -> App fails Mistake {
   setup = Setup { ..Setup.new(child, local), is_in_family_clock: true }
-  App.new(setup, none, favorite_of(child, kept))
+  App.new(setup, none, favorite_of(child, kept)) catch e {
+    fail Mistake { message: setup.explain(e) }
+  }
 }
 
 fn run_family_clock() -> u8 {
   local = local_zone() catch mistake { return report(2, mistake.message) }
   kept = favorites.load() catch e { return report(1, "{e}") }
-  (children, _) = kept.family()
-  if children.is_empty() { return report(2, no_family) }
+  var (children, left_out) = kept.family()
+  if children.is_empty() and left_out.is_empty() { return report(2, no_family) }
 
-  apps = children.map(child => family_app(child, local, kept)) catch e { return report(1, "{e}") }
+  apps = children.filter_map(child => some(family_app(child, local, kept)) catch e {
+    left_out.push(LeftOut { name: child.name_on_one_line(), reason: e.message })
+    none
+  })
 
-  run_clock(Family.new(apps, Clock.now()))
+  notice = left_out.map(child => "{child}").join(" ")
+  if apps.is_empty() { return report(1, notice) }
+  run_clock(Family.new(apps, Clock.now(), notice))
 }
 
 fn list_family() -> u8 {

@@ -737,3 +737,50 @@ test "a family clock's save keeps what others have saved and forgotten since it 
     for saver in [clock, own] { quit(saver) }
   })
 }
+
+test "a child whose date or phrases can't be used is named, left out and kept" with scenarios {
+  set_time_limit(120s)
+  scenarios.run(main, autostart: false, () => {
+    grids = make_family()
+    (good, bad) = each((`only {days} sleep(s) until cake`, `{years} to go`), ("2019-03-14", "soon"))
+    edit_favorites(good, bad)
+    damaged = read_file(favorites_file)
+
+    clock = start("")
+    wait_for(clock, "Olivia is left out, but stays saved: can't use the ")
+    expect letters_on(clock) == grids.mia
+    clock.type_text(down)
+    expect_child(clock, "Noah", grids.noah)
+    clock.type_text(down)
+    expect_child(clock, "Mia", grids.mia)
+    clock.type_text("s")
+    wait_for(clock, "Saved")
+    quit(clock)
+    expect read_file(favorites_file) == damaged
+
+    for name in ["Mia", "Noah"] { _ = run_command("HOME=/home --forget {name} 2021-06-20") }
+    expect refusal("HOME=/home", 1).starts_with("Olivia is left out")
+    expect run_command("HOME=/home --forget Olivia 2019-03-14").stdout == "Forgot Olivia.\n"
+    expect refusal("HOME=/home", 2).starts_with("there's no family yet")
+  })
+}
+
+test "a damaged grid gets a new layout, and a child who then has none is left out" with scenarios {
+  set_time_limit(120s)
+  scenarios.run(main, autostart: false, () => {
+    long = "Maximiliana-Josephine 2019-03-02"
+    _ = remember("{long} '1-365 days: soon' --grid 9x21")
+    _ = remember("Al 2019-03-14 '1-365 days: wait' --grid 9x4")
+    edit_favorites(`"name_row": `, `"name_row": 9`)
+
+    clock = start("")
+    wait_for(clock, "Maximiliana-Josephine is left out, but stays saved: No layout was found")
+    expect lit_words(screen(clock)) == "WAIT" and letters_on(clock).size == 15
+    advice = screen(clock).text().words().list().join(" ")
+    expect advice.contains("--grid 19x21, after this child's name and date.")
+    _ = tasks.sleep(15s)
+    wait_for(clock, "Can't read your favorite: the saved grid is damaged")
+    quit(clock)
+    quit(start("{long} --grid 19x21"))
+  })
+}

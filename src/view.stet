@@ -28,8 +28,12 @@ pub fn show(edit family: Family, now: Moment, save: fn(Grid, Child) fails Troubl
 
   if ui.every("beat", beat) { family.keep_time(now) }
 
-  // Each child's timers start afresh.
-  ui.component("{family.on_screen}", () => run_timers(edit family.current()))
+  if family.notice.is_empty() {
+    // Each child's timers start afresh.
+    ui.component("{family.on_screen}", () => run_timers(edit family.current()))
+  } else if ui.after("left out", notice_time) {
+    family.notice.clear()
+  }
 
   draw(family, now)
 
@@ -73,7 +77,13 @@ fn draw(family: Family, now: Moment) {
   app = family.shown(now)
   ui.with_size((columns, rows) => {
     ui.with_size((_, free_rows) => clock(app, now, columns, rows, free_rows))
-    footer(app, now, columns, rows)
+    footer(
+      app,
+      if family.notice.is_empty() { app.notice } else { family.notice },
+      now,
+      columns,
+      rows,
+    )
   })
 }
 
@@ -126,12 +136,12 @@ fn plain_reading(app: App, reading: Reading) {
   }
 }
 
-fn footer(app: App, now: Moment, columns: Size, rows: Size) {
+fn footer(app: App, message: Str, now: Moment, columns: Size, rows: Size) {
   dim = Style { dim: true }
-  if app.notice.is_empty() {
+  if message.is_empty() {
     ui.label(mark_preview(app, caption(app, now)), style: dim, align: :center)
   } else {
-    notice = mark_preview(app, app.notice)
+    notice = mark_preview(app, message)
     ui.text(notice, style: Style { bold: true }, align: :center)
 
     // The keys give up their row to a notice that wraps, if that's what the face needs.

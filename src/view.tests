@@ -314,3 +314,21 @@ test "a key acts on the child who's on the screen, even if the turn has just end
   frame = kitchen.frame(noon + 30.1s)
   expect whose(frame) == "AL" and frame.text().contains("Saved")
 }
+
+test "those who are left out are named first, whoever's turn it is, until a key is pressed" {
+  var kitchen = Kitchen.of_family()
+  kitchen.family.notice = "Di is left out"
+  kitchen.family.current().notice = "Al's own news"
+  expect kitchen.beat_at(noon).text().contains("Di is left out")
+  expect kitchen.beat_at(noon + 30s).text().contains("Di is left out")
+  _ = kitchen.beat_at(noon + 60s)
+
+  if each(true, false) {
+    expect kitchen.press("s", noon + 60s).text().contains("Saved")
+  } else {
+    for expected in ["Al's own news", "Al's big day"] {
+      kitchen.session.advance(15s)
+      expect kitchen.frame(noon + 60s).text().contains(expected)
+    }
+  }
+}
