@@ -1,5 +1,7 @@
 // Chooses whose clock is on the screen. One that was started for one child is a family of one.
+import time
 import ./app { App }
+import ./countdown
 
 // How long each of the children who share the next birthday is shown.
 const seconds_per_turn = 30
@@ -18,6 +20,11 @@ pub type Family {
   pub notice: Text = "",
 }
   claim @on_screen < @apps.size
+  // Each child stays on the layout where they were left.
+  claim every method except [current] {
+    @apps.size == old @apps.size
+      and every at in 0..@apps.size { @apps[at].layout() == (old @apps)[at].layout() }
+  }
 
 pub fn Family.new(take apps: List<App>, now: Moment, notice: Str = "") -> Family {
   require not apps.is_empty()
@@ -28,6 +35,9 @@ pub fn Family.new(take apps: List<App>, now: Moment, notice: Str = "") -> Family
 
 // Returns the children's positions, in the family's order.
 fn in_order(apps: [App], now: Moment) -> List<Size> {
+  claim result.size == apps.size and every at in result { at < apps.size }
+  claim every at in 0..apps.size { result.has(at) }
+
   positions: List<Size> = List.filled_by(apps.size, at => at)
   positions.sorted_by(at => apps[at].setup.child.rank(apps[at].today(now)))
 }
@@ -36,19 +46,69 @@ fn days_to_go(app: App, now: Moment) -> Int { app.setup.child.days_to_go(app.tod
 
 fn turn_at(now: Moment) -> Int { now.seconds().floor_div(seconds_per_turn) }
 
-// Those who share the next birthday take turns.
+// How far off the birthday in this clock's caption is.
+spec fn wait_of(app: App, now: Moment) -> Int {
+  time.days_between(app.today(now), app.next_birthday(now))
+}
+
+spec fn is_soonest(app: App, apps: [App], now: Moment) -> Bool {
+  every other in apps { wait_of(app, now) <= wait_of(other, now) }
+}
+
+spec fn has_birthday(app: App, now: Moment) -> Bool {
+  countdown.is_birthday(app.setup.child.born, app.today(now))
+}
+
+// Returns the positions of those who share the next birthday.
+fn next_up(apps: [App], now: Moment) -> List<Size> {
+  require not apps.is_empty()
+  claim 1 <= result.size <= apps.size
+  claim every at in result { at < apps.size and is_soonest(apps[at], apps, now) }
+  claim every at in 0..apps.size {
+    if days_to_go(apps[at], now) <= days_to_go(apps[result[0]], now) { result.has(at) }
+  }
+
+  claim every at in 0..apps.size {
+    if has_birthday(apps[at], now) { result.has(at) }
+  }
+
+  waits = apps.map(app => days_to_go(app, now))
+  shortest = waits.min()
+  in_order(apps, now).filter(at => waits[at] == shortest)
+}
+
 fn whose_turn(apps: [App], now: Moment, turn: Int) -> Size {
   require not apps.is_empty()
-  claim result < apps.size
+  claim result < apps.size and is_soonest(apps[result], apps, now)
+  claim result == next_up(apps, now)[turn.floor_mod(next_up(apps, now).size)]
 
-  order = in_order(apps, now)
-  next_up = order.filter(at => days_to_go(apps[at], now) == days_to_go(apps[order[0]], now))
-  next_up[turn.floor_mod(next_up.size)]
+  sharing = next_up(apps, now)
+  sharing[turn.floor_mod(sharing.size)]
+}
+
+// Rule 8: no child is passed over on their birthday. From any turn, theirs comes within one round.
+pub proof fn has_a_turn_on_the_day(apps: [App], at: Size, now: Moment, turn: u32) {
+  require at < apps.size and has_birthday(apps[at], now)
+
+  claim if next_up(apps, now) returns sharing {
+    sharing.find(at) is some(place) and {
+      wait = turns_until(place, turn, sharing.size)
+      wait < apps.size and whose_turn(apps, now, Int(turn) + wait) == at
+    }
+  }
+}
+
+spec fn turns_until(place: Int, turn: Int, round: Int) -> Int {
+  claim if 0 <= place < round {
+    0 <= result < round and (turn + result).floor_mod(round) == place
+  }
+
+  if round > 0 { (place - turn).floor_mod(round) } else { 0 }
 }
 
 // Setting the computer's clock back can't make a hold last longer.
 fn Family.is_held(self, now: Moment) -> Bool {
-  @last_key is some(pressed) and pressed <= now < pressed + hold_time
+  @last_key is some(pressed) and 0s <= now - pressed < hold_time
 }
 
 fn Family.choice(self, now: Moment) -> Size {
@@ -56,7 +116,25 @@ fn Family.choice(self, now: Moment) -> Size {
 }
 
 // The clock to draw at this moment.
-pub fn Family.shown(self, now: Moment) -> read App { @apps[@choice(now)] }
+pub fn Family.shown(self, now: Moment) -> read App {
+  spec is_left_alone = not (@last_key is some(pressed) and 0s <= now - pressed < 60s)
+
+  // Left alone, it follows the turns, and otherwise stays where it is.
+  claim identical(
+    result,
+    @apps[
+      if is_left_alone { whose_turn(@apps, now, now.seconds().floor_div(30)) } else { @on_screen }
+    ],
+  )
+
+  // Rule 8: it never counts to a birthday while another comes sooner, or on anyone's day.
+  claim if is_left_alone { is_soonest(result, @apps, now) }
+  claim if is_left_alone and (any app in @apps { has_birthday(app, now) }) {
+    has_birthday(result, now)
+  }
+
+  @apps[@choice(now)]
+}
 
 // The clock that keys act on.
 pub fn Family.current(self) -> edit App { @apps[@on_screen] }

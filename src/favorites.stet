@@ -142,6 +142,23 @@ pub proof fn comes_back_as_it_was(contents: [u8]?, layout: Grid, child: Child) {
   }
 }
 
+// The child is read back with the name as typed and the full date.
+pub proof fn is_remembered(
+  contents: [u8]?,
+  layout: Grid,
+  name: Str,
+  born: Date,
+  phrases: List<Text>,
+) {
+  claim if Child.new(name, born, phrases) returns child
+      and with_favorite(contents, layout, child) returns saved {
+    decode(saved).by_child.get(key(child.capitals, born))?.child is some(kept)
+      and kept.name == name
+      and Date.parse(kept.born) == born
+      and kept.phrases == phrases
+  }
+}
+
 spec fn are_different(one: Child, other: Child) -> Bool {
   one.capitals != other.capitals
     or one.born.month != other.born.month
