@@ -72,7 +72,7 @@
 - If no first layout is found, the program exits with 1. If a later one isn't, the old one stays.
   A mistake in the command line or a phrase exits with 2.
 - The family's turns change on the minute and the half minute, so the first may be short. Phrases
-  keep their own time, whoever is on the screen.
+  keep their own time, whoever is on the screen, so one may fall in another child's turn.
 - A key's hold lasts its minute even past midnight, but ends if the computer's clock is set back to
   before the key.
 - ↑ and ↓ do nothing in a clock that was started with a name and date, and its help leaves them out.

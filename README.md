@@ -33,7 +33,8 @@ found, the clock says so, and names a larger grid that works.
 | Key | What it does |
 |-|-|
 | → or Space, ← | Tries another layout, or goes back |
-| s | Saves this layout as the child's favorite, which the clock then starts with |
+| ↓, ↑ | In the family clock, goes to the next child, or the one before |
+| s | Saves this layout as the child's favorite, and remembers the name, date and phrases |
 | f | Goes to the favorite |
 | b | Previews the birthday |
 | t | Tours the whole countdown in under a minute |
@@ -42,6 +43,24 @@ found, the clock says so, and names a larger grid that works.
 Favorites are kept in `birthday-clock/favorites.json`, under `$XDG_DATA_HOME` or `~/.local/share`.
 One that can't say your phrases, or would light the whole name before the birthday, is set aside.
 It stays saved unless you press s, and comes back with phrases that suit it.
+
+## The family
+Start each grandchild once, and press s. That child is then in the family, and starting with just
+their name and date brings back their phrases, even if they came from a file that's gone. A favorite
+from before the clock remembered children still works, and its child joins at the next s.
+
+    tmp/main
+    tmp/main --list
+    tmp/main --forget Olivia 2019-03-14
+
+With no arguments, the clock shows the child whose birthday is next, counting today, and moves on at
+the midnight that ends it. Children who share that birthday take turns of 30 seconds. Any of the
+clock's keys holds the child on the screen for a minute. A child whose date or phrases can't be
+used, or who has no layout, is named and left out, but stays saved.
+
+`--list` prints the family by next birthday, and then by name. `--forget` removes a child and their
+favorite. With no family, the clock exits with 2, as `--forget` does if there's no such child. All
+three exit with 1 if the file can't be read, and so does the clock if every child is left out.
 
 ## Phrases
 With no phrases, the clock has its own. Give yours on the command line, or one on each line of a
@@ -82,17 +101,22 @@ There are two limits on what you can write:
 - **Which letters are lit.** Each cell of the face is drawn once, in its place, and each letter as
   itself. A letter is lit just if it was chosen, or it's in the name and this is the birthday. The
   border and the confetti are never lit, and aren't drawn over the letters.
-- **The name is for the birthday.** On any other day, some letter or mark of it is dark, whether
-  the grid is new or a favorite. That rests on a check of each grid, below. A preview goes by its
-  pretend day.
+- **The name is for the birthday.** On any other day, some letter or digit of it is dark, or some
+  mark if it has neither, whether the grid is new or a favorite. That rests on a check of each grid,
+  below. A preview goes by its pretend day.
+- **Who's shown.** Unless a key is holding a child, no other child in the clock has a sooner
+  birthday than the one who's shown. On a birthday, only children who have it are shown, and each of
+  them has 30 seconds in every round of turns. A hold lasts a minute. The face and the caption are
+  drawn for the same child, and moving between children changes nobody's layout.
 - **The grid that's offered** is larger than the one that failed, and the clock starts at that size,
   with the same name and phrases. If none is offered, a try at 100x100 failed too, though a longer
   search might not have.
-- **Favorites.** What a save writes reads back as the same grid, and every other child's favorite
+- **Favorites.** What a save writes reads back as the same grid, name, date and phrases. What
+  `--forget` writes has nothing of that child's. After either, all that's kept for every other child
   reads back as it did. The clock starts on a favorite that can say the phrases and keeps the name
   for the birthday, unless another size is asked for, and trying other layouts doesn't change it. If
   a favorite was found, or couldn't be read, the clock never says that there's none. Nothing but
-  saving changes a file.
+  saving and forgetting changes a file.
 
 **Where the proofs stop:**
 - They trust Stet's libraries for the calendar, time zones, JSON, files and the terminal. So the
@@ -117,5 +141,9 @@ There are two limits on what you can write:
   the sentence as text.
 - The caption, the messages, the keys, and that a preview is marked and ends.
 - That the clock says why a favorite was set aside.
-- That `s` saves the layout on the screen, and the next run loads it or says that it can't.
-- That favorites outlast a failing disk, a power cut, and clocks that save at once.
+- That `s` saves the child and the layout on the screen, and the next run loads them or says that it
+  can't.
+- That each saved child joins the family clock with their own phrases and favorite, or is named as
+  left out.
+- The family's order, what `--list` prints, which keys hold a child, and the exit codes.
+- That favorites outlast a failing disk, a power cut, and clocks that save or forget at once.
