@@ -104,10 +104,10 @@ There are two limits on what you can write:
 - **The name is for the birthday.** On any other day, some letter or digit of it is dark, or some
   mark if it has neither, whether the grid is new or a favorite. That rests on a check of each grid,
   below. A preview goes by its pretend day.
-- **Who's shown.** Unless a key is holding a child, no other child in the clock has a sooner
-  birthday than the one who's shown. On a birthday, only children who have it are shown, and each of
-  them has 30 seconds in every round of turns. A hold lasts a minute. The face and the caption are
-  drawn for the same child, and moving between children changes nobody's layout.
+- **Who's shown.** When no key is holding a child, no other child in the clock has a sooner birthday
+  than the one who's shown. On a birthday, that's always a child who has it, and each of those has
+  30 seconds in every round of turns. The face and the caption are drawn for the same child, and
+  moving between children changes nobody's layout.
 - **The grid that's offered** is larger than the one that failed, and the clock starts at that size,
   with the same name and phrases. If none is offered, a try at 100x100 failed too, though a longer
   search might not have.
@@ -145,5 +145,6 @@ There are two limits on what you can write:
   can't.
 - That each saved child joins the family clock with their own phrases and favorite, or is named as
   left out.
-- The family's order, what `--list` prints, which keys hold a child, and the exit codes.
+- The family's order, what `--list` prints, that each key holds a child for a minute, and the exit
+  codes.
 - That favorites outlast a failing disk, a power cut, and clocks that save or forget at once.
