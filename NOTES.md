@@ -1,12 +1,9 @@
 # Notes
 
 ## Open questions about the spec
-- **What should a start by name and date do if that child's remembered phrases can't be used?** It's
-  taken to be a favorite that can't be read: the clock says why, and runs with its own phrases and a
-  new layout. Nothing saved changes unless s is pressed.
-- **Should `--list` show a child who's left out of the family clock?** It does, as they're still
-  saved. One whose name or date can't be used has no place in the order, so they're named on
-  standard error instead, and the exit code is still 0.
+- **Should a grid have room for every age, or only this year's?** It's taken to be every age from 1
+  to 99, so that a clock that's left running, and its favorite, outlast each birthday. The price is
+  that phrases with `{age}` may need a larger grid.
 
 ## Rules that must always hold
 1. Every sentence lights its words in reading order, with a gap between neighboring words.
@@ -25,6 +22,7 @@
 9. What's on the screen is all one child's: grid, phrases, count and caption.
 10. Saving or forgetting one child never changes or loses anything of another's, even if two clocks
     do it at once.
+11. Any age that the clock lights is the one that the child turns on the birthday in the caption.
 
 ## Other rules that a user would notice
 - The whole column is the name's. It has the name in consecutive rows, and its other cells hold an
@@ -33,12 +31,17 @@
 - A phrase says when it's true, by a count such as `{days}` or a start such as `today:`. One with
   neither is refused.
 - A 29 February birthday falls on the 28th in other years.
-- The countdown ends at local midnight, and starts again the day after. The date's year is ignored.
+- The countdown ends at local midnight, and starts again the day after. The date's year only
+  matters to `{age}`.
+- A start by name and date takes the age from the year that's typed, even with remembered phrases.
+  The family clock takes it from the saved year.
+- The age goes up at the midnight that ends the birthday, and the grid stays the same.
 - Days are counted by the calendar. A part of a minute counts as a whole one.
 - Each phrase that's true is lit for 8 seconds at a time.
 - At a time when none of the user's phrases applies, the clock says `{days} day(s) to go`, or on the
   day `happy birthday`.
-- A phrase has at most one count, since "two weeks and fourteen days" would be false.
+- A phrase has at most one count, since "two weeks and fourteen days" would be false. `{age}` isn't
+  a count.
 - Letters are shown in capitals, with their accents. A space in a name is shown as the ornament. A
   character with no width of its own is refused.
 - A phrase with a letter of a right-to-left script is refused for that, before any other mistake in
@@ -51,7 +54,7 @@
 - A favorite that breaks rule 7 is still shown, with no warning. A greeting's word is lit within the
   name there only if the favorite's letters have no other way to say that greeting.
 - Cells that no word uses are filled with consonants.
-- The same name, phrases and size always give the same first layout.
+- The same name, phrases and size always give the same first layout, whatever the child's age.
 - A preview is marked PREVIEW and ends by itself, or at b or t. While it lasts, rules 2 and 3
   follow its pretend time.
 - A window that's too small for the grid gets the sentence as text, and the size that it needs.
@@ -61,10 +64,15 @@
   child: the layout, the name as typed, the full date and the phrases.
 - A child who's saved with no phrases has the clock's own. A `--phrases` file with none in it goes
   back to those.
+- If a child's remembered phrases can't be used, a start by name and date says why, and runs with
+  the clock's own phrases and a new layout. Nothing saved changes unless s is pressed.
+- `--list` shows a child who's left out of the family clock. One whose name or date can't be used is
+  named on standard error instead, and the exit code is still 0.
 - The caption and `--list` give the name as typed, but with a space for a tab or a line break.
-- A favorite is set aside if any of the year's sentences would light its whole name before the
-  birthday, or if it can't say the current phrases, or can't be read. The clock gives the first of
-  those reasons that's true and starts with a new layout, and f gives it again.
+- A favorite is set aside if any of the year's sentences, at any age, would light its whole name
+  before the birthday, or if it can't say the current phrases at every age, or can't be read. The
+  clock gives the first of those reasons that's true and starts with a new layout, and f gives it
+  again.
 - A file of favorites that can't be read is never overwritten. A value of the wrong kind, such as a
   number in place of the phrases, makes the whole file unreadable.
 - The file is read once, at the start, so what another clock saves or forgets shows at the next run.
