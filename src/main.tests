@@ -784,3 +784,77 @@ test "a damaged grid gets a new layout, and a child who then has none is left ou
     quit(start("{long} --grid 19x21"))
   })
 }
+
+// The version before `{age}` made these two: Olivia's first layout, and Noah's second.
+const olivias_first_grid = [
+  "ABOUTWOJ·ONLYZONEZJ",
+  "THREERWL·HUNDREDZMH",
+  "TWENTYVH·TENINETYVW",
+  "EIGHTYRB·THIRTYMAKE",
+  "HAPPYBVZ·FIFTYFORTY",
+  "THIRTEEN·SEVENTYPPZ",
+  "SIXTYLMR·SEVENTEENP",
+  "FOURTEEN·NINETEENMZ",
+  "FIFTEENZ·SIXTEENTWO",
+  "TWELVEWDONEIGHTEENR",
+  "THREEJRELEVENFIVEWZ",
+  "WEEKSWPMINUTESLEEPS",
+  "HOURSVVJVUNTILVCAKE",
+  "MONTHSMWISHTORGOWNH",
+  "BWBIRTHDAYBDBWDBWDN",
+]
+
+const noahs_older_grid = [
+  "THREEWELLN·TWONEJLZ",
+  "HUNDREDAYM·SIXTEENL",
+  "SEVENTYTEN·THIRTYLP",
+  "EIGHTYNLZM·SIXTYLZN",
+  "NINETYNLLR·FORTYMRB",
+  "FIFTEENRMZ·FIFTYWVP",
+  "THIRTEENND·TWENTYPB",
+  "FOURTEENDONEIGHTEEN",
+  "NINETEENTWOELEVENNM",
+  "SEVENTEENHAFIVELVWW",
+  "TWELVELBDTHREEDDAYS",
+  "UNTILRYOUH·AREDSIXZ",
+  "DAYSWUNTIL·YOUBAREV",
+  "SIXDVJWPVD·NLBJWZNV",
+  "WDWJWMJJDP·VMBNMMMD",
+]
+
+test "a clock with no age has the first layout that it always had" with scenarios {
+  scenarios.run(main, autostart: false, () => {
+    clock = start("Olivia 2019-03-14")
+    expect letters_on(clock).join("/") == olivias_first_grid.join("/")
+    quit(clock)
+  })
+}
+
+fn json_list(items: [Str]) -> Text { "[{items.map(item => "\"{item}\"").join(",")}]" }
+
+fn saved_entry(rows: [Str], column: Int, row: Int, name: Str, born: Str, phrases: [Str]) -> Text {
+  layout =
+    "\"rows\":{json_list(rows).replace("·", " ")},\"name_column\":{column},\"name_row\":{row}"
+  child = "\"name\":\"{name}\",\"born\":\"{born}\",\"phrases\":{json_list(phrases)}"
+  "\"{name.upper_ascii()} {born[5..]}\":" + `{` + layout + `,"child":{` + child + `}}`
+}
+
+test "a family that was saved before ages has the same grids, with their stars" with scenarios {
+  scenarios.run(main, autostart: false, () => {
+    set_time("2027-01-07T12:00:00")
+    noahs_phrases = [`{days} day(s) until you are six`, "today: well done"]
+    entries = [
+      saved_entry(olivias_first_grid, 8, 9, "Olivia", "2019-03-14", []),
+      saved_entry(noahs_older_grid, 10, 7, "Noah", "2021-06-20", noahs_phrases),
+    ]
+
+    write_file(favorites_file, `{"by_child":{` + entries.join(",") + "}}")
+    clock = start("")
+    wait_for(clock, "Olivia's big day is Sunday 14 March · Layout 1 ★")
+    expect letters_on(clock).join("/") == olivias_first_grid.join("/")
+    clock.type_text(down)
+    wait_for(clock, "Noah's big day")
+    expect_favorite(clock, "Noah", noahs_older_grid)
+    quit(clock)
+  })
+}
