@@ -297,9 +297,13 @@ pub fn App.next_birthday(self, now: Moment) -> Date {
 pub data Reading { left: Remaining, sentence: Sentence, places: List<Place> }
 
 pub fn App.reading(self, now: Moment) -> Reading {
+  // Rule 11: even in a preview, the only age that's said is the one for the caption's birthday.
+  spec years = @next_birthday(now).year - @setup.child.born.year
+  spec true_age = if 1 <= years <= 99 { some(countdown.Age(years)) } else { none }
+
   // Whatever the time, there's a sentence for it, and the grid on the screen lights that one.
   claim never panics except [countdown.end_of_calendar]
-  claim @setup.script.may_say(result.left, result.sentence)
+  claim @setup.script.may_say(result.left, true_age, result.sentence)
   claim not result.sentence.words.is_empty()
     and result.sentence.is_greeting == (result.left is :today)
   claim @layout().lights(result.sentence) == result.places
@@ -324,7 +328,8 @@ pub fn App.reading(self, now: Moment) -> Reading {
     (countdown.remaining(@setup.child.born, @setup.local, now), now.seconds() / seconds_per_turn)
   }
 
-  sentence = @setup.script.sentence(left, turn)
+  age = countdown.age_turned(@setup.child.born, @next_birthday(now))
+  sentence = @setup.script.sentence(left, age, turn)
   places = @layout().lights(sentence) else panic("the script lists every sentence that it says")
   Reading { left, sentence, places }
 }

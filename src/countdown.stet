@@ -3,12 +3,14 @@ import time { Date }
 import zone { Zone }
 
 pub const max_days = 365
+pub const max_age = 99
 pub const minutes_in_day = 24 * 60
 const micros_in_minute = 60_000_000
 
 pub type Days = Int where 1 <= it <= max_days
 pub type Minutes = Int where 1 <= it <= minutes_in_day
 pub type Count = Int where 1 <= it <= max_days
+pub type Age = Int where 1 <= it <= max_age
 
 // Days are counted by the calendar, so they're also the number of sleeps.
 pub type Remaining = today | eve(Minutes) | days(Days)
@@ -76,6 +78,9 @@ pub fn next_birthday(born: Date, today: Date) -> Date {
   if not this_year.is_before(today) { return this_year }
   birthday_in(time.Year.of(today.year + 1) else end_of_calendar(), born)
 }
+
+// Returns none if it isn't an age that the clock says, as for a baby's due date.
+pub fn age_turned(born: Date, birthday: Date) -> Age? { Age.of(birthday.year - born.year) }
 
 pub fn remaining(born: Date, local: Zone, now: Moment) -> Remaining {
   claim never panics except [end_of_calendar]

@@ -1,7 +1,7 @@
 // A phrase as the user writes it, such as `2-9 days: only {days} sleep(s) to go`, and the sentence
 // that it makes at each point of the countdown.
 import unicode
-import ./countdown { Remaining, Unit, max_days }
+import ./countdown { Age, Count, Remaining, Unit, max_days }
 import ./words { Word }
 
 // A greeting is said on the birthday, while the name is lit.
@@ -9,14 +9,18 @@ pub data Sentence { words: List<Word>, is_greeting: Bool }
 
 pub fn Sentence.text(self) -> Text { @words.map(word => words.as_text(word)).join(" ") }
 
-type Part = plain(Word) | noun(one: Word, many: Word) | number
+type Part = plain(Word) | noun(one: Word, many: Word) | count | age
+
+fn Part.is_number(self) -> Bool { self is :count | :age }
 
 data DayRange { first: Int, last: Int }
 
 pub type Phrase { parts: List<Part>, unit: Unit?, days: DayRange }
   claim not @parts.is_empty()
-  // It has a place for a number just if it counts something.
-  claim @parts.has(:number) == (@unit is not none)
+  // It has a place for a count just if it counts something.
+  claim @parts.has(:count) == (@unit is not none)
+
+pub fn Phrase.has_age(self) -> Bool { @parts.has(:age) }
 
 pub type PhraseError =
   | right_to_left
@@ -25,6 +29,8 @@ pub type PhraseError =
   | never_said
   | bad_days
   | two_counts
+  | two_ages
+  | age_in_word
   | plural_without_count
   | unknown_count(Text)
   | spelling(words.SpellingError)
@@ -40,8 +46,10 @@ PhraseError is Shown {
       :bad_days =>
         `before its colon, write "today", "tomorrow" or days from 1 to 365, as "2-6 days"`
       :two_counts => "it can have only one count"
-      :plural_without_count => "(s) needs a count to go with"
-      :unknown_count(word) => word + ` isn't {months}, {weeks}, {days}, {hours} or {minutes}`
+      :two_ages => `it can have {age} only once`
+      :age_in_word => `{age} has to be a word by itself`
+      :plural_without_count => `(s) needs a count or {age} to go with`
+      :unknown_count(word) => word + ` isn't {months}, {weeks}, {days}, {hours}, {minutes} or {age}`
       :spelling(problem) => "{problem}"
     }
   }
@@ -62,7 +70,7 @@ fn parse_unit(token: Str) -> Unit? {
   Unit.from_name((try (try token.strip_prefix(`{`)).strip_suffix(`}`)).lower_ascii())
 }
 
-// Braces mark a count, and the other signs here stand for words.
+// Braces mark a count or the age, and the other signs here stand for words.
 fn is_silent(char: Char) -> Bool {
   unicode.category(char).label.starts_with("P")
     and char is not '{' | '}' | '#' | '%' | '&' | '/' | '@'
@@ -108,7 +116,11 @@ pub fn parse(line: Str) -> Phrase {
     if parse_unit(bare) is some(counted) {
       if unit is not none { fail PhraseError.two_counts }
       unit = counted
-      parts.push(:number)
+      parts.push(:count)
+    } else if bare.lower_ascii().contains(`{age}`) {
+      if bare.lower_ascii() != `{age}` { fail PhraseError.age_in_word }
+      if parts.has(:age) { fail PhraseError.two_ages }
+      parts.push(:age)
     } else if bare.has('{') or bare.has('}') {
       fail PhraseError.unknown_count(bare)
     } else if token.contains("(s)") {
@@ -121,45 +133,58 @@ pub fn parse(line: Str) -> Phrase {
 
   if parts.is_empty() { fail PhraseError.no_words }
   if unit is none and days is none { fail PhraseError.no_time }
-  if unit is none and parts.any(part => part is :noun(_, _)) {
+  if parts.any(part => part is :noun(_, _)) and not parts.any(part => part.is_number()) {
     fail PhraseError.plural_without_count
   }
 
   phrase = Phrase { parts, unit, days: days else DayRange { first: 1, last: max_days } }
-  if countdown.every_remaining().all(left => phrase.say(left) is none) {
+
+  // One age is as good as another here, as none of them changes the phrase's days.
+  if countdown.every_remaining().all(left => phrase.say(left, age: 1) is none) {
     fail PhraseError.never_said
   }
 
   phrase
 }
 
-// The phrase's words in order, with `number` in its place and each noun agreeing with it.
-spec fn filled_in(parts: [Part], number: [Word], is_one: Bool) -> [Word] {
-  parts.flat_map(part => match part {
-    :plain(word) => [word]
-    :noun(one, many) => [if is_one { one } else { many }]
-    :number => number
-  })
+// What a noun in this position agrees with: the nearest count or age before it, or else the first
+// one after it.
+spec fn agrees_with(parts: [Part], at: Int) -> Part? {
+  parts[..at].last_where(part => part is :count | :age)
+    else parts[at..].first_where(part => part is :count | :age)
 }
 
-// Returns none if the phrase isn't meant for this point of the countdown.
-pub fn Phrase.say(self, left: Remaining) -> Sentence? {
+// The words for the part in this position.
+spec fn filled_in(parts: [Part], at: Int, count: Count?, age: Age?) -> [Word] {
+  match parts[at] {
+    :plain(word) => [word]
+    :noun(one, many) => match agrees_with(parts, at) {
+      some(:count) if count == 1 => [one]
+      some(:age) if age == 1 => [one]
+      else => [many]
+    }
+    :count => if count is some(number) { words.of_number(number) } else { [] }
+    :age => if age is some(number) { words.of_number(number) } else { [] }
+  }
+}
+
+// Returns none if the phrase isn't meant for this point of the countdown, or needs an age and there
+// is none.
+pub fn Phrase.say(self, left: Remaining, age: Age?) -> Sentence? {
   claim never panics
   claim terminates
 
-  // It's said on its days, whenever its unit is counted, and at no other time.
+  // It's said on its days, whenever its unit is counted and any age that it needs is known, and at
+  // no other time.
   claim (result is not none)
     == (@days.first <= left.whole_days() <= @days.last
-      and (if @unit is some(unit) { unit.count(left) is not none }))
+      and (if @unit is some(unit) { unit.count(left) is not none })
+      and (if @parts.has(:age) { age is not none }))
 
-  // Its number is the count of what's left, in words.
+  // Its numbers are the count of what's left and the age, in words, and each noun agrees.
   claim if result is some(sentence) {
-    sentence.words
-      == if @unit is some(unit) and unit.count(left) is some(count) {
-        filled_in(@parts, words.of_number(count), count == 1)
-      } else {
-        filled_in(@parts, [], false)
-      }
+    counted = if @unit is some(unit) { unit.count(left) } else { none }
+    sentence.words == range_list(0, @parts.size).flat_map(at => filled_in(@parts, at, counted, age))
   }
 
   claim if result is some(sentence) {
@@ -167,14 +192,29 @@ pub fn Phrase.say(self, left: Remaining) -> Sentence? {
   }
 
   if not @days.first <= left.whole_days() <= @days.last { return none }
+  if @has_age() and age is none { return none }
   count = if @unit is some(unit) { some(try unit.count(left)) } else { none }
+
+  // Nouns agree with the first number, until there has been another.
+  var is_one = if @parts.first_where(part => part.is_number()) is some(:age) {
+    age == 1
+  } else {
+    count == 1
+  }
 
   var said = List<Word>()
   for part in @parts {
     match part {
       :plain(word) => said.push(word)
-      :noun(one, many) => said.push(if count == 1 { one } else { many })
-      :number => said.append(words.of_number(count else panic("a number has a unit")))
+      :noun(one, many) => said.push(if is_one { one } else { many })
+      :count => {
+        said.append(words.of_number(count else panic("a count has a unit")))
+        is_one = count == 1
+      }
+      :age => {
+        said.append(words.of_number(age else panic("a phrase with no age to say is silent")))
+        is_one = age == 1
+      }
     }
   }
 

@@ -1,5 +1,5 @@
-fn said(line: Str, left: Remaining) -> Text? {
-  parse(line).say(left).map(sentence => sentence.text())
+fn said(line: Str, left: Remaining, age: Age? = none) -> Text? {
+  parse(line).say(left, age).map(sentence => sentence.text())
 }
 
 test "a count is written out, and its noun agrees with it" {
@@ -121,8 +121,8 @@ test "a phrase keeps to its days" {
 }
 
 test "only what's said on the birthday is a greeting" {
-  expect parse("today: hooray").say(:today)?.is_greeting == true
-  expect parse("1 day: nearly").say(:eve(1))?.is_greeting == false
+  expect parse("today: hooray").say(:today, none)?.is_greeting == true
+  expect parse("1 day: nearly").say(:eve(1), none)?.is_greeting == false
 }
 
 test "a phrase that can't be used says why" {
@@ -134,6 +134,40 @@ test "a phrase that can't be used says why" {
   expect parse("today: cake(s)") fails :plural_without_count
   expect parse(`{years} to go`) fails :unknown_count(`{years}`)
   expect parse(`{days} (s)`) fails :spelling(:empty)
+}
+
+test "an age is written out, in either case, beside a count or by itself" {
+  age = each(`{age}`, `{AGE}`, `“{Age}!”`, `({age})`)
+  expect said(`{days} until ` + age, :days(66), 8) == "SIXTY SIX UNTIL EIGHT"
+  expect said("today: {age} today", :today, 99) == "NINETY NINE TODAY"
+}
+
+test "with no age, only a phrase that needs one is silent" {
+  expect said(each(`{days} until {age}`, `1-365 days: {age}`), :days(5), none) is none
+  expect said(`{days} to go`, :days(5), each(none, some(Age(8)))) == "FIVE TO GO"
+}
+
+test "(s) agrees with the nearest number before it, or else the first one after it" {
+  line = `a(s) b(s) {days} c(s) and d(s) {age} e(s) f(s)`
+  expect said(line, :days(1), 2) == "A B ONE C AND D TWO ES FS"
+  expect said(line, :days(2), 1) == "AS BS TWO CS AND DS ONE E F"
+
+  age_first = `a(s) {age} b(s) {days} c(s)`
+  expect said(age_first, :days(1), 21) == "AS TWENTY ONE BS ONE C"
+  expect said(age_first, :days(21), 1) == "A ONE B TWENTY ONE CS"
+
+  expect said(`today: candle(s) for {age}`, :today, 1) == "CANDLE FOR ONE"
+  expect said(`tomorrow: {age} year(s)`, :days(1), 7) == "SEVEN YEARS"
+}
+
+test "an age is a word by itself, comes once, and isn't a count" {
+  expect parse(`you are {age}`) fails :no_time
+  expect parse(`today: {age} yes {AGE}`) fails :two_ages
+  word = each(`{age}th`, `{AGE}(s)`, `{age}'s`, `#{age}`, `{age}{age}`, `{days}-{age}`, `{{age}}`)
+  expect parse("1-9 days: happy {word}") fails :age_in_word
+  expect parse(`today: { age }`) fails :unknown_count(`{`)
+  expect parse(`{weeks} weeks or {days} days until {age}`) fails :two_counts
+  expect parse(`today: {days} until {age}`) fails :never_said
 }
 
 test "no line causes a panic" (line: Text) {

@@ -1,5 +1,6 @@
-// All that one clock can say: a name, and the sentences that its phrases make over a whole year.
-import ./countdown { Remaining }
+// All that one clock can say: a name, and the sentences that its phrases make over a whole year,
+// at every age.
+import ./countdown { Age, Remaining, max_age }
 import ./phrase { Phrase, Sentence }
 import ./words { Word }
 
@@ -9,10 +10,12 @@ pub type Script {
   pub readonly sentences: List<Sentence>,
   phrases: List<Phrase>,
 }
-  // The list has whatever may be said, at any time.
+  // The list has whatever may be said, at any time and any age, so one grid lasts for good.
   claim every left: Remaining {
-    every sentence: Sentence {
-      if is_sayable(@phrases, left, sentence) { @sentences.has(sentence) }
+    every age: Age? {
+      every sentence: Sentence {
+        if is_sayable(@phrases, left, age, sentence) { @sentences.has(sentence) }
+      }
     }
   }
 
@@ -34,21 +37,23 @@ const standard_phrases = built_in([
 const spare_phrases = built_in([`{days} day(s) to go`, `today: happy birthday`])
 
 // The spare phrases only speak when all of the user's are silent.
-spec fn is_sayable(phrases: [Phrase], left: Remaining, sentence: Sentence) -> Bool {
+spec fn is_sayable(phrases: [Phrase], left: Remaining, age: Age?, sentence: Sentence) -> Bool {
   opaque
-  if phrases.any(candidate => candidate.say(left) is not none) {
-    phrases.any(candidate => candidate.say(left) == sentence)
+  if phrases.any(candidate => candidate.say(left, age) is not none) {
+    phrases.any(candidate => candidate.say(left, age) == sentence)
   } else {
-    spare_phrases.any(spare => spare.say(left) == sentence)
+    spare_phrases.any(spare => spare.say(left, age) == sentence)
   }
 }
 
-fn sentences_at(phrases: [Phrase], left: Remaining) -> List<Sentence> {
+fn sentences_at(phrases: [Phrase], left: Remaining, age: Age?) -> List<Sentence> {
   claim not result.is_empty()
-  claim every sentence: Sentence { result.has(sentence) == is_sayable(phrases, left, sentence) }
+  claim every sentence: Sentence {
+    result.has(sentence) == is_sayable(phrases, left, age, sentence)
+  }
 
-  said = phrases.filter_map(candidate => candidate.say(left))
-  if said.is_empty() { spare_phrases.filter_map(spare => spare.say(left)) } else { said }
+  said = phrases.filter_map(candidate => candidate.say(left, age))
+  if said.is_empty() { spare_phrases.filter_map(spare => spare.say(left, age)) } else { said }
 }
 
 // With no phrases, the clock has standard ones.
@@ -61,26 +66,34 @@ pub fn Script.new(name: Word, given: [Phrase]) -> Script {
   for at, left in year {
     invariant every done in year[..at] {
       every sentence: Sentence {
-        if is_sayable(phrases, done, sentence) { sentences.has(sentence) }
+        if is_sayable(phrases, done, none, sentence) { sentences.has(sentence) }
       }
     }
 
-    sentences.extend(sentences_at(phrases, left))
+    sentences.extend(sentences_at(phrases, left, none))
+  }
+
+  // An age adds nothing but the sentences that say it.
+  for candidate in phrases {
+    if not candidate.has_age() { continue }
+    for age in 1..=max_age {
+      sentences.extend(year.filter_map(left => candidate.say(left, age)))
+    }
   }
 
   Script { name, sentences: sentences.keys(), phrases }
 }
 
-pub spec fn Script.may_say(self, left: Remaining, sentence: Sentence) -> Bool {
-  is_sayable(@phrases, left, sentence)
+pub spec fn Script.may_say(self, left: Remaining, age: Age?, sentence: Sentence) -> Bool {
+  is_sayable(@phrases, left, age, sentence)
 }
 
 // The phrases that are true take turns.
-pub fn Script.sentence(self, left: Remaining, turn: Int) -> Sentence {
+pub fn Script.sentence(self, left: Remaining, age: Age?, turn: Int) -> Sentence {
   claim never panics
-  claim @may_say(left, result) and @sentences.has(result)
+  claim @may_say(left, age, result) and @sentences.has(result)
   claim not result.words.is_empty() and result.is_greeting == (left is :today)
 
-  choices = sentences_at(@phrases, left)
+  choices = sentences_at(@phrases, left, age)
   choices[turn.floor_mod(choices.size)]
 }

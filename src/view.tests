@@ -332,3 +332,45 @@ test "those who are left out are named first, whoever's turn it is, until a key 
     }
   }
 }
+
+fn Kitchen.of_ages(born: Str) -> Kitchen {
+  Kitchen.of(App.new(setup_of("Al", [`1-365 days: nearly {age}`, `today: now {age}`], born), roomy))
+}
+
+fn Kitchen.said_at(edit self, time: Str) -> Text {
+  lit_words_apart_from_name(@frame(moment("{time}Z")))
+}
+
+test "the age goes up at the midnight that ends the birthday, and not at the new year" {
+  var kitchen = Kitchen.of_ages("2019-03-14")
+  expect kitchen.said_at("2027-03-13T23:59:59") == "NEARLY EIGHT"
+  expect kitchen.said_at("2027-03-14T00:00:00") == "NOW EIGHT"
+  expect kitchen.said_at("2027-03-14T23:59:59") == "NOW EIGHT"
+  expect kitchen.said_at("2027-03-15T00:00:00") == "NEARLY NINE"
+  expect kitchen.said_at("2028-01-01T00:00:00") == "NEARLY NINE"
+}
+
+test "one grid has every age, and something else to say before the first and after the last" {
+  var kitchen = Kitchen.of_ages("2020-02-29")
+  for age in 1..=99 {
+    in_words = words.of_number(age).map(word => words.as_text(word)).join(" ")
+    expect kitchen.said_at("{2020 + age}-02-27T12:00:00") == "NEARLY {in_words}"
+  }
+
+  expect kitchen.said_at("{each(1999, 2121)}-02-28T12:00:00") == "HAPPY BIRTHDAY"
+  expect kitchen.said_at("{each(2020, 2120)}-02-27T12:00:00") == "TWO DAYS TO GO"
+}
+
+test "a preview has the age for the birthday that's being counted to, at every stop" {
+  var kitchen = Kitchen.of_ages("2019-03-14"), seen = Set<Text>()
+  (time, age) = each(("03-13", "EIGHT"), ("03-14", "EIGHT"), ("03-15", "NINE"))
+  now = moment("2027-{time}T12:00:00Z")
+  var frame = kitchen.press("t", now)
+  while frame.text().contains("PREVIEW") {
+    seen.add(lit_words_apart_from_name(frame))
+    kitchen.session.advance(2s)
+    frame = kitchen.press("", now)
+  }
+
+  expect seen.keys() == ["NEARLY {age}", "NOW {age}"]
+}
