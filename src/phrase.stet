@@ -4,8 +4,13 @@ import unicode
 import ./countdown { Age, Count, Remaining, Unit, max_days }
 import ./words { Word }
 
-// A greeting is said on the birthday, while the name is lit.
-pub data Sentence { words: List<Word>, is_greeting: Bool }
+pub data Sentence {
+  words: List<Word>,
+  // A greeting is said on the birthday, while the name is lit.
+  is_greeting: Bool,
+  // If it has both a count and an age, this is where the later one begins.
+  second_number_at: Size? = none,
+}
 
 pub fn Sentence.text(self) -> Text { @words.map(word => words.as_text(word)).join(" ") }
 
@@ -202,8 +207,9 @@ pub fn Phrase.say(self, left: Remaining, age: Age?) -> Sentence? {
     count == 1
   }
 
-  var said = List<Word>()
+  var said = List<Word>(), last_number_at: Size? = none
   for part in @parts {
+    if part.is_number() { last_number_at = said.size }
     match part {
       :plain(word) => said.push(word)
       :noun(one, many) => said.push(if is_one { one } else { many })
@@ -218,5 +224,6 @@ pub fn Phrase.say(self, left: Remaining, age: Age?) -> Sentence? {
     }
   }
 
-  Sentence { words: said, is_greeting: left is :today }
+  second_number_at = if @has_age() and count is not none { last_number_at } else { none }
+  Sentence { words: said, is_greeting: left is :today, second_number_at }
 }

@@ -11,9 +11,20 @@ pub data Slot {
   later: List<Size> = [],
 }
 
+// What a slot's sentences have in common. The later of a sentence's two numbers has its own set of
+// number words. If it borrowed from the first set, the words between them would be needed again and
+// again, and so would the numbers.
+data Need { word: Word, is_in_second_number: Bool }
+
+fn need_at(sentence: Sentence, position: Size) -> Need {
+  word = sentence.words[position]
+  is_late = sentence.second_number_at is some(start) and position >= start
+  Need { word, is_in_second_number: is_late and words.is_number(word) }
+}
+
 pub type WordOrder {
   pub readonly slots: List<Slot> = [],
-  by_word: Map<Word, List<Size>> = Map(),
+  by_need: Map<Need, List<Size>> = Map(),
   // For each slot, all those that must come after it, directly or not.
   followers: List<Set<Size>> = [],
 }
@@ -43,8 +54,8 @@ fn WordOrder.add(edit self, sentence: Sentence) {
 
   var chosen = List<Choice>()
   for position in positions {
-    word = sentence.words[position]
-    slot = @shared_slot(word, position, chosen) else @new_slot(word)
+    need = need_at(sentence, position)
+    slot = @shared_slot(need, position, chosen) else @new_slot(need)
     if sentence.is_greeting { @slots[slot].is_in_greeting = true }
     chosen.push(Choice { position, slot })
   }
@@ -58,9 +69,9 @@ data Choice { position: Size, slot: Size }
 
 // Returns the slot for this word that agrees with the choices so far and adds the fewest new
 // demands on the order, if there is one.
-fn WordOrder.shared_slot(self, word: Word, position: Size, chosen: [Choice]) -> Size? {
+fn WordOrder.shared_slot(self, need: Need, position: Size, chosen: [Choice]) -> Size? {
   var best: Size? = none, most_settled = -1
-  for slot in try @by_word.get(word) {
+  for slot in try @by_need.get(need) {
     pairs = chosen.map(other => {
       if other.position < position { (other.slot, slot) } else { (slot, other.slot) }
     })
@@ -76,11 +87,11 @@ fn WordOrder.shared_slot(self, word: Word, position: Size, chosen: [Choice]) -> 
 
 fn WordOrder.precedes(self, first: Size, second: Size) -> Bool { @followers[first].has(second) }
 
-fn WordOrder.new_slot(edit self, word: Word) -> Size {
+fn WordOrder.new_slot(edit self, need: Need) -> Size {
   slot = @slots.size
-  @slots.push(Slot { word })
+  @slots.push(Slot { word: need.word })
   @followers.push(Set())
-  @by_word.get_or_insert(word, []).push(slot)
+  @by_need.get_or_insert(need, []).push(slot)
   slot
 }
 

@@ -17,6 +17,19 @@ test "a plain word is repeated sooner than the numbers" {
   expect copies(order, "CELEBRATION") == 2 and copies(order, "NINE") == 1
 }
 
+test "a count and an age take two sets of numbers, whichever comes first" {
+  set_time_limit(120s)
+  lines = [`{days} sleeps until {age}`, `{age} in {weeks} weeks`, `today: now {age}`]
+  order = WordOrder.new(script_of("Ann", lines).sentences)
+  expect ["FOUR", "TWELVE", "FORTY"].all(word => copies(order, word) == 2)
+  expect ["HUNDRED", "SLEEPS", "UNTIL", "IN", "WEEKS", "NOW"].all(word => copies(order, word) == 1)
+}
+
+test "an age that's alone in its phrase shares the counts' numbers" {
+  order = WordOrder.new(script_of("Ann", [`{days} sleeps`, `today: now {age}`]).sentences)
+  expect ["FOUR", "TWELVE", "FORTY"].all(word => copies(order, word) == 1)
+}
+
 test "every sentence can be read along the sequence" (seed: u32) {
   var rng = random.new(seed)
   sentences = List.filled_by(rng.between(1, 12), _ => Sentence {
