@@ -42,3 +42,19 @@ test "a favorite that would light the name is set aside at any size, and whateve
   expect app.layout() != eds_favorite() and not app.is_on_favorite()
   expect app.notice.contains("would light the name before the birthday")
 }
+
+// Its SOON crosses the O of the name, and only the age of NINE crosses the N.
+test "a favorite that would light the name at a later age is set aside now" {
+  rows = ["SOONXXX", "XXNINEX"].map(row => row.char_list())
+  favorite =
+    Grid.of(rows, ['O', 'N'], grid.NameStart { column: 2, row: 0 }) else panic("it's a grid")
+  app = App.new(setup_of("On", [`1-365 days: soon {age}`]), none, :found(favorite))
+  expect app.notice.contains("would light the name before the birthday")
+}
+
+test "a favorite that has only this year's age is set aside" {
+  typed = setup_of("Ann", ["1-365 days: nearly eight", "today: yay"])
+  favorite = App.new(typed, Dimensions { columns: 9, rows: 5 }).layout()
+  app = App.new(setup_of("Ann", [`1-365 days: nearly {age}`, "today: yay"]), none, :found(favorite))
+  expect app.notice.contains("Your favorite can't say") and not app.is_on_favorite()
+}

@@ -858,3 +858,168 @@ test "a family that was saved before ages has the same grids, with their stars" 
     quit(clock)
   })
 }
+
+// A count beside an age needs more than the usual grid.
+const room_for_ages = "--grid 22x17"
+
+const olivia_with_age =
+  `Olivia 2019-03-14 "{days} sleep(s) until you are {age}" "today: you are {age} today"`
+
+fn expect_greeting(clock: HostProcess, greeting: Str, name: Str) {
+  expect lit_words_apart_from_name(screen(clock)) == greeting and lit_name(screen(clock)) == name
+}
+
+test "a count and an age fit the grid that's offered, and a preview has the same age"
+    with scenarios {
+  set_time_limit(120s)
+  scenarios.run(main, autostart: false, () => {
+    set_time("2027-01-07T12:00:00")
+    expect refusal(olivia_with_age, 1).ends_with("Try a larger one: {room_for_ages}")
+    clock = start("{olivia_with_age} {room_for_ages}")
+    expect lit_words(screen(clock)) == "SIXTY SIX SLEEPS UNTIL YOU ARE EIGHT"
+    clock.type_text("b")
+    wait_for(clock, "PREVIEW")
+    expect_greeting(clock, "YOU ARE EIGHT TODAY", "OLIVIA")
+    quit(clock)
+  })
+}
+
+test "on the birthday, it's the age just reached" with scenarios {
+  set_time_limit(120s)
+  scenarios.run(main, autostart: false, () => {
+    (date, arguments, greeting, name) = each(
+      ("2027-03-14", "{olivia_with_age} {room_for_ages}", "YOU ARE EIGHT TODAY", "OLIVIA"),
+      (
+        "2027-02-28",
+        Text(`Ada 2020-02-29 "today: candle(s) for {age}"`),
+        "CANDLES FOR SEVEN",
+        "ADA",
+      ),
+    )
+
+    set_time("{date}T12:00:00")
+    clock = start(arguments)
+    expect_greeting(clock, greeting, name)
+    expect not screen(clock).text().contains("PREVIEW")
+    quit(clock)
+  })
+}
+
+fn expect_on_7_january(arguments: Str, said: Str) {
+  set_time("2027-01-07T12:00:00")
+  clock = start(arguments)
+  expect lit_words(screen(clock)) == said
+  quit(clock)
+}
+
+test "each noun agrees with its own count or age" with scenarios {
+  set_time_limit(120s)
+  scenarios.run(main, autostart: false, () => {
+    (born, said) = each(
+      ("2026-01-08", "ONE SLEEP UNTIL YOU ARE ONE YEAR OLD"),
+      ("2025-01-08", "ONE SLEEP UNTIL YOU ARE TWO YEARS OLD"),
+      ("2026-01-09", "TWO SLEEPS UNTIL YOU ARE ONE YEAR OLD"),
+    )
+
+    phrase = `"{days} sleep(s) until you are {AGE} year(s) old"`
+    expect_on_7_january("Leo {born} {phrase} {room_for_ages}", said)
+  })
+}
+
+test "once this year's birthday is over, it's next year's age" with scenarios {
+  scenarios.run(main, autostart: false, () => {
+    expect_on_7_january(`Sam 2005-01-06 "1-365 days: nearly {age}!"`, "NEARLY TWENTY THREE")
+  })
+}
+
+test "an age is only said from 1 to 99" with scenarios {
+  set_time_limit(120s)
+  scenarios.run(main, autostart: false, () => {
+    (child, said) = each(
+      ("Baby 2027-05-01", "ONE HUNDRED FOURTEEN DAYS TO GO"),
+      ("Gran 1927-05-01", "ONE HUNDRED FOURTEEN DAYS TO GO"),
+      ("Gran 1928-05-01", "ONE HUNDRED FOURTEEN SLEEPS UNTIL YOU ARE NINETY NINE"),
+    )
+
+    expect_on_7_january("{child} {`"{days} sleep(s) until you are {age}"`} {room_for_ages}", said)
+  })
+}
+
+test "a mistake with an age is refused with its reason" with scenarios {
+  scenarios.run(main, autostart: false, () => {
+    for (line, reason) in [
+      (
+        `you are {age}`,
+        `it needs a count such as {days}, or a start such as "today:" or "2-6 days:"`,
+      ),
+      (`today: {age} yes {age}`, `it can have {age} only once`),
+      (`today: happy {age}th`, `{age} has to be a word by itself`),
+      (`{weeks} weeks or {days} days until {age}`, "it can have only one count"),
+      (`{years} to go`, `{years} isn't {months}, {weeks}, {days}, {hours}, {minutes} or {age}`),
+    ] {
+      expect refusal("Olivia 2019-03-14 '{line}'", 2) == "can't use the phrase \"{line}\": {reason}"
+    }
+  })
+}
+
+test "the family clock has each child's own age, on the saved grid, year after year"
+    with scenarios {
+  set_time_limit(120s)
+  scenarios.run(main, autostart: false, () => {
+    olivias = remember("{olivia_with_age} {room_for_ages}")
+    noahs = remember(`Noah 2021-06-20 "{age} in {days} day(s)" ` + room_for_ages)
+    expect read_file(favorites_file)?.contains(`"{age} in {days} day(s)"`) == true
+
+    set_time("2027-01-07T12:00:00")
+    expect listed() == ["Olivia 2019-03-14: in 66 days", "Noah 2021-06-20: in 164 days"]
+    clock = start("")
+    expect_child(clock, "Olivia", olivias)
+    wait_for(clock, "Olivia's big day is Sunday 14 March · Layout 1 ★")
+    expect lit_words(screen(clock)) == "SIXTY SIX SLEEPS UNTIL YOU ARE EIGHT"
+    clock.type_text(down)
+    expect_child(clock, "Noah", noahs)
+    expect lit_words(screen(clock)) == "SIX IN ONE HUNDRED SIXTY FOUR DAYS"
+
+    set_time("2027-06-20T23:59:50")
+    sleep_until("2027-06-21T00:00:01")
+    expect_child(clock, "Olivia", olivias)
+    expect lit_words(screen(clock)) == "TWO HUNDRED SIXTY SEVEN SLEEPS UNTIL YOU ARE NINE"
+    quit(clock)
+
+    set_time("2040-03-13T12:00:00")
+    later = start("")
+    expect_child(later, "Olivia", olivias)
+    wait_for(later, "★")
+    expect lit_words(screen(later)) == "ONE SLEEP UNTIL YOU ARE TWENTY ONE"
+    quit(later)
+  })
+}
+
+test "another year of birth is the same child, and reaches the family only if it's saved"
+    with scenarios {
+  set_time_limit(120s)
+  scenarios.run(main, autostart: false, () => {
+    saved = remember(`Sam 2005-03-14 "1-365 days: nearly {age}"`)
+    own = start("Sam 2015-03-14")
+    wait_for(own, "★")
+    expect letters_on(own) == saved and lit_words(screen(own)) == "NEARLY TWELVE"
+    (key, said) = each(("", "NEARLY TWENTY TWO"), ("s", "NEARLY TWELVE"))
+    own.type_text(key)
+    quit(own)
+
+    clock = start("")
+    expect letters_on(clock) == saved and lit_words(screen(clock)) == said
+    quit(clock)
+  })
+}
+
+test "the age goes up at the kitchen's own midnight, even on New Year's Eve" with scenarios {
+  scenarios.run(main, autostart: false, () => {
+    set_time("2027-12-31T14:59:50")
+    clock = start(`TZ=JST-9 Sam 2020-12-31 "1-365 days: nearly {age}" "today: now {age}"`)
+    expect_greeting(clock, "NOW SEVEN", "SAM")
+    sleep_until("2027-12-31T15:00:01")
+    expect lit_words(screen(clock)) == "NEARLY EIGHT"
+    quit(clock)
+  })
+}
