@@ -208,7 +208,10 @@ pub fn Phrase.say(self, left: Remaining, age: Age?) -> Sentence? {
   }
 
   var said = List<Word>(), last_number_at: Size? = none
-  for part in @parts {
+  for at, part in @parts {
+    invariant is_one == if agrees_with(@parts, at) is some(:age) { age == 1 } else { count == 1 }
+    invariant said == range_list(0, at).flat_map(done => filled_in(@parts, done, count, age))
+
     if part.is_number() { last_number_at = said.size }
     match part {
       :plain(word) => said.push(word)

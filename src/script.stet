@@ -36,13 +36,18 @@ const standard_phrases = built_in([
 // These fill the times for which the user has no phrase.
 const spare_phrases = built_in([`{days} day(s) to go`, `today: happy birthday`])
 
+// A phrase with no `{age}` isn't told the age, so it says the same in every year.
+spec fn said_by(candidate: Phrase, left: Remaining, age: Age?) -> Sentence? {
+  if candidate.has_age() { candidate.say(left, age) } else { candidate.say(left, none) }
+}
+
 // The spare phrases only speak when all of the user's are silent.
 spec fn is_sayable(phrases: [Phrase], left: Remaining, age: Age?, sentence: Sentence) -> Bool {
   opaque
-  if phrases.any(candidate => candidate.say(left, age) is not none) {
-    phrases.any(candidate => candidate.say(left, age) == sentence)
+  if phrases.any(candidate => said_by(candidate, left, age) is not none) {
+    phrases.any(candidate => said_by(candidate, left, age) == sentence)
   } else {
-    spare_phrases.any(spare => spare.say(left, age) == sentence)
+    spare_phrases.any(spare => spare.say(left, none) == sentence)
   }
 }
 
@@ -52,8 +57,43 @@ fn sentences_at(phrases: [Phrase], left: Remaining, age: Age?) -> List<Sentence>
     result.has(sentence) == is_sayable(phrases, left, age, sentence)
   }
 
-  said = phrases.filter_map(candidate => candidate.say(left, age))
-  if said.is_empty() { spare_phrases.filter_map(spare => spare.say(left, age)) } else { said }
+  said = phrases.filter_map(candidate => {
+    candidate.say(left, if candidate.has_age() { age } else { none })
+  })
+
+  if said.is_empty() { spare_phrases.filter_map(spare => spare.say(left, none)) } else { said }
+}
+
+// Whether the set has all that this phrase says, at each age up to `last`.
+spec fn has_ages(sentences: Set<Sentence>, candidate: Phrase, last: Int) -> Bool {
+  every left: Remaining {
+    every age: Age {
+      if age <= last and candidate.say(left, age) is some(sentence) { sentences.has(sentence) }
+    }
+  }
+}
+
+// What may be said at some age may be said with none, unless it comes from a phrase with `{age}`.
+proof fn only_adds_ages(phrases: [Phrase], left: Remaining, age: Age?, sentence: Sentence) {
+  claim if is_sayable(phrases, left, age, sentence) {
+    is_sayable(phrases, left, none, sentence)
+      or (age is not none and any candidate in phrases {
+        candidate.has_age() and candidate.say(left, age) == sentence
+      })
+  }
+}
+
+fn add_every_age(edit sentences: Set<Sentence>, candidate: Phrase, year: [Remaining]) {
+  proved require every left: Remaining { year.has(left) }
+  claim every sentence in old sentences { sentences.has(sentence) }
+  claim has_ages(sentences, candidate, max_age)
+
+  for age in 1..=max_age {
+    invariant every sentence in old sentences { sentences.has(sentence) }
+    invariant has_ages(sentences, candidate, age - 1)
+
+    sentences.extend(year.filter_map(left => candidate.say(left, age)))
+  }
 }
 
 // With no phrases, the clock has standard ones.
@@ -74,11 +114,28 @@ pub fn Script.new(name: Word, given: [Phrase]) -> Script {
   }
 
   // An age adds nothing but the sentences that say it.
-  for candidate in phrases {
-    if not candidate.has_age() { continue }
-    for age in 1..=max_age {
-      sentences.extend(year.filter_map(left => candidate.say(left, age)))
+  for at, candidate in phrases {
+    invariant every left: Remaining {
+      every sentence: Sentence {
+        if is_sayable(phrases, left, none, sentence) { sentences.has(sentence) }
+      }
     }
+
+    invariant every done in phrases[..at] {
+      if done.has_age() { has_ages(sentences, done, max_age) }
+    }
+
+    if candidate.has_age() { add_every_age(edit sentences, candidate, year) }
+  }
+
+  prove every left: Remaining {
+    every age: Age? {
+      every sentence: Sentence {
+        if is_sayable(phrases, left, age, sentence) { sentences.has(sentence) }
+      }
+    }
+  } by {
+    only_adds_ages(phrases, left, age, sentence)
   }
 
   Script { name, sentences: sentences.keys(), phrases }
