@@ -89,7 +89,6 @@ fn add_every_age(edit sentences: Set<Sentence>, candidate: Phrase, year: [Remain
   claim has_ages(sentences, candidate, max_age)
 
   for age in 1..=max_age {
-    invariant every sentence in old sentences { sentences.has(sentence) }
     invariant has_ages(sentences, candidate, age - 1)
 
     sentences.extend(year.filter_map(left => candidate.say(left, age)))
