@@ -132,3 +132,20 @@ test "in any new layout, each word of a greeting has a cell outside the name's c
     }
   }
 }
+
+// Typed number words, and a count that touches the age, are the likeliest to confuse the order.
+test "a count and an age, among any words and in any order, get a layout" (seed: u32) {
+  set_time_limit(120s)
+  var rng = random.new(seed)
+  lines = ["2-3 days", "21 days", "today"].map(when => {
+    var typed = List.filled_by(rng.below(4), _ => ["a", "one", "twenty", "day(s)"][rng.below(4)])
+    typed.push(`{age}`)
+    if when != "today" { typed.push(`{days}`) }
+    rng.shuffle(edit typed)
+    "{when}: {typed.join(" ")}"
+  })
+
+  script = script_of("Kiki", lines.map(line => line[..]))
+  effort = Effort { attempts: 3, work_per_attempt: 5_000 }
+  expect find(script, Dimensions { columns: 40, rows: 40 }, seed, effort) is not none
+}
