@@ -4,6 +4,9 @@
 - **Should a grid have room for every age, or only this year's?** It's taken to be every age from 1
   to 99, so that a clock that's left running, and its favorite, outlast each birthday. The price is
   that phrases with `{age}` may need a larger grid.
+- **Should a phrase be refused if its count and its age touch?** It isn't, since the ticket lets
+  them be side by side. But with no word between them they can read as one number: `{days}, {age}`
+  lights SIXTY EIGHT when 60 days remain until the eighth birthday.
 
 ## Rules that must always hold
 1. Every sentence lights its words in reading order, with a gap between neighboring words.

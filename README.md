@@ -76,6 +76,15 @@ at the same time take turns.
 | `{minutes} minute(s)` | in the last hour |
 | `2-6 days: almost there` | on those days. `7 days:` and `tomorrow:` work too |
 | `today: happy birthday` | on the birthday, beside the name |
+| `{days} sleep(s) until you are {age}` | as it would be without `{age}`, at ages from 1 to 99 |
+
+`{age}` is the age that the child turns on the birthday that's being counted to, or has just reached
+on the day. It's a word by itself, at most once in a phrase, and isn't a count. `(s)` agrees with
+the nearest count or age before it, or else with the first one after it.
+
+The grid holds every age, so the clock and its favorite carry on from year to year. A phrase with
+both a count and an age needs the numbers twice, so expect to be offered a grid of about 22x17,
+which still fits an 80x24 window.
 
 There are two limits on what you can write:
 - **The grid reads from left to right,** so a phrase is refused if it has a letter of Hebrew, Arabic
@@ -89,11 +98,14 @@ There are two limits on what you can write:
   other. Days are the calendar's, and in the eve's last 24 hours a part of a minute counts as a
   whole one. Only a preview counts from anything but the real time.
 - **What's said.** A phrase is true on its days, at the times in the table above, and at no other.
-  Its number is the count, and `(s)` agrees with it. A count of days or minutes is exact, and one of
-  hours, weeks or months (twelfths of 365 days) is within half of one. Writing that number in words
-  is only tested, for all 365 counts.
-- **There's always something to say.** At any time there's a sentence, from a phrase that's true
-  then, and the grid on the screen can say it.
+  Its numbers are the count and the age, and each `(s)` agrees with the right one. A count of days
+  or minutes is exact, and one of hours, weeks or months (twelfths of 365 days) is within half of
+  one. Writing a number in words is only tested, for all 365 of them.
+- **The age.** `{age}` is the next birthday's year less the year of birth, counting today, even in a
+  preview. Unless that's from 1 to 99, its phrase isn't said. That the year of birth is the one that
+  you typed or saved, and that the caption names that birthday, are only tested.
+- **There's always something to say.** At any time, in any year, there's a sentence from a phrase
+  that's true then, and the grid on the screen can say it.
 - **Which cells are chosen.** They spell each of the sentence's words, in reading order, and no word
   of it takes the cell on either side of another. A greeting's words never stop or start right
   beside the name's column. If a grid has a way to say a sentence like that, one is found. Each
@@ -126,7 +138,7 @@ There are two limits on what you can write:
 
 **Checked at run time,** with a proof that no grid skips the check:
 - Every grid, new or saved, has the name in its column, in order, with no other letter. It can say
-  every sentence of the year, and no sentence of another day lights the whole name.
+  every sentence of the year, at every age, and no sentence of another day lights the whole name.
 - A new layout has the size that was asked for.
 - In a new layout, each word of a greeting lights a cell outside the name's column. A favorite is
   shown even if it has a word that doesn't.
@@ -136,6 +148,7 @@ There are two limits on what you can write:
   they count. Nothing checks that yours do.
 - That a right-to-left letter gets its phrase refused, which is tested for every letter of Unicode.
 - That the true phrases take turns.
+- That a clock with no `{age}` has the layouts that it had before there were ages.
 - That the search finds layouts. It isn't exhaustive, so it can miss one in a very tight grid.
 - That a window with room shows the face, and that only a smaller one is told to grow. That one gets
   the sentence as text.
