@@ -1,0 +1,36 @@
+# Reviews
+
+## 7 January 2027, at b6b3856
+**No bug was found.** The built program was run in a real terminal, with these:
+- **Ages:** 0, 1, 99 and 100, 29 February, `(s)` on either side of a number, punctuation around
+  `{age}`, a whole tour, and another year of birth for a saved child.
+- **Time:** a midnight that ends one child's birthday and begins one that two share, while the family
+  clock ran, and a dozen time zone settings. Memory stayed level over 7 minutes.
+- **Layouts:** 43 names, most of them short or made of a number's letters, and 700 random sets of
+  phrases. None panicked, and all 160 grids that were offered worked. Also words and names of 100
+  and 101 letters, Chinese and Hindi, and windows from 1x1 to 300x100.
+- **The saved file:** empty, cut short, doubled, with an unknown field or a repeated child, behind
+  links, and saved by eight clocks at once. Nothing was lost. A favorites.json that links out of its
+  folder is refused with a message, but a linked folder works.
+
+### For the owner to decide
+These were all seen on 7 January 2027, and the worst is first. README.md or NOTES.md names 1 to 3.
+1. **A count and an age can read as one wrong number, even with punctuation between them.**
+   `Mia 2019-03-08 "sleeps to go {days}. {age} soon!"` lights SLEEPS TO GO SIXTY EIGHT SOON, with 60
+   days left. `Tom 2007-01-12 "you'll be {age}! {days} sleep(s) to go"` lights YOU'LL BE TWENTY FIVE
+   SLEEPS TO GO, with 5 left. Both need `--grid 22x17`. They look right as typed and get no warning.
+   Should they be refused?
+2. **A damaged grid can cost a child their birthday in the family clock.** A child was saved at
+   22x17 with `{days} sleep(s) until you are {age}`, and the grid's rows were then damaged. The
+   clock tried 19x15, and left the child out. It said so for 15 seconds, and then counted 38 days to
+   another child's birthday, though this one's was in 7. Should it use the grid that it offers?
+3. **A phrase can name the wrong unit.** `Olivia 2019-03-14 "{weeks} days to go"` lights NINE DAYS
+   TO GO, with 66 left. Should it be refused?
+4. **Phrases can be dropped without a word.** With `--phrases a.txt --phrases b.txt`, only b.txt's
+   are said, or saved by s. And `#1 grandson in {days} days` works on the command line, but in a
+   file it's a comment, which only phrases.txt explains.
+5. **Many phrases with both `{days}` and `{age}` mean a long, silent wait.** The larger grid was
+   offered after 4 s with one such phrase, 12 s with five, and 56 s with twenty. The clock then
+   started at that size in 7 s or less.
+6. **One refusal gives a misleading reason.** `{days} sleep (s)`, with its stray space, gets
+   `can't use the phrase "{days} sleep (s)": it has no letters`.
