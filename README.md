@@ -93,47 +93,50 @@ There are two limits on what you can write:
   one, as प्रिया and many other Hindi and Thai words do. Accented letters such as ë are fine.
 
 ## What's proved, and what isn't
+A greeting, below, is a sentence that's said on the birthday.
+
 **Proved,** for any name, phrases, grid and time:
-- **What remains.** The clock counts to the very next birthday, and it's the day on that date and no
-  other. Days are the calendar's, and in the eve's last 24 hours a part of a minute counts as a
-  whole one. Only a preview counts from anything but the real time.
-- **What's said.** A phrase is true on its days, at the times in the table above, and at no other.
-  Its numbers are the count and the age, and each `(s)` agrees with the right one. A count of days
-  or minutes is exact, and one of hours, weeks or months (twelfths of 365 days) is within half of
-  one. Writing a number in words is only tested, for all 365 of them.
-- **The age.** `{age}` is the next birthday's year less the year of birth, counting today, even in a
-  preview. Unless that's from 1 to 99, its phrase isn't said. That the year of birth is the one that
-  you typed or saved, and that the caption names that birthday, are only tested.
-- **There's always something to say.** At any time, in any year, there's a sentence from a phrase
-  that's true then, and the grid on the screen can say it.
-- **Which cells are chosen.** They spell each of the sentence's words, in reading order, and no word
-  of it takes the cell on either side of another. A greeting's words never stop or start right
-  beside the name's column. If a grid has a way to say a sentence like that, one is found. Each
-  word of a greeting gets a cell outside that column, unless the grid has no such way to say it.
-- **Which letters are lit.** Each cell of the face is drawn once, in its place, and each letter as
-  itself. A letter is lit just if it was chosen, or it's in the name and this is the birthday. The
-  border and the confetti are never lit, and aren't drawn over the letters.
-- **The name is for the birthday.** On any other day, some letter or digit of it is dark, or some
-  mark if it has neither, whether the grid is new or a favorite. That rests on a check of each grid,
-  below. A preview goes by its pretend day.
-- **Who's shown.** When no key is holding a child, no other child in the clock has a sooner birthday
-  than the one who's shown. On a birthday, that's always a child who has it, and each of those has
-  30 seconds in every round of turns. The face and the caption are drawn for the same child, and
-  moving between children changes nobody's layout.
+- **What remains.** The clock counts to the very next birthday, and treats no other date as the
+  birthday. Days are counted by the calendar. In the last 24 hours of the eve, a part of a minute
+  counts as a whole one. Only a preview counts from anything but the real time.
+- **What's said.** A phrase is said only on its days, at the times in the table above. A count of
+  days or minutes is exact, and one of hours, weeks or months is rounded to the nearest. A month is
+  a twelfth of 365 days. Each `(s)` agrees with the right number.
+- **The age.** `{age}` is the year of the next birthday, which may be today, less the year of birth.
+  A preview has the same age. A phrase with `{age}` is said only at ages from 1 to 99.
+- **There's always something to say.** At any time, one of your phrases or of the clock's own
+  applies, and the grid on the screen can say it.
+- **Which cells are chosen.** They spell the sentence's words in reading order, with a gap between
+  neighboring words. A greeting's words never start or stop right beside the name's column. If a
+  grid can say a sentence in that way, the clock finds how. Each word of a greeting also gets a cell
+  outside the name's column, if the grid allows it.
+- **Which letters are lit.** The chosen letters are lit, and on the birthday so is the name. No
+  others are. The border and the confetti are never lit, and never cover a letter.
+- **The name is for the birthday.** On any other day, at least one of its letters or digits is dark,
+  whether the grid is new or a favorite. For a name with neither, one of its marks is. A preview
+  goes by its pretend day. This rests on a check of each grid, below.
+- **Who's shown.** Unless a key is holding a child on the screen, the family clock shows one whose
+  birthday is soonest, and children who share a birthday each get their 30 seconds on the day. A
+  child who's left out doesn't count. The grid and the caption are the same child's, and moving
+  between children changes nobody's layout.
 - **The grid that's offered** is larger than the one that failed, and the clock starts at that size,
   with the same name and phrases. If none is offered, a try at 100x100 failed too, though a longer
   search might not have.
-- **Favorites.** What a save writes reads back as the same grid, name, date and phrases. What
-  `--forget` writes has nothing of that child's. After either, all that's kept for every other child
-  reads back as it did. The clock starts on a favorite that can say the phrases and keeps the name
-  for the birthday, unless another size is asked for, and trying other layouts doesn't change it. If
-  a favorite was found, or couldn't be read, the clock never says that there's none. Nothing but
-  saving and forgetting changes a file.
+- **Saving and forgetting.** What a save writes reads back as the same grid, name, date and phrases.
+  What `--forget` writes has nothing of that child's. Neither changes what's kept for another child,
+  and nothing else changes a file.
+- **A favorite that's been loaded.** The clock starts on it if it can say the phrases and keeps the
+  name for the birthday, unless you ask for another size. Trying other layouts doesn't replace it.
+  Even if it's set aside, f never says that there's no favorite.
 
 **Where the proofs stop:**
-- They trust Stet's libraries for the calendar, time zones, JSON, files and the terminal. So the
-  face's proof ends at what it asks to have drawn, and the favorites' ends at the file's bytes.
-- Most of them speak of calls that return. None says that the search ends, or never panics.
+- They begin once the name, date, phrases, time zone and favorite have been read. That those are the
+  ones that you typed, set or saved is only tested.
+- They say that each number is right, and not how a sentence reads. With no word between them, a
+  count of 60 and an age of 8 light SIXTY EIGHT. Nothing checks that your phrase names the unit that
+  it counts, so `{weeks} days to go` is accepted.
+- They trust Stet's libraries for the calendar, time zones, JSON, files and the terminal.
+- Most of them don't rule out a crash or a hang. None rules out either in the search for a layout.
 - The calendar ends with the year 9999. After that year's birthday, the clock stops with a message.
 
 **Checked at run time,** with a proof that no grid skips the check:
@@ -144,18 +147,19 @@ There are two limits on what you can write:
   shown even if it has a word that doesn't.
 
 **Only tested:**
-- Reading the command line, names and phrases, and that the clock's own phrases name the unit that
-  they count. Nothing checks that yours do.
+- Writing each number from 1 to 365 in words, and that the clock's own phrases name the unit that
+  they count.
 - That a right-to-left letter gets its phrase refused, which is tested for every letter of Unicode.
 - That the true phrases take turns.
 - That a clock with no `{age}` has the layouts that it had before there were ages.
 - That the search finds layouts. It isn't exhaustive, so it can miss one in a very tight grid.
-- That a window with room shows the face, and that only a smaller one is told to grow. That one gets
-  the sentence as text.
-- The caption, the messages, the keys, and that a preview is marked and ends.
+- That a window with room shows the whole grid, with each letter in its cell. A smaller one gets the
+  sentence as text, and is told the size that it needs.
+- The messages, the keys, that the caption names the birthday that's counted to, and that a preview
+  is marked and ends.
 - That the clock says why a favorite was set aside.
-- That `s` saves the child and the layout on the screen, and the next run loads them or says that it
-  can't.
+- That a save happens when you press s, and is of the child and the layout on the screen.
+- That the next run loads the favorite, or says that it can't be read.
 - That each saved child joins the family clock with their own phrases and favorite, or is named as
   left out.
 - The family's order, what `--list` prints, that each key holds a child for a minute, and the exit
