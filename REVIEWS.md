@@ -34,3 +34,38 @@ These were all seen on 7 January 2027, and the worst is first. README.md or NOTE
    started at that size in 7 s or less.
 6. **One refusal gives a misleading reason.** `{days} sleep (s)`, with its stray space, gets
    `can't use the phrase "{days} sleep (s)": it has no letters`.
+
+## 7 January 2027, at 07c5ffa
+**No bug was found.** This review looked where the one above didn't:
+- **The terminal:** bursts of keys, pasted text, Ctrl, Alt and function keys, Ctrl-Z and a resize
+  in a preview, a closed window, pipes, `NO_COLOR`, and other values of `TERM`.
+- **Input:** phrase files with other encodings and line ends, or behind links and pipes, odd dates
+  and sizes, emoji, Thai, Tamil and Bengali, and 15 spellings of a few names.
+- **Time:** the countdown's code, for each half hour of 2027 in 598 time zones, with the birthday 24
+  hours ahead. It always agreed with Python's calendar.
+- **Layouts:** 13 sets of phrases for each of four names. All fit in 24x18, and any offer came within
+  5 s and worked. With no `{age}`, 25 random clocks saved the same bytes as the program at e454767.
+- **Saving:** a file that's removed or damaged while the clock runs, control characters and huge
+  numbers in it, and odd data folders. Thirty children with `{age}` start in 4 s, and take 600 MB.
+
+### For the owner to decide
+The six cases above still stand. These are new, and the worst is first. NOTES.md names the rules
+behind 1 to 4.
+1. **s on a clock that was left running undoes a newer save.** `Olivia 2018-03-14 "1-365 days: nearly
+   {age}"` was saved, and the family clock was started. In another window, her year was corrected to
+   2019, and saved with a new phrase. The family clock went on lighting NEARLY NINE. Then s there
+   said "Saved", and put back 2018 and the old phrase, for later runs too. Should s warn if the
+   child was saved again since the clock started?
+2. **The star shows even if the year or the phrases aren't saved.** With that 2018 saved,
+   `Olivia 2019-03-14` lights NEARLY EIGHT beside "Layout 1 ★", so there seems to be nothing to save.
+   The family clock still lights NEARLY NINE. Should the clock say that s is needed?
+3. **A red heart gets a phrase refused.** `today: i ❤️ you` gets "the character U+FE0F can't fill a
+   cell". An emoji keyboard adds that character, and it can't be seen. 🎂 works, and so does ❤
+   without it. Should it be dropped?
+4. **A child who shares a birthday may never get one of their greetings.** Four children shared the
+   day, with five greetings each. In two full rounds, two of them each missed one, and the pattern
+   repeats every two minutes. Should each child's phrases go on from where they stopped?
+5. **One child can be saved twice.** `D'Arcy` and `D’Arcy`, with the same date, are two children in
+   `--list`. So are `Strauß` and `STRAUSS`, and `İpek` and `ipek`. Should they be one?
+6. **A phrase file whose lines end in a carriage return alone is read as one line.** If it begins
+   with a comment, the clock uses its own phrases without a word. Windows line ends work.
