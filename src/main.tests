@@ -1023,3 +1023,81 @@ test "the age goes up at the kitchen's own midnight, even on New Year's Eve" wit
     quit(clock)
   })
 }
+
+const word_between = `put a word between its count and {age}, or they would read as one number`
+
+test "a phrase is refused if no word would be lit between its count and its age" with scenarios {
+  scenarios.run(main, autostart: false, () => {
+    for line in [
+      `{days}, {age} soon`,
+      `you'll be {age}! {days} sleep(s) to go`,
+      `{weeks} - {age} soon`,
+    ] {
+      expect refusal("Olivia 2019-03-08 \"{line}\" {room_for_ages}", 2)
+        == "can't use the phrase \"{line}\": {word_between}"
+    }
+  })
+}
+
+test "a word or an ampersand keeps a count and an age apart" with scenarios {
+  set_time_limit(120s)
+  scenarios.run(main, autostart: false, () => {
+    (line, said) = each(
+      (`{days} day(s) until {age}`, "SIXTY DAYS UNTIL EIGHT"),
+      (`{days} & {age}`, "SIXTY & EIGHT"),
+    )
+
+    expect_on_7_january("Olivia 2019-03-08 '{line}' {room_for_ages}", said)
+  })
+}
+
+// An earlier version saved this for `{days}, {age} soon`.
+const mias_grid = [
+  "THREETWONEHDAY·HUNDRED",
+  "TENTWENTYFIFTY·SEVENTY",
+  "TWELVEIGHTYPWP·THIRTYP",
+  "NINETYSIXTYRZB·FORTYRL",
+  "SEVENTEENTWONE·THREEPJ",
+  "FOURTEENFIVEHJ·FIFTEEN",
+  "SIXTEENINETEEN·ELEVENM",
+  "EIGHTEENHAPPYL·MRZHRNL",
+  "THIRTEENVFORTY·NINETYV",
+  "THIRTYSEVENTYB·FIFTYWM",
+  "EIGHTYTWENTYHN·SIXTYPP",
+  "THIRTEENFIVEPNMSIXTEEN",
+  "BIRTHDAYELEVENINETEENP",
+  "EIGHTEENTENDNDAYSNTONE",
+  "FOURTEENTWELVE·TWOGOBW",
+  "SEVENTEENTHREE·FIFTEEN",
+  "SOONNZPHMNMHRR·JBMWVVW",
+]
+
+// Waits for a message that may wrap.
+fn wait_for_message(clock: HostProcess, text: Str) {
+  expect becomes_true(5s, () => screen(clock).text().words().list().join(" ").contains(text))
+}
+
+test "a remembered phrase whose count and age touch can't be used, and is kept" with scenarios {
+  set_time_limit(120s)
+  scenarios.run(main, autostart: false, () => {
+    line = `{days}, {age} soon`
+    entry = saved_entry(mias_grid, 14, 11, "Mia", "2019-03-08", [line])
+    write_file(favorites_file, `{"by_child":{` + entry + "}}")
+    noahs = remember("Noah 2021-06-20")
+    saved = read_file(favorites_file)
+    reason = "can't use the phrase \"{line}\": {word_between}"
+    set_time("2027-01-07T12:00:00")
+
+    clock = start("")
+    wait_for_message(clock, "Mia is left out, but stays saved: {reason}.")
+    expect letters_on(clock) == noahs
+    quit(clock)
+    expect listed() == ["Mia 2019-03-08: in 60 days", "Noah 2021-06-20: in 164 days"]
+
+    own = start("Mia 2019-03-08")
+    wait_for_message(own, reason)
+    expect becomes_true(30s, () => lit_words(screen(own)) == "SIXTY SLEEPS TO GO")
+    quit(own)
+    expect read_file(favorites_file) == saved
+  })
+}
