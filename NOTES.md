@@ -4,9 +4,6 @@
 - **Should a grid have room for every age, or only this year's?** It's taken to be every age from 1
   to 99, so that a clock that's left running, and its favorite, outlast each birthday. The price is
   that phrases with `{age}` may need a larger grid.
-- **Should a phrase be refused if its count and its age touch?** It isn't, since the ticket lets
-  them be side by side. But with no word between them they can read as one number: `{days}, {age}`
-  lights SIXTY EIGHT when 60 days remain until the eighth birthday.
 
 ## Rules that must always hold
 1. Every sentence lights its words in reading order, with a gap between neighboring words.
@@ -26,6 +23,7 @@
 10. Saving or forgetting one child never changes or loses anything of another's, even if two clocks
     do it at once.
 11. Any age that the clock lights is the one that the child turns on the birthday in the caption.
+12. A count and an age are never lit without a word between them.
 
 ## Other rules that a user would notice
 - The whole column is the name's. It has the name in consecutive rows, and its other cells hold an
