@@ -82,6 +82,9 @@ at the same time take turns.
 on the day. It's a word by itself, at most once in a phrase, and isn't a count. `(s)` agrees with
 the nearest count or age before it, or else with the first one after it.
 
+A count and an age need a word between them, so `{days}, {age} soon` is refused: it would light
+SIXTY EIGHT SOON. Punctuation that's dropped isn't a word, but `&` is.
+
 The grid holds every age, so the clock and its favorite carry on from year to year. A phrase with
 both a count and an age needs the numbers twice, so expect to be offered a grid of about 22x17,
 which still fits an 80x24 window.
@@ -103,7 +106,8 @@ A greeting, below, is a sentence that's said on the birthday.
   days or minutes is exact, and one of hours, weeks or months is rounded to the nearest. A month is
   a twelfth of 365 days. Each `(s)` agrees with the right number.
 - **The age.** `{age}` is the year of the next birthday, which may be today, less the year of birth.
-  A preview has the same age. A phrase with `{age}` is said only at ages from 1 to 99.
+  A preview has the same age. A phrase with `{age}` is said only at ages from 1 to 99. There's
+  always a word between a count and an age.
 - **There's always something to say.** At any time, one of your phrases or of the clock's own
   applies, and the grid on the screen can say it.
 - **Which cells are chosen.** They spell the sentence's words in reading order, with a gap between
@@ -132,9 +136,9 @@ A greeting, below, is a sentence that's said on the birthday.
 **Where the proofs stop:**
 - They begin once the name, date, phrases, time zone and favorite have been read. That those are the
   ones that you typed, set or saved is only tested.
-- They say that each number is right, and not how a sentence reads. With no word between them, a
-  count of 60 and an age of 8 light SIXTY EIGHT. Nothing checks that your phrase names the unit that
-  it counts, so `{weeks} days to go` is accepted.
+- They say that each number is right, and not how a sentence reads. Nothing checks that your
+  phrase names the unit that it counts, so `{weeks} days to go` is accepted. Nor does anything check
+  a number that you spell out yourself, as in `{days} one {age}`.
 - They trust Stet's libraries for the calendar, time zones, JSON, files and the terminal.
 - Most of them don't rule out a crash or a hang. None rules out either in the search for a layout.
 - The calendar ends with the year 9999. After that year's birthday, the clock stops with a message.

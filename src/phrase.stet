@@ -44,6 +44,7 @@ pub type PhraseError =
   | two_counts
   | two_ages
   | age_in_word
+  | numbers_touch
   | plural_without_count
   | unknown_count(Text)
   | spelling(words.SpellingError)
@@ -61,6 +62,7 @@ PhraseError is Shown {
       :two_counts => "it can have only one count"
       :two_ages => `it can have {age} only once`
       :age_in_word => `{age} has to be a word by itself`
+      :numbers_touch => `put a word between its count and {age}, or they would read as one number`
       :plural_without_count => `(s) needs a count or {age} to go with`
       :unknown_count(word) => word + ` isn't {months}, {weeks}, {days}, {hours}, {minutes} or {age}`
       :spelling(problem) => "{problem}"
@@ -148,6 +150,10 @@ pub fn parse(line: Str) -> Phrase {
   if unit is none and days is none { fail PhraseError.no_time }
   if parts.any(part => part is :noun(_, _)) and not parts.any(part => part.is_number()) {
     fail PhraseError.plural_without_count
+  }
+
+  for at in 1..parts.size {
+    if parts[at - 1].is_number() and parts[at].is_number() { fail PhraseError.numbers_touch }
   }
 
   phrase = Phrase { parts, unit, days: days else DayRange { first: 1, last: max_days } }

@@ -170,6 +170,13 @@ test "an age is a word by itself, comes once, and isn't a count" {
   expect parse(`today: {days} until {age}`) fails :never_said
 }
 
+test "no punctuation counts as a word between a count and an age, in either order" {
+  (first, second) = each((`{days}`, `{age}`), (`{AGE}`, `{minutes}`))
+  for mark in silent_marks() {
+    expect parse("1-9 days: {first}{mark} {mark} {mark}{second} soon") fails :numbers_touch
+  }
+}
+
 test "no line causes a panic" (line: Text) {
   _ = parse(line) catch _ { return }
 }

@@ -133,16 +133,20 @@ test "in any new layout, each word of a greeting has a cell outside the name's c
   }
 }
 
-// Typed number words, and a count that touches the age, are the likeliest to confuse the order.
+// Typed number words are the likeliest to confuse the order.
 test "a count and an age, among any words and in any order, get a layout" (seed: u32) {
   set_time_limit(120s)
   var rng = random.new(seed)
+  fillers = ["a", "one", "twenty", "day(s)"]
   lines = ["2-3 days", "21 days", "today"].map(when => {
-    var typed = List.filled_by(rng.below(4), _ => ["a", "one", "twenty", "day(s)"][rng.below(4)])
+    var typed = List.filled_by(rng.below(4), _ => fillers[rng.below(4)])
     typed.push(`{age}`)
     if when != "today" { typed.push(`{days}`) }
     rng.shuffle(edit typed)
-    "{when}: {typed.join(" ")}"
+
+    // A phrase is refused unless it has a word between the two.
+    between = "} {fillers[rng.below(4)]} \{"
+    "{when}: {typed.join(" ").replace(`} {`, between)}"
   })
 
   script = script_of("Kiki", lines.map(line => line[..]))
