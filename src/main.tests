@@ -1101,3 +1101,71 @@ test "a remembered phrase whose count and age touch can't be used, and is kept" 
     expect read_file(favorites_file) == saved
   })
 }
+
+const olivia_in_2018 = `Olivia 2018-03-14 "1-365 days: nearly {age}"`
+const olivias_warning = "Olivia was changed elsewhere. Pressing s again will replace that."
+
+fn expect_warning_from_s(clock: HostProcess) {
+  before = read_file(favorites_file)
+  clock.type_text("s")
+  wait_for(clock, olivias_warning)
+  expect read_file(favorites_file) == before
+}
+
+test "s warns of a newer save, and replaces it only while the warning shows" with scenarios {
+  set_time_limit(120s)
+  scenarios.run(main, autostart: false, () => {
+    _ = remember(olivia_in_2018)
+    clock = start("")
+    _ = remember(`Olivia 2019-03-14 "1-365 days: almost {age}"`)
+    expect_warning_from_s(clock)
+    expect_on_7_january("", "ALMOST EIGHT")
+
+    _ = tasks.sleep(16s)
+    wait_for(clock, "Olivia's big day")
+    expect_warning_from_s(clock)
+    clock.type_text("s")
+    wait_for(clock, "Saved")
+    expect_on_7_january("", "NEARLY NINE")
+    quit(clock)
+  })
+}
+
+test "s warns of a child who was forgotten, but not of a change to another" with scenarios {
+  set_time_limit(120s)
+  scenarios.run(main, autostart: false, () => {
+    set_time("2027-01-07T12:00:00")
+    _ = remember("Olivia 2019-03-14")
+    clock = start("")
+    _ = remember("Noah 2021-06-20")
+    for layout in [2, 3] {
+      clock.type_text(right)
+      wait_for(clock, "Layout {layout}")
+      clock.type_text("s")
+      wait_for(clock, "Saved")
+    }
+
+    expect listed() == ["Olivia 2019-03-14: in 66 days", "Noah 2021-06-20: in 164 days"]
+    expect run_command("HOME=/home --forget Olivia 2019-03-14").exit_code == 0
+    expect_warning_from_s(clock)
+    expect listed() == ["Noah 2021-06-20: in 164 days"]
+    quit(clock)
+  })
+}
+
+test "if two clocks save a new child at once, one of them is warned" with scenarios {
+  set_time_limit(120s)
+  scenarios.run(main, autostart: false, () => {
+    set_time("2027-01-07T12:00:00")
+    years = [2018, 2019]
+    clocks = years.map(year => start("Olivia {year}-03-14 '1-365 days: soon'"))
+    for clock in clocks { clock.type_text("s") }
+    _ = tasks.sleep(5s)
+
+    winner = clocks.find_where(clock => screen(clock).text().contains("Saved"))
+      else panic("neither was saved")
+    wait_for(clocks[1 - winner], olivias_warning)
+    expect listed() == ["Olivia {years[winner]}-03-14: in 66 days"]
+    for clock in clocks { quit(clock) }
+  })
+}
