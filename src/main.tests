@@ -1,5 +1,6 @@
 // These tests run the real main on a simulated machine, where waiting takes no time. Its clock
 // starts at 09:00 on 1 March 2027.
+import random
 import tasks
 import extra/tui
 import server/scenarios {
@@ -1167,5 +1168,85 @@ test "if two clocks save a new child at once, one of them is warned" with scenar
     wait_for(clocks[1 - winner], olivias_warning)
     expect listed() == ["Olivia {years[winner]}-03-14: in 66 days"]
     for clock in clocks { quit(clock) }
+  })
+}
+
+// Each has a window, and the first two are the same child.
+const children_in_windows = ["Al 2018-03-14", "Al 2019-03-14", "Bo 2019-03-14"]
+
+type Step = press_s | change_layout | restart | forget | wait
+
+// What's kept for one child: the name and date, and the grid.
+type Version = absent | kept(Text, List<Text>)
+
+// A running clock, with the version that it read or last saved, and any that it's warning of.
+data Window { child: Text, clock: HostProcess, known: Version, warned_of: Version? = none }
+
+fn Window.open(child: Str, known: Version) -> Window {
+  Window { child, clock: start("{child} '1-365 days: go' 'today: hi' --grid 6x3"), known }
+}
+
+fn Window.press(self, key: Str) {
+  @clock.type_text(key)
+  _ = tasks.sleep(100ms)
+}
+
+fn expect_kept(version: Version, name: Str) {
+  file = (read_file(favorites_file) else "").words().list().join("")
+  :kept(child, grid) = version else {
+    expect not file.contains("\"{name}\"")
+    return
+  }
+
+  rows = json_list(grid.map(row => row[..])).replace("·", "")
+  expect file.contains("\"{name.upper_ascii()}03-14\":\{\"rows\":{rows}")
+  expect file.contains("\"name\":\"{name}\",\"born\":\"{child.trim_prefix("{name} ")}\"")
+}
+
+test "whatever the clocks do, s replaces only what it knew of or has just warned of" (seed: u32)
+    with scenarios {
+  set_time_limit(120s)
+  scenarios.run(main, autostart: false, () => {
+    var rng = random.new(seed)
+    var kept = Map.of_pairs([("Al", Version.absent), ("Bo", Version.absent)])
+    var windows = children_in_windows.map(child => Window.open(child, :absent))
+    steps = List.filled(3, Step.press_s) + Step.all
+    for _ in 0..20 {
+      at = rng.below(windows.size)
+      name = children_in_windows[at][..2]
+      edit window = windows[at]
+      edit held = kept.get(name) else panic("it's Al or Bo")
+      match steps[rng.below(steps.size)] {
+        :press_s => {
+          own = Version.kept(window.child, letters_on(window.clock))
+          window.press("s")
+          if held == own or held == (window.warned_of else window.known) {
+            wait_for(window.clock, "Saved")
+            (held, window.known, window.warned_of) = (own, own, none)
+          } else {
+            wait_for(window.clock, "{name} was changed elsewhere")
+            window.warned_of = held
+          }
+        }
+        :change_layout => {
+          window.press(right)
+          window.warned_of = none
+        }
+        :restart => {
+          quit(window.clock)
+          window = Window.open(window.child, held)
+        }
+        :forget => {
+          _ = run_command("HOME=/home --forget {window.child}")
+          held = :absent
+        }
+        :wait => {
+          _ = tasks.sleep(16s)
+          for edit other in windows { other.warned_of = none }
+        }
+      }
+
+      for child, version in kept { expect_kept(version, child) }
+    }
   })
 }
