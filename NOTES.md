@@ -24,6 +24,8 @@
     do it at once.
 11. Any age that the clock lights is the one that the child turns on the birthday in the caption.
 12. A count and an age are never lit without a word between them.
+13. s never replaces a change that another clock made to that child without warning me first, even
+    if both save at once.
 
 ## Other rules that a user would notice
 - The whole column is the name's. It has the name in consecutive rows, and its other cells hold an
@@ -76,7 +78,12 @@
   again.
 - A file of favorites that can't be read is never overwritten. A value of the wrong kind, such as a
   number in place of the phrases, makes the whole file unreadable.
-- The file is read once, at the start, so what another clock saves or forgets shows at the next run.
+- A running clock doesn't take up what another saves or forgets, even after warning of it. That shows
+  at the next run.
+- Any difference in what's kept for a child is a change, even in the name's case. A clock that
+  couldn't read the file at the start warns of anything that s finds there for the child.
+- A warning ends with its message, which another key may clear. An s that was typed before the
+  warning was drawn does nothing.
 - With `--grid` at another size than the favorite's, the clock starts with a new layout of that size.
 - If no first layout is found, the program exits with 1. If a later one isn't, the old one stays.
   A mistake in the command line or a phrase exits with 2.

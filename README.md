@@ -44,6 +44,10 @@ Favorites are kept in `birthday-clock/favorites.json`, under `$XDG_DATA_HOME` or
 One that can't say your phrases, or would light the whole name before the birthday, is set aside.
 It stays saved unless you press s, and comes back with phrases that suit it.
 
+If the child has been saved or forgotten elsewhere since this clock read the file or last saved
+them, s warns you and changes nothing, unless the file already has just what it would save. Press s
+again while the warning shows to replace that change. A further change brings a new warning.
+
 ## The family
 Start each grandchild once, and press s. That child is then in the family, and starting with just
 their name and date brings back their phrases, even if they came from a file that's gone. A favorite
@@ -128,7 +132,8 @@ A greeting, below, is a sentence that's said on the birthday.
   search might not have.
 - **Saving and forgetting.** What a save writes reads back as the same grid, name, date and phrases.
   What `--forget` writes has nothing of that child's. Neither changes what's kept for another child,
-  and nothing else changes a file.
+  and nothing else changes a file. A save is refused just if the file can't be read, or has for that
+  child neither what the clock expects nor what it would save. A failing disk can stop it too.
 - **A favorite that's been loaded.** The clock starts on it if it can say the phrases and keeps the
   name for the birthday, unless you ask for another size. Trying other layouts doesn't replace it.
   Even if it's set aside, f never says that there's no favorite.
@@ -163,6 +168,8 @@ A greeting, below, is a sentence that's said on the birthday.
   is marked and ends.
 - That the clock says why a favorite was set aside.
 - That a save happens when you press s, and is of the child and the layout on the screen.
+- That a save expects what the clock read or last saved, or else what it's warning you of, and that
+  the warning is drawn before s can answer it.
 - That the next run loads the favorite, or says that it can't be read.
 - That each saved child joins the family clock with their own phrases and favorite, or is named as
   left out.

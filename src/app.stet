@@ -4,6 +4,7 @@ import time { Date }
 import zone { Zone }
 import ./child { Child, Mistake }
 import ./countdown { Remaining }
+import ./favorites { Entry }
 import ./grid { Dimensions, Grid, Place }
 import ./phrase { Sentence }
 import ./script { Script }
@@ -124,6 +125,14 @@ pub type Saved = nothing | unreadable(Text) | found(Grid)
 // Where the favorite is among the layouts, or why it isn't one of them.
 type Favorite = at(Size) | not_saved | set_aside(Flaw) | unreadable(Text)
 
+// That the child was changed elsewhere, to this entry. It lasts for as long as `text` is the
+// notice.
+data Warning { entry: Entry, text: Text, ticks: Size = 0 }
+
+// Keys that were typed before a warning was drawn have all been read by this tick. The first isn't
+// enough, since it's overdue if the save had to wait.
+const ticks_to_show_warning = 2
+
 pub type App {
   pub readonly setup: Frozen<Setup>,
   // Those seen so far, so that the user can go back to one.
@@ -131,6 +140,9 @@ pub type App {
   pub readonly shown: Size = 0,
   next_seed: Int = first_seed,
   favorite: Favorite = :not_saved,
+  // What was kept for the child when this clock read the file, or last saved it.
+  known: Entry,
+  last_warning: Warning? = none,
   pub notice: Text = "",
   // A search is slower than a held key repeats, so no other starts until this is cleared.
   pub has_just_searched: Bool = false,
@@ -149,13 +161,20 @@ pub type App {
   claim every at in 1..@layouts.size {
     @layouts[at].greets_apart_from_name(@setup.script.sentences)
   }
+  // Another clock's change isn't taken up, even once it has been warned of.
+  claim every method except [mark_favorite] { @known == old @known }
   // Trying other layouts leaves the favorite alone.
   claim every method except [mark_favorite] {
     @favorite == old @favorite and (old @layouts).is_prefix_of(@layouts)
   }
 
 // Starts on the favorite, unless it has a flaw with these phrases or another size is asked for.
-pub fn App.new(take setup: Setup, size: Dimensions?, saved: Saved = :nothing) -> App {
+pub fn App.new(
+  take setup: Setup,
+  size: Dimensions?,
+  saved: Saved = :nothing,
+  known: Entry = Entry.empty(),
+) -> App {
   // A favorite that can say the phrases, and keeps the name for the day, is shown as it is.
   claim if saved is :found(favorite)
       and favorite.name == (old setup).script.name
@@ -193,7 +212,7 @@ pub fn App.new(take setup: Setup, size: Dimensions?, saved: Saved = :nothing) ->
     :found(favorite) => if flaw_in(favorite, setup.script) is some(flaw) {
       (:set_aside(flaw), "{flaw.reason}, so here's a new layout.")
     } else {
-      var app = App { setup: Frozen.of(setup), layouts: [favorite], favorite: :at(0) }
+      var app = App { setup: Frozen.of(setup), layouts: [favorite], favorite: :at(0), known }
       if size is some(wanted) and wanted != favorite.size { app.show_new_layout(wanted) }
       return app
     }
@@ -205,6 +224,7 @@ pub fn App.new(take setup: Setup, size: Dimensions?, saved: Saved = :nothing) ->
     layouts: [layout],
     next_seed: first_seed + 1,
     favorite: unshown,
+    known,
     notice,
   }
 }
@@ -252,7 +272,33 @@ pub fn App.mark_favorite(edit self) {
   claim @favorite == :at(old @shown) and @layouts == old @layouts
 
   @favorite = :at(@shown)
+  @known = Entry.of(@layout(), @setup.child)
   @notice = "Saved. The clock will start with this layout."
+}
+
+fn App.warning(self) -> read Warning? {
+  if @last_warning is some(warning) and warning.text == @notice { warning } else { none }
+}
+
+// The only entry that a save may replace.
+pub fn App.replaceable(self) -> Entry { @warning()?.entry else @known }
+
+// Call this if a save was refused, with the entry that it found.
+pub fn App.warn_of(edit self, entry: Entry) {
+  claim @replaceable() == entry and @is_warning_new()
+
+  change = if @warning() is none { "was changed elsewhere" } else { "was changed elsewhere again" }
+  @notice = "{@setup.child.name_on_one_line()} {change}. Pressing s again will replace that."
+  @last_warning = Warning { entry, text: @notice }
+}
+
+// Whether there's a warning that the user can't have seen yet.
+pub fn App.is_warning_new(self) -> Bool {
+  @warning() is some(warning) and warning.ticks < ticks_to_show_warning
+}
+
+pub fn App.tick_warning(edit self) {
+  if edit @last_warning is some(warning) { warning.ticks += 1 }
 }
 
 pub fn App.show_favorite(edit self) {

@@ -17,6 +17,12 @@ data SavedGrid { rows: List<Text>, name_column: Size, name_row: Size, child: Sav
 pub type SavedFavorites { by_child: Map<Text, SavedGrid> = Map() }
 SavedFavorites is Json { is_saved = true }
 
+// All that's kept for one child, which may be nothing.
+pub type Entry { saved: SavedGrid? }
+
+// A save was refused, since the child's entry is now this one.
+pub data ChangedElsewhere { entry: Entry }
+
 pub data Trouble { message: Text }
 
 pub Trouble is Shown {
@@ -51,6 +57,13 @@ fn SavedGrid.of(layout: Grid, child: Child) -> SavedGrid {
   }
 }
 
+pub fn Entry.empty() -> Entry { Entry { saved: none } }
+
+// What saving this layout and child keeps.
+pub fn Entry.of(layout: Grid, child: Child) -> Entry {
+  Entry { saved: SavedGrid.of(layout, child) }
+}
+
 fn SavedGrid.layout(self, name: Word) -> Grid? {
   Grid.of(@rows.map(row => row.char_list()), name, NameStart {
     column: @name_column,
@@ -65,6 +78,10 @@ fn decode(contents: [u8]?) -> SavedFavorites {
 
 fn encode(favorites: SavedFavorites) -> List<u8> {
   json.pretty(json.encode(favorites)).into_bytes()
+}
+
+pub fn SavedFavorites.entry_of(self, child: Child) -> Entry {
+  Entry { saved: @by_child.get(key(child.capitals, child.born)) }
 }
 
 // Returns none if this child has no favorite.
@@ -109,11 +126,16 @@ pub fn SavedFavorites.family(self) -> (List<Child>, List<LeftOut>) {
 }
 
 // Returns what the file holds after a save.
-fn with_favorite(contents: [u8]?, layout: Grid, child: Child) -> List<u8> {
-  // It's refused just if the file can't be read.
-  claim succeeds == (decode(contents) succeeds)
+fn with_favorite(contents: [u8]?, layout: Grid, child: Child, expected: Entry) -> List<u8> {
+  // It's refused just if the file can't be read, or has something else for this child.
+  claim succeeds
+    == (decode(contents) returns had
+      and (had.entry_of(child) == expected or had.entry_of(child) == Entry.of(layout, child)))
+  claim if fails ChangedElsewhere(change) { change.entry == decode(contents).entry_of(child) }
 
   var favorites = decode(contents)
+  entry = favorites.entry_of(child)
+  if entry != expected and entry != Entry.of(layout, child) { fail ChangedElsewhere { entry } }
   favorites.by_child[key(child.capitals, child.born)] = SavedGrid.of(layout, child)
   encode(favorites)
 }
@@ -134,10 +156,10 @@ fn without_child(contents: [u8]?, child: Child) -> List<u8> {
 }
 
 // Rule 6, of the file's bytes: a favorite is read back just as it was saved, with its phrases.
-pub proof fn comes_back_as_it_was(contents: [u8]?, layout: Grid, child: Child) {
+pub proof fn comes_back_as_it_was(contents: [u8]?, layout: Grid, child: Child, expected: Entry) {
   require layout.name == child.capitals
 
-  claim if with_favorite(contents, layout, child) returns saved {
+  claim if with_favorite(contents, layout, child, expected) returns saved {
     decode(saved).layout_of(child) == layout and decode(saved).phrases_of(child) == child.phrases
   }
 }
@@ -149,9 +171,10 @@ pub proof fn is_remembered(
   name: Str,
   born: Date,
   phrases: List<Text>,
+  expected: Entry,
 ) {
   claim if Child.new(name, born, phrases) returns child
-      and with_favorite(contents, layout, child) returns saved {
+      and with_favorite(contents, layout, child, expected) returns saved {
     decode(saved).by_child.get(key(child.capitals, born))?.child is some(kept)
       and kept.name == name
       and Date.parse(kept.born) == born
@@ -170,12 +193,32 @@ pub proof fn no_key_is_shared(one: Child, other: Child) {
     == are_different(one, other)
 }
 
+// Rule 13, of the file's bytes: a save loses nothing but the entry that it expected. It leaves the
+// one that this clock will expect next, so a clock is never warned of its own save.
+pub proof fn replaces_only_what_was_expected(
+  contents: [u8]?,
+  layout: Grid,
+  child: Child,
+  expected: Entry,
+) {
+  claim if with_favorite(contents, layout, child, expected) returns saved {
+    (before, after) = (decode(contents).entry_of(child), decode(saved).entry_of(child))
+    (before == expected or before == after) and after == Entry.of(layout, child)
+  }
+}
+
 // Rule 10: saving one child leaves all that's kept under any other key as it was, even if it's
 // damaged.
-pub proof fn others_are_kept(contents: [u8]?, layout: Grid, child: Child, other: Text) {
+pub proof fn others_are_kept(
+  contents: [u8]?,
+  layout: Grid,
+  child: Child,
+  expected: Entry,
+  other: Text,
+) {
   require other != key(child.capitals, child.born)
 
-  claim if with_favorite(contents, layout, child) returns saved {
+  claim if with_favorite(contents, layout, child, expected) returns saved {
     decode(saved).by_child.get(other) == decode(contents).by_child.get(other)
   }
 }
@@ -212,9 +255,9 @@ pub fn load() -> SavedFavorites fails Trouble {
   }
 }
 
-// Replaces all that's kept for this child. A file that can't be read is left alone, as it may hold
-// others'.
-pub fn save(layout: Grid, child: Child) fails Trouble {
+// Replaces all that's kept for this child, if that's the `expected` entry or is the same already. A
+// file that can't be read is left alone, as it may hold others'.
+pub fn save(layout: Grid, child: Child, expected: Entry) fails Trouble | ChangedElsewhere {
   require layout.name == child.capitals
 
   // The file is only written by an update, which takes turns with other clocks'.
@@ -224,14 +267,16 @@ pub fn save(layout: Grid, child: Child) fails Trouble {
   {
     io.make_private_folders(folder())
     io.update(file(), wait: longest_wait, contents => {
-      claim if succeeds { result == with_favorite(contents, layout, child) }
+      claim if succeeds { result == with_favorite(contents, layout, child, expected) }
 
-      with_favorite(contents, layout, child)
+      with_favorite(contents, layout, child, expected)
     })
   } catch e {
     fail match e {
+      ChangedElsewhere(change) => fail change
       json.Error(problem) => damaged_file(problem)
-      else => Trouble { message: "{e}" }
+      io.Error(problem) => Trouble { message: "{problem}" }
+      settings.Invalid(problem) => Trouble { message: "{problem}" }
     }
   }
 }

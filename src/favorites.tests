@@ -16,8 +16,10 @@ fn sample(name: Str, letter: Char = 'X') -> Grid {
   Grid.of(rows, spelled, NameStart { column: 1, row: 1 }) else panic("it's a grid")
 }
 
+// Saves as a clock that has just started would.
 fn save_sample(name: Str, born: Date, letter: Char = 'X') {
-  save(sample(name, letter), Child.new(name, born, ["today: {name} {letter}"]))
+  child = Child.new(name, born, ["today: {name} {letter}"])
+  save(sample(name, letter), child, load().entry_of(child) catch _ { Entry.empty() })
 }
 
 fn favorite_of(name: Str, born: Date) -> Grid? { load().layout_of(Child.new(name, born)) }
@@ -46,7 +48,8 @@ test "saving again replaces the name as typed, the date and the phrases" {
   save_sample("Ann", march)
   expect phrases_of("ANN", march) == ["today: Ann X"] and phrases_of("Ann", june) is none
 
-  save(sample("Ann"), Child.new(" ann", Date { ..march, year: 2020 }))
+  child = Child.new(" ann", Date { ..march, year: 2020 })
+  save(sample("Ann"), child, load().entry_of(child))
   expect load().by_child.values().map(saved => saved.child)
     == [SavedChild { name: " ann", born: "2020-03-14", phrases: [] }]
 }
@@ -84,6 +87,21 @@ test "clocks that save at once, on a failing disk, lose no favorite" {
   expect favorite_of("Ann", march) == sample("Ann")
   for at, name in names {
     if were_saved[at] { expect favorite_of(name, march) == sample(name) }
+  }
+}
+
+test "of clocks that save one child at once, on a failing disk, at most one succeeds" {
+  ann = Child.new("Ann", march)
+  if each(false, true) { save_sample("Ann", march) }
+  known = load().entry_of(ann)
+  outcomes = simulate(() => tasks.map(['B', 'C', 'D'], letter => {
+    save(sample("Ann", letter), ann, known) catch _ { return none }
+    some(letter)
+  }))
+
+  Disk.restart(Sim.below(9))
+  for letter in outcomes.filter_map(outcome => outcome) {
+    expect favorite_of("Ann", march) == sample("Ann", letter)
   }
 }
 

@@ -15,7 +15,7 @@ import extra/term_ui as ui
 import ./app { App, Saved, Setup }
 import ./child { Child, LeftOut, Mistake }
 import ./family { Family }
-import ./favorites { SavedFavorites }
+import ./favorites { Entry, SavedFavorites }
 import ./grid { Dimensions }
 import ./view
 
@@ -106,21 +106,22 @@ fn local_zone() -> zone.Zone fails Mistake {
 }
 
 // Nothing that was saved stops the clock, even if it can't be read or used.
-fn read_setup(name: Str, born: Date, options: Options) -> (Setup, Saved) {
+fn read_setup(name: Str, born: Date, options: Options) -> (Setup, Saved, Entry) {
   typed = Child.new(name, born, read_phrases(options))
   local = local_zone()
   as_typed = Setup.new(typed, local)
-  kept = favorites.load() catch e { return (as_typed, :unreadable("{e}")) }
+  kept = favorites.load() catch e { return (as_typed, :unreadable("{e}"), Entry.empty()) }
+  entry = kept.entry_of(typed)
 
   if not options.gives_phrases() and kept.phrases_of(typed) is some(phrases) {
     remembered = Setup.new(Child.new(name, born, phrases), local) catch e {
-      return (as_typed, :unreadable("{e}"))
+      return (as_typed, :unreadable("{e}"), entry)
     }
 
-    return (remembered, favorite_of(typed, kept))
+    return (remembered, favorite_of(typed, kept), entry)
   }
 
-  (as_typed, favorite_of(typed, kept))
+  (as_typed, favorite_of(typed, kept), entry)
 }
 
 // Takes over the terminal, runs the view until it ends, and then puts the terminal back.
@@ -128,7 +129,11 @@ fn run_on_screen(edit family: Family) -> ui.Ending {
   (ending, received) = terminal.full_screen(time_to_stop, screen => with ScreenIo = screen.io() {
     options = ui.Options { uses_mouse: false }
     ui.run(edit family, options, (edit draft, edit provider) => with ui.View = edit provider {
-      view.show(edit draft, Clock.now(), (layout, child) => favorites.save(layout, child))
+      view.show(
+        edit draft,
+        Clock.now(),
+        (layout, child, expected) => favorites.save(layout, child, expected),
+      )
     })
   })
 
@@ -150,11 +155,11 @@ fn run_clock(take family: Family) -> u8 {
 }
 
 fn run_own_clock(name: Str, born: Date, options: Options) -> u8 {
-  (setup, saved) = read_setup(name, born, options) catch mistake {
+  (setup, saved, entry) = read_setup(name, born, options) catch mistake {
     return report(2, mistake.message)
   }
 
-  app = App.new(setup, options.size, saved) catch e { return report(1, "{e}") }
+  app = App.new(setup, options.size, saved, entry) catch e { return report(1, "{e}") }
   run_clock(Family.new([app], Clock.now()))
 }
 
@@ -163,7 +168,7 @@ const no_family = "there's no family yet. To add a child, start with their name 
 
 fn family_app(child: Child, local: zone.Zone, kept: SavedFavorites) -> App fails Mistake {
   setup = Setup { ..Setup.new(child, local), is_in_family_clock: true }
-  App.new(setup, none, favorite_of(child, kept)) catch e {
+  App.new(setup, none, favorite_of(child, kept), kept.entry_of(child)) catch e {
     fail Mistake { message: setup.explain(e) }
   }
 }

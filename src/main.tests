@@ -1171,6 +1171,73 @@ test "if two clocks save a new child at once, one of them is warned" with scenar
   })
 }
 
+fn start_olivia(year: Int) -> HostProcess { start("Olivia {year}-03-14 '1-365 days: soon'") }
+
+fn save_olivia(year: Int) { _ = remember("Olivia {year}-03-14 '1-365 days: soon'") }
+
+test "each further change brings a new warning, which has its full time" with scenarios {
+  set_time_limit(120s)
+  scenarios.run(main, autostart: false, () => {
+    save_olivia(2018)
+    clock = start_olivia(2017)
+    save_olivia(2019)
+    expect_warning_from_s(clock)
+
+    // One of these goes back to what the clock first read.
+    for year in [2020, 2018, 2021] {
+      save_olivia(year)
+      _ = tasks.sleep(10s)
+      clock.type_text("s")
+      _ = tasks.sleep(1s)
+      wait_for(clock, "Olivia was changed elsewhere again. Pressing s again will replace that.")
+      expect listed() == ["Olivia {year}-03-14: in 13 days"]
+    }
+
+    _ = tasks.sleep(10s)
+    clock.type_text("s")
+    wait_for(clock, "Saved")
+    expect listed() == ["Olivia 2017-03-14: in 13 days"]
+    quit(clock)
+  })
+}
+
+test "an s that was typed before the warning was drawn doesn't answer it" with scenarios {
+  set_time_limit(120s)
+  scenarios.run(main, autostart: false, () => {
+    clock = start_olivia(2018)
+    save_olivia(2019)
+    clock.type_text(each("ss", "sss", "sfs"))
+    _ = tasks.sleep(1s)
+    wait_for(clock, olivias_warning)
+    expect listed() == ["Olivia 2019-03-14: in 13 days"]
+    quit(clock)
+  })
+}
+
+test "there's no warning if the file already holds what s would save" with scenarios {
+  set_time_limit(120s)
+  scenarios.run(main, autostart: false, () => {
+    clock = start_olivia(2019)
+    save_olivia(2019)
+    clock.type_text(each("s", "s{right}s"))
+    _ = tasks.sleep(1s)
+    wait_for(clock, "Saved")
+    quit(clock)
+  })
+}
+
+test "s warns of a child whom it couldn't read at the start" with scenarios {
+  set_time_limit(120s)
+  scenarios.run(main, autostart: false, () => {
+    save_olivia(2019)
+    edit_favorites("by_child", "oops")
+    clock = start_olivia(2018)
+    edit_favorites("oops", "by_child")
+    expect_warning_from_s(clock)
+    quit(clock)
+  })
+}
+
 // Each has a window, and the first two are the same child.
 const children_in_windows = ["Al 2018-03-14", "Al 2019-03-14", "Bo 2019-03-14"]
 

@@ -6,7 +6,7 @@ import ./app { App, Reading }
 import ./child { Child }
 import ./face { Face }
 import ./family { Family }
-import ./favorites { Trouble }
+import ./favorites { ChangedElsewhere, Entry, Trouble }
 import ./grid { Grid }
 import ./words
 
@@ -14,6 +14,7 @@ const beat = 500ms
 const preview_step = 2s
 const rest_after_search = 50ms
 const notice_time = 15s
+const warning_tick = 1ms
 
 // This never wraps, as the library's help would, so the size that a small window is told to be is
 // right.
@@ -23,7 +24,11 @@ const family_key_help = "↑↓ children · " + key_help
 // The rows below the face: the caption and the keys.
 const footer_rows = 2
 
-pub fn show(edit family: Family, now: Moment, save: fn(Grid, Child) fails Trouble) {
+pub fn show(
+  edit family: Family,
+  now: Moment,
+  save: fn(Grid, Child, Entry) fails Trouble | ChangedElsewhere,
+) {
   claim before App.reading(_, moment) { moment == now }
 
   if ui.every("beat", beat) { family.keep_time(now) }
@@ -65,6 +70,13 @@ fn run_timers(edit app: App) {
   if app.is_previewing() and ui.every("preview", preview_step) { app.advance_preview() }
   if app.has_just_searched and ui.after("rest", rest_after_search) { app.has_just_searched = false }
 
+  // The notice's timer isn't running meanwhile, so even a warning that's repeated gets its full
+  // time.
+  if app.is_warning_new() {
+    if ui.every("warning", warning_tick) { app.tick_warning() }
+    return
+  }
+
   // The timer is named after the notice, so a new one gets its full time.
   if not app.notice.is_empty() and ui.after(app.notice, notice_time) { app.notice.clear() }
 }
@@ -87,9 +99,16 @@ fn draw(family: Family, now: Moment) {
   })
 }
 
-fn save_favorite(edit app: App, save: fn(Grid, Child) fails Trouble) {
-  save(app.layout(), app.setup.child) catch e {
-    app.notice = "Not saved: {e}"
+fn save_favorite(edit app: App, save: fn(Grid, Child, Entry) fails Trouble | ChangedElsewhere) {
+  // An s that was typed before the warning was drawn isn't an answer to it.
+  if app.is_warning_new() { return }
+
+  save(app.layout(), app.setup.child, app.replaceable()) catch e {
+    match e {
+      ChangedElsewhere(change) => app.warn_of(change.entry)
+      Trouble(trouble) => app.notice = "Not saved: {trouble}"
+    }
+
     return
   }
 

@@ -9,7 +9,12 @@ import ./search
 
 const roomy = Dimensions { columns: 22, rows: 17 }
 
-type Kitchen { family: Family, session: ui.Session, is_disk_full: Bool = false }
+type Kitchen {
+  family: Family,
+  session: ui.Session,
+  is_disk_full: Bool = false,
+  elsewhere: Entry? = none,
+}
 
 fn Kitchen.of(take app: App, window: (Int, Int) = (80, 24)) -> Kitchen {
   Kitchen { family: Family.new([app], Moment.epoch()), session: ui.Session.new(window) }
@@ -21,8 +26,9 @@ fn Kitchen.new(name: Str = "Olivia", window: (Int, Int) = (80, 24)) -> Kitchen {
 
 fn Kitchen.frame(edit self, now: Moment) -> tui.Frame {
   @session.render((edit provider) => with ui.View = edit provider {
-    show(edit @family, now, (_, _) => if @is_disk_full {
-      fail Trouble { message: "the disk is full" }
+    show(edit @family, now, (_, _, expected) => {
+      if @is_disk_full { fail Trouble { message: "the disk is full" } }
+      if @elsewhere is some(entry) and entry != expected { fail ChangedElsewhere { entry } }
     })
   })
 }
@@ -178,6 +184,17 @@ test "a save that fails says so, and makes no favorite" {
   kitchen.is_disk_full = true
   expect kitchen.press("s").text().contains("Not saved: the disk is full")
   expect not kitchen.family.current().is_on_favorite()
+}
+
+test "an s that was typed while the save kept the screen frozen doesn't answer its warning" {
+  var kitchen = Kitchen.new()
+  kitchen.elsewhere =
+    Entry.of(kitchen.family.current().layout(), kitchen.family.current().setup.child)
+  _ = kitchen.press("s")
+  kitchen.session.advance(3s)
+  kitchen.session.send_keys("s")
+  expect kitchen.frame(noon).text().contains("Olivia was changed elsewhere.")
+  expect kitchen.press("s").text().contains("Saved")
 }
 
 test "b previews the birthday, until it's pressed again" {
