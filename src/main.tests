@@ -1317,3 +1317,35 @@ test "whatever the clocks do, s replaces only what it knew of or has just warned
     }
   })
 }
+
+// Returns the end of the caption, once any message has gone.
+fn caption_end(clock: HostProcess) -> Text {
+  expect becomes_true(16s, () => screen(clock).text().contains("'s big day is "))
+  caption = screen(clock).text().lines().first_where(line => line.contains("'s big day is "))
+  (caption?.cut_text(" · ").1 else panic("there's no layout in the caption")).trim()
+}
+
+test "the caption says if the year or the phrases aren't saved, and has no star" with scenarios {
+  set_time_limit(120s)
+  scenarios.run(main, autostart: false, () => {
+    set_time("2027-01-07T12:00:00")
+    saved = remember(olivia_in_2018)
+    for (arguments, said, end) in [
+      ("Olivia 2019-03-14", "NEARLY EIGHT", "Layout 1 · not saved"),
+      (`Olivia 2018-03-14 "1-365 days: {age}"`, "NINE", "Layout 1 · not saved"),
+      ("OLIVIA 2018-03-14", "NEARLY NINE", "Layout 1 ★"),
+    ] {
+      clock = start(arguments)
+      expect letters_on(clock) == saved and lit_words(screen(clock)) == said
+      expect caption_end(clock) == end
+      quit(clock)
+    }
+
+    corrected = start("Olivia 2019-03-14")
+    corrected.type_text("s")
+    wait_for(corrected, "Saved")
+    expect caption_end(corrected) == "Layout 1 ★"
+    quit(corrected)
+    expect_on_7_january("", "NEARLY EIGHT")
+  })
+}
