@@ -1349,3 +1349,36 @@ test "the caption says if the year or the phrases aren't saved, and has no star"
     expect_on_7_january("", "NEARLY EIGHT")
   })
 }
+
+// The grid for the first of these can say the next three too.
+const als_phrases = [
+  "'1-365 days: go on' 'today: hi'",
+  "'today: hi' '1-365 days: go on'",
+  "'1-365 days: Go on!' 'today: hi'",
+  "'1-365 days: go on' 'today: hi' 'today: hi'",
+  "'1-365 days: up' 'today: hi'",
+  "",
+]
+
+test "the caption tells what s would change, whatever the clock is started with" with scenarios {
+  set_time_limit(120s)
+  scenarios.run(main, autostart: false, () => {
+    _ = remember("Al 2019-03-14 {als_phrases[0]} --grid 6x3")
+    before = read_file(favorites_file) else panic("nothing was saved")
+    phrases = als_phrases[each(0..als_phrases.size)]
+    clock = start("{each("Al 2019", "AL 2019", "Al 2018")}-03-14 {phrases} --grid 6x3")
+    clock.type_text(each("", right, "{right}f"))
+    _ = tasks.sleep(1s)
+    end = caption_end(clock)
+
+    clock.type_text("s")
+    wait_for(clock, "Saved")
+    after = (read_file(favorites_file) else panic("it's gone")).replace(`: "AL"`, `: "Al"`)
+    expect end.contains("★") == (after == before)
+
+    // The file has the grid first, and ends with the date and the phrases.
+    expect end.ends_with(" · not saved") == (after.cut_text("born").1 != before.cut_text("born").1)
+    expect caption_end(clock).ends_with(" ★")
+    quit(clock)
+  })
+}
