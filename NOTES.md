@@ -82,6 +82,8 @@
   at the next run.
 - Any difference in what's kept for a child is a change, even in the name's case. A clock that
   couldn't read the file at the start warns of anything that s finds there for the child.
+- `not saved` goes by what this clock read or last saved. Phrases differ if their text or order does,
+  and the name's case doesn't count. It also shows if the remembered date or phrases can't be used.
 - A warning ends with its message, which another key may clear. An s that was typed before the
   warning was drawn does nothing.
 - With `--grid` at another size than the favorite's, the clock starts with a new layout of that size.

@@ -44,6 +44,9 @@ Favorites are kept in `birthday-clock/favorites.json`, under `$XDG_DATA_HOME` or
 One that can't say your phrases, or would light the whole name before the birthday, is set aside.
 It stays saved unless you press s, and comes back with phrases that suit it.
 
+The caption has a ★ on the favorite. But while the year of birth or the phrases differ from those
+that are remembered for the child, it ends with `· not saved` instead, on any layout.
+
 If the child has been saved or forgotten elsewhere since this clock read the file or last saved
 them, s warns you and changes nothing, unless the file already has just what it would save. Press s
 again while the warning shows to replace that change. A further change brings a new warning.
@@ -166,6 +169,7 @@ A greeting, below, is a sentence that's said on the birthday.
   sentence as text, and is told the size that it needs.
 - The messages, the keys, that the caption names the birthday that's counted to, and that a preview
   is marked and ends.
+- That the caption's star and its `not saved` tell what s would change.
 - That the clock says why a favorite was set aside.
 - That a save happens when you press s, and is of the child and the layout on the screen.
 - That a save expects what the clock read or last saved, or else what it's warning you of, and that

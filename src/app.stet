@@ -267,6 +267,8 @@ pub fn App.previous_layout(edit self) {
 
 pub fn App.is_on_favorite(self) -> Bool { @favorite == :at(@shown) }
 
+pub fn App.has_unsaved_details(self) -> Bool { @known.differs_from(@setup.child) }
+
 // Call this once the layout on the screen has been saved.
 pub fn App.mark_favorite(edit self) {
   claim @favorite == :at(old @shown) and @layouts == old @layouts

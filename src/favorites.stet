@@ -64,6 +64,12 @@ pub fn Entry.of(layout: Grid, child: Child) -> Entry {
   Entry { saved: SavedGrid.of(layout, child) }
 }
 
+// Whether the child is remembered, but with another date of birth or other phrases.
+pub fn Entry.differs_from(self, child: Child) -> Bool {
+  kept = @saved?.child else return false
+  Date.parse(kept.born) != child.born or kept.phrases != child.phrases
+}
+
 fn SavedGrid.layout(self, name: Word) -> Grid? {
   Grid.of(@rows.map(row => row.char_list()), name, NameStart {
     column: @name_column,

@@ -350,7 +350,7 @@ test "a child's phrases are remembered, unless others are given" with scenarios 
 
     again = start("olivia 2000-03-14")
     expect letters_on(again) == saved and lit_words(screen(again)) == "SIXTY SIX DAYS FOR HER"
-    wait_for(again, "olivia's big day is Sunday 14 March · Layout 1 ★")
+    wait_for(again, "olivia's big day is Sunday 14 March · Layout 1 · not saved")
     quit(again)
 
     (given, word) = each((`"{days} to wait"`, "WAIT"), ("--phrases own.txt", "SLEEPS"))
@@ -1002,7 +1002,7 @@ test "another year of birth is the same child, and reaches the family only if it
   scenarios.run(main, autostart: false, () => {
     saved = remember(`Sam 2005-03-14 "1-365 days: nearly {age}"`)
     own = start("Sam 2015-03-14")
-    wait_for(own, "★")
+    wait_for(own, "Layout 1 · not saved")
     expect letters_on(own) == saved and lit_words(screen(own)) == "NEARLY TWELVE"
     (key, said) = each(("", "NEARLY TWENTY TWO"), ("s", "NEARLY TWELVE"))
     own.type_text(key)
@@ -1098,6 +1098,7 @@ test "a remembered phrase whose count and age touch can't be used, and is kept" 
     own = start("Mia 2019-03-08")
     wait_for_message(own, reason)
     expect becomes_true(30s, () => lit_words(screen(own)) == "SIXTY SLEEPS TO GO")
+    expect caption_end(own) == "Layout 1 · not saved"
     quit(own)
     expect read_file(favorites_file) == saved
   })
@@ -1320,9 +1321,9 @@ test "whatever the clocks do, s replaces only what it knew of or has just warned
 
 // Returns the end of the caption, once any message has gone.
 fn caption_end(clock: HostProcess) -> Text {
-  expect becomes_true(16s, () => screen(clock).text().contains("'s big day is "))
+  if not screen(clock).text().contains("'s big day is ") { _ = tasks.sleep(16s) }
   caption = screen(clock).text().lines().first_where(line => line.contains("'s big day is "))
-  (caption?.cut_text(" · ").1 else panic("there's no layout in the caption")).trim()
+  (caption?.cut_text(" · ").1 else panic("there's no caption")).trim()
 }
 
 test "the caption says if the year or the phrases aren't saved, and has no star" with scenarios {
@@ -1347,6 +1348,22 @@ test "the caption says if the year or the phrases aren't saved, and has no star"
     expect caption_end(corrected) == "Layout 1 ★"
     quit(corrected)
     expect_on_7_january("", "NEARLY EIGHT")
+  })
+}
+
+test "the caption goes by what this clock read, and a new child's has no mark" with scenarios {
+  set_time_limit(120s)
+  scenarios.run(main, autostart: false, () => {
+    new_child = start_olivia(2017)
+    save_olivia(2018)
+    (same, other) = (start_olivia(2018), start_olivia(2019))
+    save_olivia(2019)
+    for (clock, end) in [(new_child, "Layout 1"), (same, "Layout 1 ★")] {
+      expect_warning_from_s(clock)
+      expect caption_end(clock) == end
+    }
+
+    expect caption_end(other) == "Layout 1 · not saved"
   })
 }
 
@@ -1378,7 +1395,8 @@ test "the caption tells what s would change, whatever the clock is started with"
 
     // The file has the grid first, and ends with the date and the phrases.
     expect end.ends_with(" · not saved") == (after.cut_text("born").1 != before.cut_text("born").1)
-    expect caption_end(clock).ends_with(" ★")
+    clock.type_text("f")
+    wait_for(clock, "★")
     quit(clock)
   })
 }

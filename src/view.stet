@@ -179,6 +179,13 @@ fn mark_preview(app: App, status: Str) -> Text {
 
 fn caption(app: App, now: Moment) -> Text {
   date = zone.format("%A %-d %B", app.next_birthday(now).start_of_day())
-  star = if app.is_on_favorite() { " ★" } else { "" }
-  "{app.setup.child.name_on_one_line()}'s big day is {date} · Layout {app.shown + 1}{star}"
+  mark = if app.has_unsaved_details() {
+    " · not saved"
+  } else if app.is_on_favorite() {
+    " ★"
+  } else {
+    ""
+  }
+
+  "{app.setup.child.name_on_one_line()}'s big day is {date} · Layout {app.shown + 1}{mark}"
 }
