@@ -1400,3 +1400,33 @@ test "the caption tells what s would change, whatever the clock is started with"
     quit(clock)
   })
 }
+
+// Returns the first child's, as `json_list` writes them.
+fn saved_phrases() -> Text {
+  file = read_file(favorites_file) else panic("nothing was saved")
+  rest = file.cut_text(`"phrases": `).1 else panic("it has no phrases")
+  rest.cut(']').0.lines().map(line => line.trim()).join("") + "]"
+}
+
+test "every file of phrases is used, after those on the command line" with scenarios {
+  set_time_limit(120s)
+  scenarios.run(main, autostart: false, () => {
+    set_time("2027-01-07T12:00:00")
+    write_file("a.txt", `{days} apple(s)`)
+    write_file("b.txt", "today: pears")
+    clock = start(`Olivia 2019-03-14 "today: plums" --phrases a.txt --phrases b.txt`)
+    expect lit_words(screen(clock)) == "SIXTY SIX APPLES"
+    clock.type_text("s")
+    wait_for(clock, "Saved")
+    expect saved_phrases() == json_list(["today: plums", `{days} apple(s)`, "today: pears"])
+    quit(clock)
+  })
+}
+
+test "any file of phrases that can't be read is a mistake" with scenarios {
+  scenarios.run(main, autostart: false, () => {
+    write_file("b.txt", "today: pears")
+    files = each("missing.txt --phrases b.txt", "b.txt --phrases missing.txt")
+    expect refusal("Olivia 2019-03-14 --phrases {files}", 2).starts_with(`can't read "missing.txt"`)
+  })
+}
