@@ -1430,3 +1430,30 @@ test "any file of phrases that can't be read is a mistake" with scenarios {
     expect refusal("Olivia 2019-03-14 --phrases {files}", 2).starts_with(`can't read "missing.txt"`)
   })
 }
+
+test "however phrases and files are mixed, s remembers each phrase, in order" (seed: u32)
+    with scenarios {
+  set_time_limit(120s)
+  scenarios.run(main, autostart: false, () => {
+    files: List<List<Str>> = [[], ["today: a"], ["today: b", "1-365 days: c"], ["today: d"]]
+    for at, lines in files {
+      write_file("{at}.txt", (["#1 grandson", ""][..] + lines).join("\n"))
+    }
+
+    var rng = random.new(seed), arguments = "", typed = List<Str>(), from_files = List<Str>()
+    for _ in 0..rng.between(3, 6) {
+      if rng.below(3) == 0 {
+        line = ["today: e", "1-365 days: f"][rng.below(2)]
+        arguments.add(" '{line}'")
+        typed.push(line)
+      } else {
+        at = rng.below(files.size)
+        arguments.add(" --phrases{[" ", "="][rng.below(2)]}{at}.txt")
+        from_files.extend(files[at])
+      }
+    }
+
+    _ = remember("Al 2019-03-14{arguments}")
+    expect saved_phrases() == json_list(typed + from_files)
+  })
+}
