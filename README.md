@@ -71,8 +71,9 @@ three exit with 1 if the file can't be read, and so does the clock if every chil
 
 ## Phrases
 With no phrases, the clock has its own. Give yours on the command line, or one on each line of a
-file such as [phrases.txt](phrases.txt). Each needs a count, its days, or both. Those that are true
-at the same time take turns.
+file such as [phrases.txt](phrases.txt). You can give `--phrases` more than once, and the files are
+used in that order, after any phrases on the command line. Each phrase needs a count, its days, or
+both. Those that are true at the same time take turns.
 
 | Write | It's said |
 |-|-|
@@ -96,11 +97,13 @@ The grid holds every age, so the clock and its favorite carry on from year to ye
 both a count and an age needs the numbers twice, so expect to be offered a grid of about 22x17,
 which still fits an 80x24 window.
 
-There are two limits on what you can write:
+There are three limits on what you can write:
 - **The grid reads from left to right,** so a phrase is refused if it has a letter of Hebrew, Arabic
   or another script that's written from right to left. A name may have them, since it runs downward.
 - **A cell holds one character,** so a name or a phrase is refused if it has a mark that can't fill
   one, as प्रिया and many other Hindi and Thai words do. Accented letters such as ë are fine.
+- **In a file, a line that begins with `#` is a comment,** even `#1 grandson in {days} days`. Give
+  such a phrase on the command line, or begin it with its days, as in `1-365 days: #1 grandson`.
 
 ## What's proved, and what isn't
 A greeting, below, is a sentence that's said on the birthday.

@@ -25,25 +25,25 @@ claim never uses files except [files.read, favorites.save, favorites.forget]
 // Counts down to a birthday in a grid of letters, with the child's name running down it. With no
 // arguments, it shows whichever saved child's birthday is next.
 data Options {
-  name: Text?,             // the child's name
-  born: Date?,             // the birthday, such as 2019-03-14
-  phrases: List<Text>,     // what to say, such as "only {days} sleep(s) to go" or "today: hooray"
-  phrase_file: cli.File?,  // read phrases from this file, one on each line
-  size: Dimensions?,       // the grid's columns and rows, which are usually 19x15
-  list: Bool,              // print the family, with the next birthday first
-  forget: Bool,            // remove the child with this NAME and DATE, and the favorite
+  name: Text?,  // the child's name
+  born: Date?,  // the birthday, such as 2019-03-14
+  phrases: List<Text>,  // what to say, such as "only {days} sleep(s) to go" or "today: hooray"
+  phrase_files: List<cli.File>,  // read phrases from this file, one on each line
+  size: Dimensions?,  // the grid's columns and rows, which are usually 19x15
+  list: Bool,  // print the family, with the next birthday first
+  forget: Bool,  // remove the child with this NAME and DATE, and the favorite
 }
 
 Options is cli.Cli {
   name as "NAME"
   born as "DATE"
   phrases as "PHRASE"
-  phrase_file as "--phrases FILE"
+  phrase_files as "--phrases FILE"
   size as "--grid SIZE"
 }
 
-// A child's phrases may be given on the command line, in a file or both.
-fn Options.gives_phrases(self) -> Bool { not @phrases.is_empty() or @phrase_file is not none }
+// A child's phrases may be given on the command line, in files or both.
+fn Options.gives_phrases(self) -> Bool { not @phrases.is_empty() or not @phrase_files.is_empty() }
 
 type Command =
   | family_clock
@@ -85,7 +85,7 @@ const time_to_stop = 5s
 
 fn read_phrases(options: Options) -> List<Text> {
   var lines = copy options.phrases
-  if options.phrase_file is some(file) {
+  for file in options.phrase_files {
     text = io.read_text(file.path()) catch e { fail Mistake { message: "can't read {e}" } }
     for line in text.trim_prefix("\u{feff}").lines() {
       trimmed = unicode.trim(line)
