@@ -1457,3 +1457,29 @@ test "however phrases and files are mixed, s remembers each phrase, in order" (s
     expect saved_phrases() == json_list(typed + from_files)
   })
 }
+
+test "a red heart from an emoji keyboard is a plain heart, and is saved as typed" with scenarios {
+  set_time_limit(120s)
+  scenarios.run(main, autostart: false, () => {
+    plain = start("Olivia 2019-03-14 '1-365 days: i ❤ you'")
+    line = "1-365 days: i ❤\u{fe0f} you"
+    expect remember("Olivia 2019-03-14 '{line}'") == letters_on(plain)
+    expect saved_phrases() == json_list([line])
+    quit(plain)
+    expect_on_7_january(each("", "Olivia 2019-03-14 '{line}'"), "I ❤ YOU")
+  })
+}
+
+test "a variation selector is no word, and is refused in a name, as a joiner is anywhere"
+    with scenarios {
+  scenarios.run(main, autostart: false, () => {
+    for (arguments, reason) in [
+      ("Olivia 2019-03-14 '\{days} \u{fe0f} \{age}'", word_between),
+      ("Olivia 2019-03-14 'today: i ❤\u{fe0f}\u{200d}🔥 you'", "U+200D can't fill a cell"),
+      ("Al❤\u{fe0f} 2019-03-14", "U+FE0F can't fill a cell"),
+      ("Al❤\u{fe0e} 2019-03-14", "U+FE0E can't fill a cell"),
+    ] {
+      expect refusal(arguments, 2).ends_with(reason)
+    }
+  })
+}
