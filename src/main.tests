@@ -1483,3 +1483,16 @@ test "a variation selector is no word, and is refused in a name, as a joiner is 
     }
   })
 }
+
+test "a variation selector makes no difference to a file's lines, or to the star" with scenarios {
+  set_time_limit(120s)
+  scenarios.run(main, autostart: false, () => {
+    write_file("own.txt", "\u{fe0f}\n\u{fe0e} # For Al\n today: ❤\u{fe0f} \n")
+    _ = remember("Al 2019-03-14 --phrases own.txt")
+    expect saved_phrases() == json_list(["today: ❤\u{fe0f}"])
+
+    clock = start("Al 2019-03-14 'today: ❤{each("", "\u{fe0e}", "\u{fe0f}")}'")
+    expect caption_end(clock) == "Layout 1 ★"
+    quit(clock)
+  })
+}

@@ -177,6 +177,34 @@ test "no punctuation counts as a word between a count and an age, in either orde
   }
 }
 
+test "a variation selector changes nothing, wherever it is in a phrase" {
+  selector = each("\u{fe0f}", "\u{fe0e}", "\u{fe0f}\u{fe0e}")
+  for line in [
+    "today: i ❤ you‼",
+    "tomorrow: Zoe\u{308} #1",
+    `2-16 days: “{days}” sleep(s) & {age}!`,
+    `{days} - {age}`,
+    `{years} to go`,
+    "today: ",
+  ] {
+    chars = line.char_list()
+    for at in 0..=chars.size {
+      typed = words.as_text(chars[..at]) + selector + words.as_text(chars[at..])
+      expect complaint(typed) == complaint(line)
+      if complaint(line) == "" { expect parse(typed) == parse(line) }
+    }
+  }
+}
+
+test "every other mark or control with no width is refused" {
+  for char in chars_with("Mn") + chars_with("Me") + chars_with("Cf") {
+    // U+0345 is a mark, but its capital is a whole iota.
+    if unicode.char_width(unicode.upper_char(char)) == 0 {
+      expect (complaint("today: ❤{char}") == "") == (char is '\u{fe0e}' | '\u{fe0f}')
+    }
+  }
+}
+
 test "no line causes a panic" (line: Text) {
   _ = parse(line) catch _ { return }
 }
