@@ -4,6 +4,8 @@
 - **Should a grid have room for every age, or only this year's?** It's taken to be every age from 1
   to 99, so that a clock that's left running, and its favorite, outlast each birthday. The price is
   that phrases with `{age}` may need a larger grid.
+- **Do two phrases differ if only a U+FE0F or U+FE0E does?** They're taken not to, since a phrase is
+  treated as if it had none. So the star shows, and not `not saved`, though s would keep the new text.
 
 ## Rules that must always hold
 1. Every sentence lights its words in reading order, with a gap between neighboring words.
@@ -46,7 +48,8 @@
 - A phrase has at most one count, since "two weeks and fourteen days" would be false. `{age}` isn't
   a count.
 - Letters are shown in capitals, with their accents. A space in a name is shown as the ornament. A
-  character with no width of its own is refused.
+  character with no width of its own is refused, except U+FE0F and U+FE0E in a phrase. s remembers
+  those as typed, but a file's line is blank or a comment if it would be without them.
 - A phrase with a letter of a right-to-left script is refused for that, before any other mistake in
   it. Such a script's digits and punctuation don't count as letters.
 - Punctuation around a phrase's words is dropped, except `# % & / @`, which stand for words. `(s)`

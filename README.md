@@ -101,7 +101,8 @@ There are three limits on what you can write:
 - **The grid reads from left to right,** so a phrase is refused if it has a letter of Hebrew, Arabic
   or another script that's written from right to left. A name may have them, since it runs downward.
 - **A cell holds one character,** so a name or a phrase is refused if it has a mark that can't fill
-  one, as प्रिया and many other Hindi and Thai words do. Accented letters such as ë are fine.
+  one, as प्रिया and many other Hindi and Thai words do. Accented letters such as ë are fine. So is ❤️
+  in a phrase, where the invisible U+FE0F and U+FE0E of an emoji keyboard are ignored.
 - **In a file, a line that begins with `#` is a comment,** even `#1 grandson in {days} days`. Give
   such a phrase on the command line, or begin it with its days, as in `1-365 days: #1 grandson`.
 
@@ -165,6 +166,7 @@ A greeting, below, is a sentence that's said on the birthday.
 - Writing each number from 1 to 365 in words, and that the clock's own phrases name the unit that
   they count.
 - That a right-to-left letter gets its phrase refused, which is tested for every letter of Unicode.
+- That U+FE0F and U+FE0E make no difference to a phrase, and that every file of phrases is used.
 - That the true phrases take turns.
 - That a clock with no `{age}` has the layouts that it had before there were ages.
 - That the search finds layouts. It isn't exhaustive, so it can miss one in a very tight grid.

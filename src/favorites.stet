@@ -6,6 +6,7 @@ import settings
 import time { Date }
 import ./child { Child, LeftOut, Mistake }
 import ./grid { Grid, NameStart }
+import ./phrase
 import ./words { Word }
 
 // The date is kept as text, so that a damaged one doesn't make the whole file unreadable.
@@ -67,8 +68,10 @@ pub fn Entry.of(layout: Grid, child: Child) -> Entry {
 // Whether the child is remembered, but with another date of birth or other phrases.
 pub fn Entry.differs_from(self, child: Child) -> Bool {
   kept = @saved?.child else return false
-  Date.parse(kept.born) != child.born or kept.phrases != child.phrases
+  Date.parse(kept.born) != child.born or visible(kept.phrases) != visible(child.phrases)
 }
+
+fn visible(phrases: [Text]) -> List<Text> { phrases.map(line => phrase.without_selectors(line)) }
 
 fn SavedGrid.layout(self, name: Word) -> Grid? {
   Grid.of(@rows.map(row => row.char_list()), name, NameStart {

@@ -17,6 +17,7 @@ import ./child { Child, LeftOut, Mistake }
 import ./family { Family }
 import ./favorites { Entry, SavedFavorites }
 import ./grid { Dimensions }
+import ./phrase
 import ./view
 
 // Nothing but saving or forgetting a child changes a file.
@@ -88,8 +89,8 @@ fn read_phrases(options: Options) -> List<Text> {
   for file in options.phrase_files {
     text = io.read_text(file.path()) catch e { fail Mistake { message: "can't read {e}" } }
     for line in text.trim_prefix("\u{feff}").lines() {
-      trimmed = unicode.trim(line)
-      if not trimmed.is_empty() and not trimmed.starts_with("#") { lines.push(trimmed) }
+      visible = unicode.trim(phrase.without_selectors(line))
+      if not visible.is_empty() and not visible.starts_with("#") { lines.push(unicode.trim(line)) }
     }
   }
 

@@ -113,7 +113,14 @@ fn is_right_to_left_letter(char: Char) -> Bool {
   }
 }
 
-pub fn parse(line: Str) -> Phrase {
+// These only choose how a symbol is drawn, and an emoji keyboard adds them unseen.
+pub fn without_selectors(typed: Str) -> Text {
+  typed.replace("\u{fe0e}", "").replace("\u{fe0f}", "")
+}
+
+pub fn parse(as_typed: Str) -> Phrase {
+  line = without_selectors(as_typed)
+
   // This comes first, since mending any other mistake wouldn't help.
   if line.char_list().any(char => is_right_to_left_letter(char)) { fail PhraseError.right_to_left }
 
