@@ -1,11 +1,8 @@
 # Notes
 
 ## Open questions about the spec
-- **Should a grid have room for every age, or only this year's?** It's taken to be every age from 1
-  to 99, so that a clock that's left running, and its favorite, outlast each birthday. The price is
-  that phrases with `{age}` may need a larger grid.
 - **Do two phrases differ if only a U+FE0F or U+FE0E does?** They're taken not to, since a phrase is
-  treated as if it had none. So the star shows, and not `not saved`, though s would keep the new text.
+  treated as if it had none. So the star shows, though s would remember the new text.
 
 ## Rules that must always hold
 1. Every sentence lights its words in reading order, with a gap between neighboring words.
@@ -28,6 +25,8 @@
 12. A count and an age are never lit without a word between them.
 13. s never replaces a change that another clock made to that child without warning me first, even
     if both save at once.
+14. A grid holds every age from 1 to 99, so a clock that's left running, and its favorite, outlast
+    each birthday.
 
 ## Other rules that a user would notice
 - The whole column is the name's. It has the name in consecutive rows, and its other cells hold an
@@ -81,12 +80,13 @@
   again.
 - A file of favorites that can't be read is never overwritten. A value of the wrong kind, such as a
   number in place of the phrases, makes the whole file unreadable.
-- A running clock doesn't take up what another saves or forgets, even after warning of it. That shows
-  at the next run.
+- A running clock doesn't take up what another saves or forgets, even after warning of it. That
+  shows at the next run.
 - Any difference in what's kept for a child is a change, even in the name's case. A clock that
   couldn't read the file at the start warns of anything that s finds there for the child.
-- `not saved` goes by what this clock read or last saved. Phrases differ if their text or order does,
-  and the name's case doesn't count. It also shows if the remembered date or phrases can't be used.
+- `not saved` goes by what this clock read or last saved. Phrases differ if their text or order
+  does, and the name's case doesn't count. It also shows if the remembered date or phrases can't be
+  used.
 - A warning ends with its message, which another key may clear. An s that was typed before the
   warning was drawn does nothing.
 - With `--grid` at another size than the favorite's, the clock starts with a new layout of that size.

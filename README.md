@@ -139,8 +139,8 @@ A greeting, below, is a sentence that's said on the birthday.
   search might not have.
 - **Saving and forgetting.** What a save writes reads back as the same grid, name, date and phrases.
   What `--forget` writes has nothing of that child's. Neither changes what's kept for another child,
-  and nothing else changes a file. A save is refused just if the file can't be read, or has for that
-  child neither what the clock expects nor what it would save. A failing disk can stop it too.
+  and nothing else changes a file. A save is refused if what's kept for that child is neither what
+  the clock expects to find nor what it would save.
 - **A favorite that's been loaded.** The clock starts on it if it can say the phrases and keeps the
   name for the birthday, unless you ask for another size. Trying other layouts doesn't replace it.
   Even if it's set aside, f never says that there's no favorite.
@@ -177,8 +177,8 @@ A greeting, below, is a sentence that's said on the birthday.
 - That the caption's star and its `not saved` tell what s would change.
 - That the clock says why a favorite was set aside.
 - That a save happens when you press s, and is of the child and the layout on the screen.
-- That a save expects what the clock read or last saved, or else what it's warning you of, and that
-  the warning is drawn before s can answer it.
+- That the clock expects to find what it read or last saved, or else what it's warning you of, and
+  that the warning is drawn before s can answer it.
 - That the next run loads the favorite, or says that it can't be read.
 - That each saved child joins the family clock with their own phrases and favorite, or is named as
   left out.

@@ -14,7 +14,8 @@
   folder is refused with a message, but a linked folder works.
 
 ### For the owner to decide
-These were all seen on 7 January 2027, and the worst is first. README.md or NOTES.md names 1 to 3.
+These were all seen on 7 January 2027, and the worst is first. The owner has since decided 1 and 4,
+and README.md gives those rules.
 1. **A count and an age can read as one wrong number, even with punctuation between them.**
    `Mia 2019-03-08 "sleeps to go {days}. {age} soon!"` lights SLEEPS TO GO SIXTY EIGHT SOON, with 60
    days left. `Tom 2007-01-12 "you'll be {age}! {days} sleep(s) to go"` lights YOU'LL BE TWENTY FIVE
@@ -49,8 +50,8 @@ These were all seen on 7 January 2027, and the worst is first. README.md or NOTE
   numbers in it, and odd data folders. Thirty children with `{age}` start in 4 s, and take 600 MB.
 
 ### For the owner to decide
-The six cases above still stand. These are new, and the worst is first. NOTES.md names the rules
-behind 1 to 4.
+These are new, and the worst is first. The owner has since decided 1 to 3, and README.md gives those
+rules. NOTES.md names the rule behind 4.
 1. **s on a clock that was left running undoes a newer save.** `Olivia 2018-03-14 "1-365 days: nearly
    {age}"` was saved, and the family clock was started. In another window, her year was corrected to
    2019, and saved with a new phrase. The family clock went on lighting NEARLY NINE. Then s there
