@@ -345,7 +345,7 @@ pub fn App.next_birthday(self, now: Moment) -> Date {
 pub data Reading { left: Remaining, sentence: Sentence, places: List<Place> }
 
 pub fn App.reading(self, now: Moment) -> Reading {
-  // Rule 11: even in a preview, the only age that's said is the one for the caption's birthday.
+  // Rule 3: even in a preview, the only age that's said is the one for the caption's birthday.
   spec years = @next_birthday(now).year - @setup.child.born.year
   spec true_age = if 1 <= years <= 99 { some(countdown.Age(years)) } else { none }
 

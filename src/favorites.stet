@@ -202,7 +202,7 @@ pub proof fn no_key_is_shared(one: Child, other: Child) {
     == are_different(one, other)
 }
 
-// Rule 13, of the file's bytes: a save loses nothing but the entry that it expected. It leaves the
+// Rule 11, of the file's bytes: a save loses nothing but the entry that it expected. It leaves the
 // one that this clock will expect next, so a clock is never warned of its own save.
 pub proof fn replaces_only_what_was_expected(
   contents: [u8]?,
@@ -216,7 +216,7 @@ pub proof fn replaces_only_what_was_expected(
   }
 }
 
-// Rule 10: saving one child leaves all that's kept under any other key as it was, even if it's
+// Rule 6: saving one child leaves all that's kept under any other key as it was, even if it's
 // damaged.
 pub proof fn others_are_kept(
   contents: [u8]?,

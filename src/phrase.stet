@@ -24,7 +24,7 @@ pub type Phrase { parts: List<Part>, unit: Unit?, days: DayRange }
   claim not @parts.is_empty()
   // It has a place for a count just if it counts something.
   claim @parts.has(:count) == (@unit is not none)
-  // Rule 12: a word is lit between its count and its age, so they can't be read as one number.
+  // Rule 10: a word is lit between its count and its age, so they can't be read as one number.
   claim every later in 0..@parts.size {
     every earlier in 0..later {
       if @parts[earlier] is :count | :age and @parts[later] is :count | :age {

@@ -10,7 +10,7 @@ pub type Script {
   pub readonly sentences: List<Sentence>,
   phrases: List<Phrase>,
 }
-  // Rule 14: the list has whatever may be said, at any time and any age, so one grid lasts.
+  // Rule 4: the list has whatever may be said, at any time and any age, so one grid lasts.
   claim every left: Remaining {
     every age: Age? {
       every sentence: Sentence {
