@@ -1,8 +1,8 @@
-fn date(text: Str) -> Date { Date.parse(text) else panic("not a date: {text}") }
+import ./helpers { date, moment }
 
 fn left_at(born: Str, now: Str, rule: Str = "UTC0") -> Remaining {
   local = zone.parse_posix(rule) else panic("not a time zone: {rule}")
-  remaining(date(born), local, time.parse(now) else panic("not a time: {now}"))
+  remaining(date(born), local, moment(now))
 }
 
 test "the birthday runs from midnight to midnight" {

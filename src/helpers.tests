@@ -1,3 +1,4 @@
+// What the tests of several modules share: sample clocks, keys, and ways to read a screen.
 import time
 import zone
 import extra/tui
@@ -34,6 +35,12 @@ pub fn tiny_setup(name: Str, born: Str = "2019-03-14") -> Setup {
   setup_of(name, tiny_phrases, born)
 }
 
+// What a terminal sends for each arrow key.
+pub const up = "\x1b[A"
+pub const down = "\x1b[B"
+pub const right = "\x1b[C"
+pub const left = "\x1b[D"
+
 // Reads the lit letters as a person would. A word ends at a dark cell or at the end of its row.
 pub fn lit_words(frame: tui.Frame) -> Text {
   var read = ""
@@ -56,15 +63,15 @@ pub fn cells_on(frame: tui.Frame) -> List<List<ShownCell>> {
     row = runs.flat_map(run => run.text.char_list()
       .map(letter => { ShownCell { letter, is_lit: run.style.reverse } }))
 
-    left = try row.find_where(cell => cell.letter == '│')
-    right = try row.find_last_where(cell => cell.letter == '│')
-    cells = row[left + 1..right].filter(cell => cell.letter != ' ')
+    start = try row.find_where(cell => cell.letter == '│')
+    end = try row.find_last_where(cell => cell.letter == '│')
+    cells = row[start + 1..end].filter(cell => cell.letter != ' ')
     if cells.is_empty() { none } else { cells }
   })
 }
 
 // Finds it by its ornament, so the name has to be shorter than the grid.
-fn name_column(cells: [List<ShownCell>]) -> Size {
+pub fn name_column(cells: [List<ShownCell>]) -> Size {
   columns = cells.filter_map(row => row.find_where(cell => cell.letter is '·' | '✦'))
   columns.first() else panic("there's no ornament")
 }

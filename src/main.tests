@@ -7,7 +7,9 @@ import server/scenarios {
   CommandResult, HostProcess, becomes_true, check_all_or_nothing, check_concurrent, main_host,
   move_clock, read_file, run_command, start_command, write_file,
 }
-import ./helpers { cells_on, lit_name, lit_words, lit_words_apart_from_name, moment }
+import ./helpers {
+  cells_on, down, lit_name, lit_words, lit_words_apart_from_name, moment, right, up,
+}
 import ./words
 
 fn screen(clock: HostProcess) -> tui.Frame {
@@ -655,10 +657,6 @@ test "a file that's cut off stops each of the family's commands, and is left alo
     }
   })
 }
-
-const up = "\x1b[A"
-const down = "\x1b[B"
-const right = "\x1b[C"
 
 test "the arrows show each child's own grid and phrases, for a minute" with scenarios {
   set_time_limit(120s)

@@ -3,7 +3,8 @@ import unicode
 import ./app { Setup }
 import ./grid { Dimensions }
 import ./helpers {
-  cells_on, lit_name, lit_words, lit_words_apart_from_name, moment, setup_of, tiny_setup,
+  cells_on, down, left, lit_name, lit_words, lit_words_apart_from_name, moment, name_column, right,
+  setup_of, tiny_setup, up,
 }
 import ./search
 
@@ -63,24 +64,22 @@ test "all year, the screen lights the sentence and nothing else" {
   }
 }
 
-// Returns the lit letters in one column of the grid, on an 80x24 screen.
-fn lit_in_column(frame: tui.Frame, column: Int) -> Text {
-  var read = ""
-  for row in frame.runs() {
-    cells = row.flat_map(run => run.text.char_list().map(char => (char, run.style.reverse)))
-    if cells.get(8 + 3 * column) is some((char, true)) { read.push_char(char) }
-  }
-
-  read
-}
-
 test "on the day, the name lights up down its column, with a greeting" {
   name = each("Olivia", "Zoë", "Mary-Jane")
   var kitchen = Kitchen.new(name)
   frame = kitchen.frame(moment("2027-03-14T00:00:00Z"))
-  expect lit_in_column(frame, kitchen.family.current().layout().name_start.column)
-    == unicode.upper(name)
+  expect lit_name(frame) == unicode.upper(name)
+  expect name_column(cells_on(frame)) == kitchen.family.current().layout().name_start.column
   expect lit_words(frame).words().filter(word => word.char_count() > 1) == ["HAPPY", "BIRTHDAY"]
+}
+
+test "the face is centered, with as much room for each letter as the window allows" {
+  var kitchen = Kitchen.new()
+  frame = kitchen.frame(noon)
+
+  // Three columns for each of 22 letters, and four for the border, leave ten of the 80.
+  letters = cells_on(frame)[0].map(cell => " {cell.letter} ").join("")
+  expect frame.text().contains("\n     │ {letters} │")
 }
 
 test "a small window gets the sentence as text, and the size that would do" {
@@ -121,9 +120,6 @@ fn Kitchen.press(edit self, keys: Str, now: Moment = noon) -> tui.Frame {
   @session.send_keys(keys)
   @frame(now)
 }
-
-const left = "\x1b[D"
-const right = "\x1b[C"
 
 test "the arrows try other layouts and come back" {
   var kitchen = Kitchen.new()
@@ -200,7 +196,8 @@ test "an s that was typed while the save kept the screen frozen doesn't answer i
 test "b previews the birthday, until it's pressed again" {
   var kitchen = Kitchen.new()
   preview = kitchen.press("b{right}s")
-  expect lit_in_column(preview, kitchen.family.current().layout().name_start.column) == "OLIVIA"
+  expect lit_name(preview) == "OLIVIA"
+  expect name_column(cells_on(preview)) == kitchen.family.current().layout().name_start.column
   expect preview.text().contains("PREVIEW")
   expect lit_words(kitchen.press("b")) == "SIXTY SEVEN SLEEPS TO GO"
 }
@@ -253,9 +250,6 @@ test "whatever is pressed, in any window, the clock keeps going" (
   kitchen.session.resize((80, 24))
   expect kitchen.family.current().is_previewing() or lit_words(kitchen.press("")) == "SOON"
 }
-
-const up = "\x1b[A"
-const down = "\x1b[B"
 
 // Al and Bo share the next birthday, and Al's turn begins at noon.
 fn Kitchen.of_family() -> Kitchen {
