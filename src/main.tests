@@ -1,47 +1,21 @@
-// These tests run the real main on a simulated machine, where waiting takes no time. Its clock
-// starts at 09:00 on 1 March 2027.
 import random
 import tasks
-import extra/tui
 import server/scenarios {
   CommandResult, HostProcess, becomes_true, check_all_or_nothing, check_concurrent, main_host,
-  move_clock, read_file, run_command, start_command, write_file,
+  read_file, run_command, write_file,
 }
-import ./helpers {
-  cells_on, down, lit_name, lit_words, lit_words_apart_from_name, moment, right, up,
-}
-import ./words
-
-fn screen(clock: HostProcess) -> tui.Frame {
-  var pane = tui.Pane.new(80, 24, 0)
-  _ = pane.push(clock.terminal_output().bytes)
-  pane.frame(0)
+import ./helpers { down, lit_name, lit_words, lit_words_apart_from_name, right, up }
+import ./scenes/driver {
+  caption, caption_end, expect_child, expect_greeting, expect_on_7_january, letters_on, listed,
+  quit, refusal, remember, save, screen, set_time, shows, sleep_until, start, wait_for,
 }
 
-fn wait_for(clock: HostProcess, text: Str) {
-  expect becomes_true(5s, () => screen(clock).text().contains(text))
-}
-
-fn start(arguments: Str) -> HostProcess {
-  clock = start_command("HOME=/home {arguments}", has_terminal: true)
-  wait_for(clock, "quit")
-  clock
-}
-
-fn quit(clock: HostProcess) {
-  clock.type_text("q")
-  expect clock.wait_for_exit(5s) == 0
-}
-
-// Returns what the program says when it refuses to start.
-fn refusal(arguments: Str, exit_code: Int) -> Text {
-  outcome = run_command(arguments)
-  expect outcome.exit_code == exit_code and outcome.stdout == ""
-  outcome.stderr.trim().trim_prefix("birthday-clock: ")
-}
+// Runs a scene, in which the real main can be started on a simulated machine. Waiting takes no
+// time there, and the clock starts at 09:00 on 1 March 2027.
+pub fn play(scene: fn()) { scenarios.run(main, autostart: false, scene) }
 
 test "the phrases take turns with no key pressed" with scenarios {
-  scenarios.run(main, autostart: false, () => {
+  play(() => {
     write_file("phrases.txt", "\u{feff}# For Ann\r\n\r\n  2-20 days: nearly there \r\n")
     clock = start(`Ann 2019-03-14 "only {days} sleep(s)" --phrases phrases.txt`)
     expect lit_words(screen(clock)) == "ONLY THIRTEEN SLEEPS"
@@ -52,7 +26,7 @@ test "the phrases take turns with no key pressed" with scenarios {
 }
 
 test "the birthday begins at local midnight, while the clock runs" with scenarios {
-  scenarios.run(main, autostart: false, () => {
+  play(() => {
     clock = start(`TZ=XXX-14:59 Ann 2019-03-02 "{minutes} minute(s)"`)
     expect lit_words(screen(clock)) == "ONE MINUTE"
     _ = tasks.sleep(61s)
@@ -63,7 +37,7 @@ test "the birthday begins at local midnight, while the clock runs" with scenario
 
 test "if no layout is found, it says so, and the grid that it suggests works" with scenarios {
   set_time_limit(120s)
-  scenarios.run(main, autostart: false, () => {
+  play(() => {
     message = refusal("Olivia 2019-03-14 --grid 10x10", 1)
     option = message.strip_prefix("No layout was found for a grid of 10x10. Try a larger one: ")
     quit(start("Olivia 2019-03-14 {option else panic("{message}")}"))
@@ -71,7 +45,7 @@ test "if no layout is found, it says so, and the grid that it suggests works" wi
 }
 
 test "a mistake is explained before the screen opens" with scenarios {
-  scenarios.run(main, autostart: false, () => {
+  play(() => {
     expect refusal("' ' 2019-03-14", 2) == "can't use that name: it has no letters"
     expect refusal("Ann 2019-02-30", 2).starts_with("DATE must be a date")
     expect refusal("Ann 2019-03-14 soon", 2).starts_with(`can't use the phrase "soon": it needs`)
@@ -83,7 +57,7 @@ test "a mistake is explained before the screen opens" with scenarios {
 }
 
 test "a Hebrew or Arabic phrase is refused, as it would be laid out backward" with scenarios {
-  scenarios.run(main, autostart: false, () => {
+  play(() => {
     line = each("1-365 days: מזל טוב", "today: happy عيد")
     write_file("phrases.txt", line)
     message = refusal("Noa 2019-06-20 {each("\"{line}\"", "--phrases phrases.txt")}", 2)
@@ -94,7 +68,7 @@ test "a Hebrew or Arabic phrase is refused, as it would be laid out backward" wi
 
 test "a name runs downward in any script that can fill the cells" with scenarios {
   set_time_limit(120s)
-  scenarios.run(main, autostart: false, () => {
+  play(() => {
     (arguments, name, greeting) = each(
       ("נועה 2019-06-20", "נועה", "HAPPY BIRTHDAY"),
       (`Мария 2019-06-20 "today: с днём рождения"`, "МАРИЯ", "С ДНЁМ РОЖДЕНИЯ"),
@@ -103,26 +77,26 @@ test "a name runs downward in any script that can fill the cells" with scenarios
     clock = start(arguments)
     clock.type_text("b")
     wait_for(clock, "PREVIEW")
-    expect lit_name(screen(clock)) == name and lit_words_apart_from_name(screen(clock)) == greeting
+    expect_greeting(clock, greeting, name)
     quit(clock)
   })
 }
 
 test "a name or a phrase with a mark that can't fill a cell is refused" with scenarios {
-  scenarios.run(main, autostart: false, () => {
+  play(() => {
     arguments = each("प्रिया 2019-06-20", `Noa 2019-06-20 "today: प्रिया"`)
     expect refusal(arguments, 2).ends_with("the character U+094D can't fill a cell")
   })
 }
 
 test "it says so if there's no terminal" with scenarios {
-  scenarios.run(main, autostart: false, () => {
+  play(() => {
     expect refusal("Ann 2019-03-14", 1).starts_with("can't use the terminal")
   })
 }
 
 test "the terminal is put back after Ctrl-C or a signal" with scenarios {
-  scenarios.run(main, autostart: false, () => {
+  play(() => {
     clock = start("Ann 2019-03-14")
     by_signal = each(false, true)
     if by_signal { clock.signal(:term) } else { clock.type_text("\x03") }
@@ -131,28 +105,24 @@ test "the terminal is put back after Ctrl-C or a signal" with scenarios {
   })
 }
 
-fn grid_on(clock: HostProcess) -> List<Text> {
-  screen(clock).text().lines().filter(line => line.contains("│")).map(line => Text(line))
-}
-
 test "a saved favorite is there after a restart" with scenarios {
   set_time_limit(120s)
-  scenarios.run(main, autostart: false, () => {
+  play(() => {
     first = start("Ann 2019-03-14 --grid 20x16")
     first.type_text(" s")
     wait_for(first, "Saved")
-    saved = grid_on(first)
+    saved = letters_on(first)
     first.signal(:kill)
 
     second = start("ann 2019-03-14")
-    expect grid_on(second) == saved and saved.size == 16
+    expect letters_on(second) == saved and saved.size == 16
     wait_for(second, "★")
     quit(second)
   })
 }
 
 test "the clock runs even if the favorites can't be read" with scenarios {
-  scenarios.run(main, autostart: false, () => {
+  play(() => {
     write_file("/data/birthday-clock/favorites.json", "oops")
     clock = start("XDG_DATA_HOME=/data Ann 2019-03-14")
     wait_for(clock, "Can't read your favorite")
@@ -164,10 +134,9 @@ test "the clock runs even if the favorites can't be read" with scenarios {
 
 test "f doesn't deny a favorite that was saved with other phrases" with scenarios {
   set_time_limit(120s)
-  scenarios.run(main, autostart: false, () => {
+  play(() => {
     first = start(`Ann 2019-03-14 "1-365 days: soon"`)
-    first.type_text("s")
-    wait_for(first, "Saved")
+    save(first)
     quit(first)
 
     second = start(`Ann 2019-03-14 "1-365 days: wait"`)
@@ -178,7 +147,7 @@ test "f doesn't deny a favorite that was saved with other phrases" with scenario
 }
 
 test "f doesn't deny a favorite that can't be read" with scenarios {
-  scenarios.run(main, autostart: false, () => {
+  play(() => {
     write_file("/data/birthday-clock/favorites.json", "oops")
     clock = start("XDG_DATA_HOME=/data Ann 2019-03-14")
     _ = tasks.sleep(20s)
@@ -192,25 +161,14 @@ test "f doesn't deny a favorite that can't be read" with scenarios {
 const favorites_file = "/home/.local/share/birthday-clock/favorites.json"
 
 // Writes a file of favorites with one grid, for a child who was born on 20 June.
-fn write_favorite(name: Str, rows: [Str], column: Int, row: Int) {
+fn write_favorite(name: Str, rows: [Text], column: Int, row: Int) {
   quoted = rows.map(letters => "\"{letters.replace("·", " ")}\"").join(",")
   saved = "\"rows\":[{quoted}],\"name_column\":{column},\"name_row\":{row}"
   write_file(favorites_file, `{"by_child":{"` + name + ` 06-20":{` + saved + `}}}`)
 }
 
-fn letters_on(clock: HostProcess) -> List<Text> {
-  cells_on(screen(clock)).map(row => words.as_text(row.map(cell => cell.letter)))
-}
-
-fn expect_favorite(clock: HostProcess, name: Str, rows: [Str]) {
-  expect letters_on(clock).join("/") == rows.join("/")
-
-  // A warning would take the caption's place.
-  expect screen(clock).text().contains("{name}'s big day is Sunday 20 June · Layout 1 ★")
-}
-
 // An earlier version saved this. The only A between MAKE and WISH is the name's.
-const sophias_grid = [
+const sophias_grid: List<Text> = [
   "ABOUTWONLYMDR·ONEJV",
   "THREEMHUNDRED·FORTY",
   "EIGHTYTWENTYW·MONTH",
@@ -229,10 +187,11 @@ const sophias_grid = [
 ]
 
 test "a favorite comes back as it was, even if the name hides a greeting's word" with scenarios {
-  scenarios.run(main, autostart: false, () => {
+  play(() => {
     write_favorite("SOPHIA", sophias_grid, 13, 6)
     clock = start("Sophia 2019-06-20")
-    expect_favorite(clock, "Sophia", sophias_grid)
+    expect caption(clock) == "Sophia's big day is Sunday 20 June · Layout 1 ★"
+    expect_child(clock, "Sophia", sophias_grid)
     clock.type_text("b")
     expect becomes_true(5s, () => lit_words_apart_from_name(screen(clock)) == "MAKE WISH")
     expect lit_name(screen(clock)) == "SOPHIA"
@@ -241,7 +200,7 @@ test "a favorite comes back as it was, even if the name hides a greeting's word"
 }
 
 // CAKE crosses the E of this name, and the DAY of BIRTHDAY crosses its D.
-const eds_grid = [
+const eds_grid: List<Text> = [
   "NRVDHWVR·HMH",
   "RJPMVHPW·HML",
   "PDPLHZZN·VMH",
@@ -249,8 +208,6 @@ const eds_grid = [
   "PZHBIRTHDAYD",
   "LWNRDZZJ·BBL",
 ]
-
-fn set_date(date: Str) { move_clock(moment("{date}T09:00:00Z") - Clock.now()) }
 
 fn expect_set_aside(clock: HostProcess) {
   reason = "Your favorite would light the name before the birthday"
@@ -260,7 +217,7 @@ fn expect_set_aside(clock: HostProcess) {
 
   _ = tasks.sleep(16s)
   wait_for(clock, "Layout 1")
-  expect not screen(clock).text().contains("★")
+  expect not shows(clock, "★")
 
   clock.type_text("f")
   wait_for(clock, "{reason}. Saving would replace it.")
@@ -269,8 +226,8 @@ fn expect_set_aside(clock: HostProcess) {
 
 test "a favorite that would light the name early is set aside, and kept" with scenarios {
   set_time_limit(120s)
-  scenarios.run(main, autostart: false, () => {
-    set_date("2027-01-07")
+  play(() => {
+    set_time("2027-01-07T09:00:00")
     write_favorite("ED", eds_grid, 8, 3)
     saved = read_file(favorites_file)
 
@@ -281,16 +238,17 @@ test "a favorite that would light the name early is set aside, and kept" with sc
     expect read_file(favorites_file) == saved
 
     second = start(`Ed 2019-06-20 "1-365 days: cake" "1-365 days: day"`)
-    expect_favorite(second, "Ed", eds_grid)
+    expect caption(second) == "Ed's big day is Sunday 20 June · Layout 1 ★"
+    expect_child(second, "Ed", eds_grid)
     quit(second)
   })
 }
 
 test "a favorite that would light the name on the eve is set aside all year" with scenarios {
   set_time_limit(120s)
-  scenarios.run(main, autostart: false, () => {
+  play(() => {
     (date, said) = each(("2027-01-07", "CAKE"), ("2027-06-20", "HAPPY BIRTHDAY"))
-    set_date(date)
+    set_time("{date}T09:00:00")
     write_favorite("ED", eds_grid, 8, 3)
     clock = start(`Ed 2019-06-20 "tomorrow: cake day" "2-365 days: cake"`)
     expect lit_words_apart_from_name(screen(clock)) == said
@@ -300,38 +258,29 @@ test "a favorite that would light the name on the eve is set aside all year" wit
 }
 
 test "a favorite is shown if only a greeting crosses the whole name" with scenarios {
-  scenarios.run(main, autostart: false, () => {
+  play(() => {
     write_favorite("ED", eds_grid, 8, 3)
     clock = start(`Ed 2019-06-20 "1-365 days: cake" "today: cake day"`)
-    expect_favorite(clock, "Ed", eds_grid)
+    expect caption(clock) == "Ed's big day is Sunday 20 June · Layout 1 ★"
+    expect_child(clock, "Ed", eds_grid)
     quit(clock)
   })
 }
 
 test "s replaces a favorite that was set aside" with scenarios {
   set_time_limit(120s)
-  scenarios.run(main, autostart: false, () => {
+  play(() => {
     write_favorite("ED", eds_grid, 8, 3)
     first = start(`Ed 2019-06-20 "1-365 days: cake day"`)
-    first.type_text("s")
-    wait_for(first, "Saved")
+    save(first)
     saved = letters_on(first)
     quit(first)
 
     second = start(`Ed 2019-06-20 "1-365 days: cake day"`)
-    expect_favorite(second, "Ed", saved.map(row => row[..]))
+    expect caption(second) == "Ed's big day is Sunday 20 June · Layout 1 ★"
+    expect_child(second, "Ed", saved)
     quit(second)
   })
-}
-
-// Starts a child's clock, and presses s. Returns the grid that was saved.
-fn remember(arguments: Str) -> List<Text> {
-  clock = start(arguments)
-  clock.type_text("s")
-  wait_for(clock, "Saved")
-  saved = letters_on(clock)
-  quit(clock)
-  saved
 }
 
 const olivia = `Olivia 2019-03-14 "only {days} sleep(s) until cake" "today: hip hip hooray"`
@@ -344,8 +293,8 @@ fn edit_favorites(from: Str, to: Str) {
 
 test "a child's phrases are remembered, unless others are given" with scenarios {
   set_time_limit(120s)
-  scenarios.run(main, autostart: false, () => {
-    set_date("2027-01-07")
+  play(() => {
+    set_time("2027-01-07T09:00:00")
     write_file("own.txt", `{days} day(s) for her`)
     saved = remember("Olivia 2019-03-14 --phrases own.txt")
     write_file("own.txt", "# There are none now.")
@@ -365,7 +314,7 @@ test "a child's phrases are remembered, unless others are given" with scenarios 
 
 test "a child's own clock runs even if the remembered phrases can't be used" with scenarios {
   set_time_limit(120s)
-  scenarios.run(main, autostart: false, () => {
+  play(() => {
     _ = remember(olivia)
     edit_favorites(`only {days} sleep(s) until cake`, `{years} to go`)
     saved = read_file(favorites_file)
@@ -377,8 +326,6 @@ test "a child's own clock runs even if the remembered phrases can't be used" wit
     expect read_file(favorites_file) == saved
   })
 }
-
-fn set_time(time: Str) { move_clock(moment("{time}Z") - Clock.now()) }
 
 // The grids that were saved.
 data Grids { olivia: List<Text>, noah: List<Text>, mia: List<Text> }
@@ -398,15 +345,9 @@ fn make_family() -> Grids {
   grids
 }
 
-fn listed(environment: Str = "") -> List<Text> {
-  outcome = run_command("HOME=/home {environment} --list")
-  expect outcome.exit_code == 0 and outcome.stderr == ""
-  outcome.stdout.lines().map(line => Text(line))
-}
-
 test "--list prints the family in order" with scenarios {
   set_time_limit(120s)
-  scenarios.run(main, autostart: false, () => {
+  play(() => {
     expect listed() == []
     _ = make_family()
     expect listed() == [
@@ -415,7 +356,7 @@ test "--list prints the family in order" with scenarios {
       "Noah 2021-06-20: in 164 days",
     ]
 
-    set_date("2027-06-19")
+    set_time("2027-06-19T09:00:00")
     expect listed()
       == ["Mia 2021-06-20: tomorrow", "Noah 2021-06-20: tomorrow", "Olivia 2019-03-14: in 269 days"]
     expect listed("TZ=XXX-15")[0] == "Mia 2021-06-20: today"
@@ -424,23 +365,23 @@ test "--list prints the family in order" with scenarios {
 
 test "names are listed as typed, and ordered in capitals" with scenarios {
   set_time_limit(120s)
-  scenarios.run(main, autostart: false, () => {
+  play(() => {
     for name in ["Bo", "al"] { _ = remember("{name} 2019-03-14 '1-365 days: soon'") }
     expect listed() == ["al 2019-03-14: in 13 days", "Bo 2019-03-14: in 13 days"]
   })
 }
 
 test "an older favorite's child joins the family at the next s" with scenarios {
-  scenarios.run(main, autostart: false, () => {
-    set_date("2027-01-07")
+  play(() => {
+    set_time("2027-01-07T09:00:00")
     write_favorite("SOPHIA", sophias_grid, 13, 6)
     expect listed() == []
     expect refusal("HOME=/home", 2).contains("To add a child, start with their name and date")
 
     clock = start("Sophia 2019-06-20")
-    expect_favorite(clock, "Sophia", sophias_grid)
-    clock.type_text("s")
-    wait_for(clock, "Saved")
+    expect caption(clock) == "Sophia's big day is Sunday 20 June · Layout 1 ★"
+    expect_child(clock, "Sophia", sophias_grid)
+    save(clock)
     quit(clock)
     expect listed() == ["Sophia 2019-06-20: in 164 days"]
   })
@@ -448,7 +389,7 @@ test "an older favorite's child joins the family at the next s" with scenarios {
 
 test "--list names a child whose name or date can't be used, and prints the rest" with scenarios {
   set_time_limit(120s)
-  scenarios.run(main, autostart: false, () => {
+  play(() => {
     for child in ["Al 2019-03-14", "Bo 2020-03-02"] { _ = remember("{child} '1-365 days: soon'") }
     (from, to, name, reason) = each(
       ("2019-03-14", "2019-02-30", "Al", `can't use the date "2019-02-30"`),
@@ -466,7 +407,7 @@ test "--list names a child whose name or date can't be used, and prints the rest
 }
 
 test "anything extra with --list is a mistake, and so is a name with no date" with scenarios {
-  scenarios.run(main, autostart: false, () => {
+  play(() => {
     for extra in ["Ann", "Ann 2019-03-14", "--forget", "--grid 21x16", "--phrases own.txt"] {
       expect refusal("HOME=/home --list {extra}", 2) == "--list takes nothing else"
     }
@@ -477,7 +418,7 @@ test "anything extra with --list is a mistake, and so is a name with no date" wi
 
 test "--forget removes one child, and changes nothing if there's no such child" with scenarios {
   set_time_limit(120s)
-  scenarios.run(main, autostart: false, () => {
+  play(() => {
     expect refusal("HOME=/home --forget Mia 2021-06-20", 2).starts_with("nothing is saved for Mia")
     expect read_file(favorites_file) is none
 
@@ -505,7 +446,7 @@ test "--forget removes one child, and changes nothing if there's no such child" 
 }
 
 test "--forget removes an older or a damaged favorite too" with scenarios {
-  scenarios.run(main, autostart: false, () => {
+  play(() => {
     write_favorite("SOPHIA", sophias_grid, each(13, 99), 6)
     expect run_command("HOME=/home --forget Sophia 2019-06-20").stdout == "Forgot Sophia.\n"
     expect read_file(favorites_file)?.contains("SOPHIA") == false
@@ -524,7 +465,7 @@ fn write_three_children() {
 
 test "--forget takes turns with another, and does all or nothing" with scenarios {
   set_time_limit(120s)
-  scenarios.run(main, autostart: false, () => {
+  play(() => {
     write_three_children()
     forget_al = "HOME=/home --forget Al 2019-03-14"
     reads: List<Text> = ["HOME=/home --list"]
@@ -542,31 +483,22 @@ test "--forget takes turns with another, and does all or nothing" with scenarios
 }
 
 test "the family clock needs a family, and takes no options" with scenarios {
-  scenarios.run(main, autostart: false, () => {
+  play(() => {
     expect refusal("HOME=/home", 2).starts_with("there's no family yet. To add a child")
     expect refusal("HOME=/home {each("--grid 21x16", "--phrases own.txt")}", 2)
       == "--grid and --phrases need a child's name and date"
   })
 }
 
-// The ornament changes on the birthday.
-fn expect_child(clock: HostProcess, name: Str, grid: [Text]) {
-  wait_for(clock, "{name}'s big day is ")
-  expect letters_on(clock).map(row => row.replace("✦", "·")) == grid
-}
-
-fn sleep_until(time: Str) { _ = tasks.sleep(moment("{time}Z") - Clock.now()) }
-
 test "the family clock moves on at the midnight that ends a birthday" with scenarios {
   set_time_limit(120s)
-  scenarios.run(main, autostart: false, () => {
+  play(() => {
     grids = make_family()
     set_time("2027-03-14T23:59:00")
     clock = start("")
     sleep_until("2027-03-14T23:59:59")
-    expect_child(clock, "Olivia", grids.olivia)
-    expect lit_words_apart_from_name(screen(clock)) == "HIP HIP HOORAY"
-    expect lit_name(screen(clock)) == "OLIVIA"
+    expect_child(clock, "Olivia", grids.olivia.map(row => row.replace("·", "✦")))
+    expect_greeting(clock, "HIP HIP HOORAY", "OLIVIA")
 
     for (time, name) in [
       ("00:01", "Mia"),
@@ -576,7 +508,7 @@ test "the family clock moves on at the midnight that ends a birthday" with scena
       ("01:01", "Mia"),
     ] {
       sleep_until("2027-03-15T00:{time}")
-      expect screen(clock).text().contains("{name}'s big day is Sunday 20 June · Layout 1 ★")
+      expect shows(clock, "{name}'s big day is Sunday 20 June · Layout 1 ★")
       expect_child(clock, name, if name == "Mia" { grids.mia } else { grids.noah })
       if name == "Noah" {
         expect lit_words(screen(clock)) == "NINETY SEVEN DAYS FOR NOAH"
@@ -587,8 +519,7 @@ test "the family clock moves on at the midnight that ends a birthday" with scena
     sleep_until("2027-06-20T23:59:15")
     expect lit_name(screen(clock)) == "MIA"
     sleep_until("2027-06-20T23:59:45")
-    expect lit_name(screen(clock)) == "NOAH"
-      and lit_words_apart_from_name(screen(clock)) == "WELL DONE"
+    expect_greeting(clock, "WELL DONE", "NOAH")
     sleep_until("2027-06-21T00:00:01")
     expect lit_words(screen(clock)) == "ONLY TWO HUNDRED SIXTY SEVEN SLEEPS UNTIL CAKE"
     wait_for(clock, "Olivia's big day is Tuesday 14 March")
@@ -598,9 +529,9 @@ test "the family clock moves on at the midnight that ends a birthday" with scena
 
 test "children of 28 and 29 February share the day, except in a leap year" with scenarios {
   set_time_limit(120s)
-  scenarios.run(main, autostart: false, () => {
+  play(() => {
     for child in ["Leo 2020-02-29", "Ada 2022-02-28"] { _ = remember(child) }
-    set_date("2027-01-07")
+    set_time("2027-01-07T09:00:00")
     expect listed() == ["Ada 2022-02-28: in 52 days", "Leo 2020-02-29: in 52 days"]
 
     clock = start("")
@@ -609,7 +540,7 @@ test "children of 28 and 29 February share the day, except in a leap year" with 
       ("2028-02-28", "ADA ADA"),
       ("2028-02-29", "LEO LEO"),
     ] {
-      set_date(date)
+      set_time("{date}T09:00:00")
       lit = ["15", "45"].map(second => {
         sleep_until("{date}T09:00:{second}")
         lit_name(screen(clock))
@@ -624,7 +555,7 @@ test "children of 28 and 29 February share the day, except in a leap year" with 
 
 test "other phrases reach the family clock only if they're saved" with scenarios {
   set_time_limit(120s)
-  scenarios.run(main, autostart: false, () => {
+  play(() => {
     grids = make_family()
     own = start(`Olivia 2019-03-14 "{days} to wait"`)
     wait_for(own, "Your favorite can't say these phrases")
@@ -639,14 +570,14 @@ test "other phrases reach the family clock only if they're saved" with scenarios
 
     clock = start("")
     expect_child(clock, "Olivia", grid)
-    expect lit_words(screen(clock)) == said and screen(clock).text().contains("★")
+    expect lit_words(screen(clock)) == said and shows(clock, "★")
     quit(clock)
   })
 }
 
 test "a file that's cut off stops each of the family's commands, and is left alone" with scenarios {
   set_time_limit(120s)
-  scenarios.run(main, autostart: false, () => {
+  play(() => {
     _ = make_family()
     whole = read_file(favorites_file) else panic("nothing was saved")
     half = whole[..whole.size / 2]
@@ -660,7 +591,7 @@ test "a file that's cut off stops each of the family's commands, and is left alo
 
 test "the arrows show each child's own grid and phrases, for a minute" with scenarios {
   set_time_limit(120s)
-  scenarios.run(main, autostart: false, () => {
+  play(() => {
     grids = make_family()
     clock = start("")
     expect_child(clock, "Olivia", grids.olivia)
@@ -694,7 +625,7 @@ test "the arrows show each child's own grid and phrases, for a minute" with scen
 
 test "s in the family clock saves the child on the screen, and no other" with scenarios {
   set_time_limit(120s)
-  scenarios.run(main, autostart: false, () => {
+  play(() => {
     grids = make_family()
     first = start("")
     first.type_text("{down}{right}s")
@@ -718,7 +649,7 @@ test "s in the family clock saves the child on the screen, and no other" with sc
 test "a family clock's save keeps what others have saved and forgotten since it started"
     with scenarios {
   set_time_limit(120s)
-  scenarios.run(main, autostart: false, () => {
+  play(() => {
     _ = make_family()
     (clock, own) = (start(""), start("Al 2020-01-08 '1-365 days: soon'"))
     expect run_command("HOME=/home --forget Mia 2021-06-20").exit_code == 0
@@ -739,7 +670,7 @@ test "a family clock's save keeps what others have saved and forgotten since it 
 
 test "a child whose date or phrases can't be used is named, left out and kept" with scenarios {
   set_time_limit(120s)
-  scenarios.run(main, autostart: false, () => {
+  play(() => {
     grids = make_family()
     (good, bad) = each((`only {days} sleep(s) until cake`, `{years} to go`), ("2019-03-14", "soon"))
     edit_favorites(good, bad)
@@ -752,8 +683,7 @@ test "a child whose date or phrases can't be used is named, left out and kept" w
     expect_child(clock, "Noah", grids.noah)
     clock.type_text(down)
     expect_child(clock, "Mia", grids.mia)
-    clock.type_text("s")
-    wait_for(clock, "Saved")
+    save(clock)
     quit(clock)
     expect read_file(favorites_file) == damaged
 
@@ -766,7 +696,7 @@ test "a child whose date or phrases can't be used is named, left out and kept" w
 
 test "a damaged grid gets a new layout, and a child who then has none is left out" with scenarios {
   set_time_limit(120s)
-  scenarios.run(main, autostart: false, () => {
+  play(() => {
     long = "Maximiliana-Josephine 2019-03-02"
     _ = remember("{long} '1-365 days: soon' --grid 9x21")
     _ = remember("Al 2019-03-14 '1-365 days: wait' --grid 9x4")
@@ -775,8 +705,7 @@ test "a damaged grid gets a new layout, and a child who then has none is left ou
     clock = start("")
     wait_for(clock, "Maximiliana-Josephine is left out, but stays saved: No layout was found")
     expect lit_words(screen(clock)) == "WAIT" and letters_on(clock).size == 15
-    advice = screen(clock).text().words().list().join(" ")
-    expect advice.contains("--grid 19x21, after this child's name and date.")
+    expect shows(clock, "--grid 19x21, after this child's name and date.")
     _ = tasks.sleep(15s)
     wait_for(clock, "Can't read your favorite: the saved grid is damaged")
     quit(clock)
@@ -785,7 +714,7 @@ test "a damaged grid gets a new layout, and a child who then has none is left ou
 }
 
 // The version before `{age}` made these two: Olivia's first layout, and Noah's second.
-const olivias_first_grid = [
+const olivias_first_grid: List<Text> = [
   "ABOUTWOJ·ONLYZONEZJ",
   "THREERWL·HUNDREDZMH",
   "TWENTYVH·TENINETYVW",
@@ -803,7 +732,7 @@ const olivias_first_grid = [
   "BWBIRTHDAYBDBWDBWDN",
 ]
 
-const noahs_older_grid = [
+const noahs_older_grid: List<Text> = [
   "THREEWELLN·TWONEJLZ",
   "HUNDREDAYM·SIXTEENL",
   "SEVENTYTEN·THIRTYLP",
@@ -822,24 +751,23 @@ const noahs_older_grid = [
 ]
 
 test "a clock with no age has the first layout that it always had" with scenarios {
-  scenarios.run(main, autostart: false, () => {
+  play(() => {
     clock = start("Olivia 2019-03-14")
-    expect letters_on(clock).join("/") == olivias_first_grid.join("/")
+    expect letters_on(clock) == olivias_first_grid
     quit(clock)
   })
 }
 
 fn json_list(items: [Str]) -> Text { "[{items.map(item => "\"{item}\"").join(",")}]" }
 
-fn saved_entry(rows: [Str], column: Int, row: Int, name: Str, born: Str, phrases: [Str]) -> Text {
-  layout =
-    "\"rows\":{json_list(rows).replace("·", " ")},\"name_column\":{column},\"name_row\":{row}"
+fn saved_entry(rows: [Text], column: Int, row: Int, name: Str, born: Str, phrases: [Str]) -> Text {
+  layout = "\"rows\":{json_list(rows.map(letters => letters[..])).replace("·", " ")},\"name_column\":{column},\"name_row\":{row}"
   child = "\"name\":\"{name}\",\"born\":\"{born}\",\"phrases\":{json_list(phrases)}"
   "\"{name.upper_ascii()} {born[5..]}\":" + `{` + layout + `,"child":{` + child + `}}`
 }
 
 test "a family that was saved before ages has the same grids, with their stars" with scenarios {
-  scenarios.run(main, autostart: false, () => {
+  play(() => {
     set_time("2027-01-07T12:00:00")
     noahs_phrases = [`{days} day(s) until you are six`, "today: well done"]
     entries = [
@@ -850,10 +778,10 @@ test "a family that was saved before ages has the same grids, with their stars" 
     write_file(favorites_file, `{"by_child":{` + entries.join(",") + "}}")
     clock = start("")
     wait_for(clock, "Olivia's big day is Sunday 14 March · Layout 1 ★")
-    expect letters_on(clock).join("/") == olivias_first_grid.join("/")
+    expect letters_on(clock) == olivias_first_grid
     clock.type_text(down)
-    wait_for(clock, "Noah's big day")
-    expect_favorite(clock, "Noah", noahs_older_grid)
+    expect_child(clock, "Noah", noahs_older_grid)
+    expect caption(clock) == "Noah's big day is Sunday 20 June · Layout 1 ★"
     quit(clock)
   })
 }
@@ -864,14 +792,10 @@ const room_for_ages = "--grid 22x17"
 const olivia_with_age =
   `Olivia 2019-03-14 "{days} sleep(s) until you are {age}" "today: you are {age} today"`
 
-fn expect_greeting(clock: HostProcess, greeting: Str, name: Str) {
-  expect lit_words_apart_from_name(screen(clock)) == greeting and lit_name(screen(clock)) == name
-}
-
 test "a count and an age fit the grid that's offered, and a preview has the same age"
     with scenarios {
   set_time_limit(120s)
-  scenarios.run(main, autostart: false, () => {
+  play(() => {
     set_time("2027-01-07T12:00:00")
     expect refusal(olivia_with_age, 1).ends_with("Try a larger one: {room_for_ages}")
     clock = start("{olivia_with_age} {room_for_ages}")
@@ -885,7 +809,7 @@ test "a count and an age fit the grid that's offered, and a preview has the same
 
 test "on the birthday, it's the age just reached" with scenarios {
   set_time_limit(120s)
-  scenarios.run(main, autostart: false, () => {
+  play(() => {
     (date, arguments, greeting, name) = each(
       ("2027-03-14", "{olivia_with_age} {room_for_ages}", "YOU ARE EIGHT TODAY", "OLIVIA"),
       (
@@ -899,21 +823,14 @@ test "on the birthday, it's the age just reached" with scenarios {
     set_time("{date}T12:00:00")
     clock = start(arguments)
     expect_greeting(clock, greeting, name)
-    expect not screen(clock).text().contains("PREVIEW")
+    expect not shows(clock, "PREVIEW")
     quit(clock)
   })
 }
 
-fn expect_on_7_january(arguments: Str, said: Str) {
-  set_time("2027-01-07T12:00:00")
-  clock = start(arguments)
-  expect lit_words(screen(clock)) == said
-  quit(clock)
-}
-
 test "each noun agrees with its own count or age" with scenarios {
   set_time_limit(120s)
-  scenarios.run(main, autostart: false, () => {
+  play(() => {
     (born, said) = each(
       ("2026-01-08", "ONE SLEEP UNTIL YOU ARE ONE YEAR OLD"),
       ("2025-01-08", "ONE SLEEP UNTIL YOU ARE TWO YEARS OLD"),
@@ -926,14 +843,14 @@ test "each noun agrees with its own count or age" with scenarios {
 }
 
 test "once this year's birthday is over, it's next year's age" with scenarios {
-  scenarios.run(main, autostart: false, () => {
+  play(() => {
     expect_on_7_january(`Sam 2005-01-06 "1-365 days: nearly {age}!"`, "NEARLY TWENTY THREE")
   })
 }
 
 test "an age is only said from 1 to 99" with scenarios {
   set_time_limit(120s)
-  scenarios.run(main, autostart: false, () => {
+  play(() => {
     (child, said) = each(
       ("Baby 2027-05-01", "ONE HUNDRED FOURTEEN DAYS TO GO"),
       ("Gran 1927-05-01", "ONE HUNDRED FOURTEEN DAYS TO GO"),
@@ -945,7 +862,7 @@ test "an age is only said from 1 to 99" with scenarios {
 }
 
 test "a mistake with an age is refused with its reason" with scenarios {
-  scenarios.run(main, autostart: false, () => {
+  play(() => {
     for (line, reason) in [
       (
         `you are {age}`,
@@ -964,7 +881,7 @@ test "a mistake with an age is refused with its reason" with scenarios {
 test "the family clock has each child's own age, on the saved grid, year after year"
     with scenarios {
   set_time_limit(120s)
-  scenarios.run(main, autostart: false, () => {
+  play(() => {
     olivias = remember("{olivia_with_age} {room_for_ages}")
     noahs = remember(`Noah 2021-06-20 "{age} in {days} day(s)" ` + room_for_ages)
     expect read_file(favorites_file)?.contains(`"{age} in {days} day(s)"`) == true
@@ -997,7 +914,7 @@ test "the family clock has each child's own age, on the saved grid, year after y
 test "another year of birth is the same child, and reaches the family only if it's saved"
     with scenarios {
   set_time_limit(120s)
-  scenarios.run(main, autostart: false, () => {
+  play(() => {
     saved = remember(`Sam 2005-03-14 "1-365 days: nearly {age}"`)
     own = start("Sam 2015-03-14")
     wait_for(own, "Layout 1 · not saved")
@@ -1013,7 +930,7 @@ test "another year of birth is the same child, and reaches the family only if it
 }
 
 test "the age goes up at the kitchen's own midnight, even on New Year's Eve" with scenarios {
-  scenarios.run(main, autostart: false, () => {
+  play(() => {
     set_time("2027-12-31T14:59:50")
     clock = start(`TZ=JST-9 Sam 2020-12-31 "1-365 days: nearly {age}" "today: now {age}"`)
     expect_greeting(clock, "NOW SEVEN", "SAM")
@@ -1026,7 +943,7 @@ test "the age goes up at the kitchen's own midnight, even on New Year's Eve" wit
 const word_between = `put a word between its count and {age}, or they would read as one number`
 
 test "a phrase is refused if no word would be lit between its count and its age" with scenarios {
-  scenarios.run(main, autostart: false, () => {
+  play(() => {
     for line in [
       `{days}, {age} soon`,
       `you'll be {age}! {days} sleep(s) to go`,
@@ -1040,7 +957,7 @@ test "a phrase is refused if no word would be lit between its count and its age"
 
 test "a word or an ampersand keeps a count and an age apart" with scenarios {
   set_time_limit(120s)
-  scenarios.run(main, autostart: false, () => {
+  play(() => {
     (line, said) = each(
       (`{days} day(s) until {age}`, "SIXTY DAYS UNTIL EIGHT"),
       (`{days} & {age}`, "SIXTY & EIGHT"),
@@ -1051,7 +968,7 @@ test "a word or an ampersand keeps a count and an age apart" with scenarios {
 }
 
 // An earlier version saved this for `{days}, {age} soon`.
-const mias_grid = [
+const mias_grid: List<Text> = [
   "THREETWONEHDAY·HUNDRED",
   "TENTWENTYFIFTY·SEVENTY",
   "TWELVEIGHTYPWP·THIRTYP",
@@ -1071,14 +988,9 @@ const mias_grid = [
   "SOONNZPHMNMHRR·JBMWVVW",
 ]
 
-// Waits for a message that may wrap.
-fn wait_for_message(clock: HostProcess, text: Str) {
-  expect becomes_true(5s, () => screen(clock).text().words().list().join(" ").contains(text))
-}
-
 test "a remembered phrase whose count and age touch can't be used, and is kept" with scenarios {
   set_time_limit(120s)
-  scenarios.run(main, autostart: false, () => {
+  play(() => {
     line = `{days}, {age} soon`
     entry = saved_entry(mias_grid, 14, 11, "Mia", "2019-03-08", [line])
     write_file(favorites_file, `{"by_child":{` + entry + "}}")
@@ -1088,13 +1000,13 @@ test "a remembered phrase whose count and age touch can't be used, and is kept" 
     set_time("2027-01-07T12:00:00")
 
     clock = start("")
-    wait_for_message(clock, "Mia is left out, but stays saved: {reason}.")
+    wait_for(clock, "Mia is left out, but stays saved: {reason}.")
     expect letters_on(clock) == noahs
     quit(clock)
     expect listed() == ["Mia 2019-03-08: in 60 days", "Noah 2021-06-20: in 164 days"]
 
     own = start("Mia 2019-03-08")
-    wait_for_message(own, reason)
+    wait_for(own, reason)
     expect becomes_true(30s, () => lit_words(screen(own)) == "SIXTY SLEEPS TO GO")
     expect caption_end(own) == "Layout 1 · not saved"
     quit(own)
@@ -1114,7 +1026,7 @@ fn expect_warning_from_s(clock: HostProcess) {
 
 test "s warns of a newer save, and replaces it only while the warning shows" with scenarios {
   set_time_limit(120s)
-  scenarios.run(main, autostart: false, () => {
+  play(() => {
     _ = remember(olivia_in_2018)
     clock = start("")
     _ = remember(`Olivia 2019-03-14 "1-365 days: almost {age}"`)
@@ -1124,8 +1036,7 @@ test "s warns of a newer save, and replaces it only while the warning shows" wit
     _ = tasks.sleep(16s)
     wait_for(clock, "Olivia's big day")
     expect_warning_from_s(clock)
-    clock.type_text("s")
-    wait_for(clock, "Saved")
+    save(clock)
     expect_on_7_january("", "NEARLY NINE")
     quit(clock)
   })
@@ -1133,7 +1044,7 @@ test "s warns of a newer save, and replaces it only while the warning shows" wit
 
 test "s warns of a child who was forgotten, but not of a change to another" with scenarios {
   set_time_limit(120s)
-  scenarios.run(main, autostart: false, () => {
+  play(() => {
     set_time("2027-01-07T12:00:00")
     _ = remember("Olivia 2019-03-14")
     clock = start("")
@@ -1141,8 +1052,7 @@ test "s warns of a child who was forgotten, but not of a change to another" with
     for layout in [2, 3] {
       clock.type_text(right)
       wait_for(clock, "Layout {layout}")
-      clock.type_text("s")
-      wait_for(clock, "Saved")
+      save(clock)
     }
 
     expect listed() == ["Olivia 2019-03-14: in 66 days", "Noah 2021-06-20: in 164 days"]
@@ -1155,15 +1065,14 @@ test "s warns of a child who was forgotten, but not of a change to another" with
 
 test "if two clocks save a new child at once, one of them is warned" with scenarios {
   set_time_limit(120s)
-  scenarios.run(main, autostart: false, () => {
+  play(() => {
     set_time("2027-01-07T12:00:00")
     years = [2018, 2019]
     clocks = years.map(year => start("Olivia {year}-03-14 '1-365 days: soon'"))
     for clock in clocks { clock.type_text("s") }
     _ = tasks.sleep(5s)
 
-    winner = clocks.find_where(clock => screen(clock).text().contains("Saved"))
-      else panic("neither was saved")
+    winner = clocks.find_where(clock => shows(clock, "Saved")) else panic("neither was saved")
     wait_for(clocks[1 - winner], olivias_warning)
     expect listed() == ["Olivia {years[winner]}-03-14: in 66 days"]
     for clock in clocks { quit(clock) }
@@ -1176,7 +1085,7 @@ fn save_olivia(year: Int) { _ = remember("Olivia {year}-03-14 '1-365 days: soon'
 
 test "each further change brings a new warning, which has its full time" with scenarios {
   set_time_limit(120s)
-  scenarios.run(main, autostart: false, () => {
+  play(() => {
     save_olivia(2018)
     clock = start_olivia(2017)
     save_olivia(2019)
@@ -1193,8 +1102,7 @@ test "each further change brings a new warning, which has its full time" with sc
     }
 
     _ = tasks.sleep(10s)
-    clock.type_text("s")
-    wait_for(clock, "Saved")
+    save(clock)
     expect listed() == ["Olivia 2017-03-14: in 13 days"]
     quit(clock)
   })
@@ -1202,7 +1110,7 @@ test "each further change brings a new warning, which has its full time" with sc
 
 test "an s that was typed before the warning was drawn doesn't answer it" with scenarios {
   set_time_limit(120s)
-  scenarios.run(main, autostart: false, () => {
+  play(() => {
     clock = start_olivia(2018)
     save_olivia(2019)
     clock.type_text(each("ss", "sss", "sfs"))
@@ -1215,7 +1123,7 @@ test "an s that was typed before the warning was drawn doesn't answer it" with s
 
 test "there's no warning if the file already holds what s would save" with scenarios {
   set_time_limit(120s)
-  scenarios.run(main, autostart: false, () => {
+  play(() => {
     clock = start_olivia(2019)
     save_olivia(2019)
     clock.type_text(each("s", "s{right}s"))
@@ -1227,7 +1135,7 @@ test "there's no warning if the file already holds what s would save" with scena
 
 test "s warns of a child whom it couldn't read at the start" with scenarios {
   set_time_limit(120s)
-  scenarios.run(main, autostart: false, () => {
+  play(() => {
     save_olivia(2019)
     edit_favorites("by_child", "oops")
     clock = start_olivia(2018)
@@ -1272,7 +1180,7 @@ fn expect_kept(version: Version, name: Str) {
 test "whatever the clocks do, s replaces only what it knew of or has just warned of" (seed: u32)
     with scenarios {
   set_time_limit(120s)
-  scenarios.run(main, autostart: false, () => {
+  play(() => {
     var rng = random.new(seed)
     var kept = Map.of_pairs([("Al", Version.absent), ("Bo", Version.absent)])
     var windows = children_in_windows.map(child => Window.open(child, :absent))
@@ -1317,16 +1225,9 @@ test "whatever the clocks do, s replaces only what it knew of or has just warned
   })
 }
 
-// Returns the end of the caption, once any message has gone.
-fn caption_end(clock: HostProcess) -> Text {
-  if not screen(clock).text().contains("'s big day is ") { _ = tasks.sleep(16s) }
-  caption = screen(clock).text().lines().first_where(line => line.contains("'s big day is "))
-  (caption?.cut_text(" · ").1 else panic("there's no caption")).trim()
-}
-
 test "the caption says if the year or the phrases aren't saved, and has no star" with scenarios {
   set_time_limit(120s)
-  scenarios.run(main, autostart: false, () => {
+  play(() => {
     set_time("2027-01-07T12:00:00")
     saved = remember(olivia_in_2018)
     for (arguments, said, end) in [
@@ -1341,8 +1242,7 @@ test "the caption says if the year or the phrases aren't saved, and has no star"
     }
 
     corrected = start("Olivia 2019-03-14")
-    corrected.type_text("s")
-    wait_for(corrected, "Saved")
+    save(corrected)
     expect caption_end(corrected) == "Layout 1 ★"
     quit(corrected)
     expect_on_7_january("", "NEARLY EIGHT")
@@ -1351,7 +1251,7 @@ test "the caption says if the year or the phrases aren't saved, and has no star"
 
 test "the caption goes by what this clock read, and a new child's has no mark" with scenarios {
   set_time_limit(120s)
-  scenarios.run(main, autostart: false, () => {
+  play(() => {
     new_child = start_olivia(2017)
     save_olivia(2018)
     (same, other) = (start_olivia(2018), start_olivia(2019))
@@ -1377,7 +1277,7 @@ const als_phrases = [
 
 test "the caption tells what s would change, whatever the clock is started with" with scenarios {
   set_time_limit(120s)
-  scenarios.run(main, autostart: false, () => {
+  play(() => {
     _ = remember("Al 2019-03-14 {als_phrases[0]} --grid 6x3")
     before = read_file(favorites_file) else panic("nothing was saved")
     phrases = als_phrases[each(0..als_phrases.size)]
@@ -1386,8 +1286,7 @@ test "the caption tells what s would change, whatever the clock is started with"
     _ = tasks.sleep(1s)
     end = caption_end(clock)
 
-    clock.type_text("s")
-    wait_for(clock, "Saved")
+    save(clock)
     after = (read_file(favorites_file) else panic("it's gone")).replace(`: "AL"`, `: "Al"`)
     expect end.contains("★") == (after == before)
 
@@ -1408,21 +1307,20 @@ fn saved_phrases() -> Text {
 
 test "every file of phrases is used, after those on the command line" with scenarios {
   set_time_limit(120s)
-  scenarios.run(main, autostart: false, () => {
+  play(() => {
     set_time("2027-01-07T12:00:00")
     write_file("a.txt", `{days} apple(s)`)
     write_file("b.txt", "today: pears")
     clock = start(`Olivia 2019-03-14 "today: plums" --phrases a.txt --phrases b.txt`)
     expect lit_words(screen(clock)) == "SIXTY SIX APPLES"
-    clock.type_text("s")
-    wait_for(clock, "Saved")
+    save(clock)
     expect saved_phrases() == json_list(["today: plums", `{days} apple(s)`, "today: pears"])
     quit(clock)
   })
 }
 
 test "any file of phrases that can't be read is a mistake" with scenarios {
-  scenarios.run(main, autostart: false, () => {
+  play(() => {
     write_file("b.txt", "today: pears")
     files = each("missing.txt --phrases b.txt", "b.txt --phrases missing.txt")
     expect refusal("Olivia 2019-03-14 --phrases {files}", 2).starts_with(`can't read "missing.txt"`)
@@ -1432,7 +1330,7 @@ test "any file of phrases that can't be read is a mistake" with scenarios {
 test "however phrases and files are mixed, s remembers each phrase, in order" (seed: u32)
     with scenarios {
   set_time_limit(120s)
-  scenarios.run(main, autostart: false, () => {
+  play(() => {
     files: List<List<Str>> = [[], ["today: a"], ["today: b", "1-365 days: c"], ["today: d"]]
     for at, lines in files {
       write_file("{at}.txt", (["#1 grandson", ""][..] + lines).join("\n"))
@@ -1458,7 +1356,7 @@ test "however phrases and files are mixed, s remembers each phrase, in order" (s
 
 test "a red heart from an emoji keyboard is a plain heart, and is saved as typed" with scenarios {
   set_time_limit(120s)
-  scenarios.run(main, autostart: false, () => {
+  play(() => {
     plain = start("Olivia 2019-03-14 '1-365 days: i ❤ you'")
     line = "1-365 days: i ❤\u{fe0f} you"
     expect remember("Olivia 2019-03-14 '{line}'") == letters_on(plain)
@@ -1470,7 +1368,7 @@ test "a red heart from an emoji keyboard is a plain heart, and is saved as typed
 
 test "a variation selector is no word, and is refused in a name, as a joiner is anywhere"
     with scenarios {
-  scenarios.run(main, autostart: false, () => {
+  play(() => {
     for (arguments, reason) in [
       ("Olivia 2019-03-14 '\{days} \u{fe0f} \{age}'", word_between),
       ("Olivia 2019-03-14 'today: i ❤\u{fe0f}\u{200d}🔥 you'", "U+200D can't fill a cell"),
@@ -1484,7 +1382,7 @@ test "a variation selector is no word, and is refused in a name, as a joiner is 
 
 test "a variation selector makes no difference to a file's lines, or to the star" with scenarios {
   set_time_limit(120s)
-  scenarios.run(main, autostart: false, () => {
+  play(() => {
     write_file("own.txt", "\u{fe0f}\n\u{fe0e} # For Al\n today: ❤\u{fe0f} \n")
     _ = remember("Al 2019-03-14 --phrases own.txt")
     expect saved_phrases() == json_list(["today: ❤\u{fe0f}"])
