@@ -9,6 +9,10 @@ import ./scenes/driver {
   caption, caption_end, expect_child, expect_greeting, expect_on_7_january, letters_on, listed,
   quit, refusal, remember, save, screen, set_time, shows, sleep_until, start, wait_for,
 }
+import ./scenes/saved_file {
+  Stored, StoredChild, edit_favorites, favorites_file, read_favorites, stored_child,
+  write_favorites,
+}
 
 // Runs a scene, in which the real main can be started on a simulated machine. Waiting takes no
 // time there, and the clock starts at 09:00 on 1 March 2027.
@@ -158,40 +162,35 @@ test "f doesn't deny a favorite that can't be read" with scenarios {
   })
 }
 
-const favorites_file = "/home/.local/share/birthday-clock/favorites.json"
-
-// Writes a file of favorites with one grid, for a child who was born on 20 June.
-fn write_favorite(name: Str, rows: [Text], column: Int, row: Int) {
-  quoted = rows.map(letters => "\"{letters.replace("·", " ")}\"").join(",")
-  saved = "\"rows\":[{quoted}],\"name_column\":{column},\"name_row\":{row}"
-  write_file(favorites_file, `{"by_child":{"` + name + ` 06-20":{` + saved + `}}}`)
-}
-
 // An earlier version saved this. The only A between MAKE and WISH is the name's.
-const sophias_grid: List<Text> = [
-  "ABOUTWONLYMDR·ONEJV",
-  "THREEMHUNDRED·FORTY",
-  "EIGHTYTWENTYW·MONTH",
-  "LZBWMLBZDRBMR·HBBBR",
-  "FIFTEENINETYD·FIFTY",
-  "SEVENTYTHIRTY·SIXTY",
-  "SIXTEENTWELVESLEEPW",
-  "EIGHTEENONETWOTHREE",
-  "FOURTEENMDHAPPYTEND",
-  "SEVENTEENBIRTHDAYBJ",
-  "FIVELEVENJWTHIRTEEN",
-  "NINETEENMAKEZAHOURS",
-  "MINUTESMONTHS·PWISH",
-  "WEEKSLEEPSZTO·UNTIL",
-  "CAKEGOWLNDJZD·WMMBJ",
-]
+const sophias_favorite = Stored {
+  rows: [
+    "ABOUTWONLYMDR·ONEJV",
+    "THREEMHUNDRED·FORTY",
+    "EIGHTYTWENTYW·MONTH",
+    "LZBWMLBZDRBMR·HBBBR",
+    "FIFTEENINETYD·FIFTY",
+    "SEVENTYTHIRTY·SIXTY",
+    "SIXTEENTWELVESLEEPW",
+    "EIGHTEENONETWOTHREE",
+    "FOURTEENMDHAPPYTEND",
+    "SEVENTEENBIRTHDAYBJ",
+    "FIVELEVENJWTHIRTEEN",
+    "NINETEENMAKEZAHOURS",
+    "MINUTESMONTHS·PWISH",
+    "WEEKSLEEPSZTO·UNTIL",
+    "CAKEGOWLNDJZD·WMMBJ",
+  ],
+  name_column: 13,
+  name_row: 6,
+}
 
 test "a favorite comes back as it was, even if the name hides a greeting's word" with scenarios {
   play(() => {
-    write_favorite("SOPHIA", sophias_grid, 13, 6)
+    write_favorites([("SOPHIA 06-20", sophias_favorite)])
     clock = start("Sophia 2019-06-20")
     expect caption(clock) == "Sophia's big day is Sunday 20 June · Layout 1 ★"
-    expect_child(clock, "Sophia", sophias_grid)
+    expect_child(clock, "Sophia", sophias_favorite.rows)
     clock.type_text("b")
     expect becomes_true(5s, () => lit_words_apart_from_name(screen(clock)) == "MAKE WISH")
     expect lit_name(screen(clock)) == "SOPHIA"
@@ -200,14 +199,18 @@ test "a favorite comes back as it was, even if the name hides a greeting's word"
 }
 
 // CAKE crosses the E of this name, and the DAY of BIRTHDAY crosses its D.
-const eds_grid: List<Text> = [
-  "NRVDHWVR·HMH",
-  "RJPMVHPW·HML",
-  "PDPLHZZN·VMH",
-  "HAPPYCAKEDAY",
-  "PZHBIRTHDAYD",
-  "LWNRDZZJ·BBL",
-]
+const eds_favorite = Stored {
+  rows: [
+    "NRVDHWVR·HMH",
+    "RJPMVHPW·HML",
+    "PDPLHZZN·VMH",
+    "HAPPYCAKEDAY",
+    "PZHBIRTHDAYD",
+    "LWNRDZZJ·BBL",
+  ],
+  name_column: 8,
+  name_row: 3,
+}
 
 fn expect_set_aside(clock: HostProcess) {
   reason = "Your favorite would light the name before the birthday"
@@ -228,7 +231,7 @@ test "a favorite that would light the name early is set aside, and kept" with sc
   set_time_limit(120s)
   play(() => {
     set_time("2027-01-07T09:00:00")
-    write_favorite("ED", eds_grid, 8, 3)
+    write_favorites([("ED 06-20", eds_favorite)])
     saved = read_file(favorites_file)
 
     first = start(`Ed 2019-06-20 "1-365 days: cake day"`)
@@ -239,7 +242,7 @@ test "a favorite that would light the name early is set aside, and kept" with sc
 
     second = start(`Ed 2019-06-20 "1-365 days: cake" "1-365 days: day"`)
     expect caption(second) == "Ed's big day is Sunday 20 June · Layout 1 ★"
-    expect_child(second, "Ed", eds_grid)
+    expect_child(second, "Ed", eds_favorite.rows)
     quit(second)
   })
 }
@@ -249,7 +252,7 @@ test "a favorite that would light the name on the eve is set aside all year" wit
   play(() => {
     (date, said) = each(("2027-01-07", "CAKE"), ("2027-06-20", "HAPPY BIRTHDAY"))
     set_time("{date}T09:00:00")
-    write_favorite("ED", eds_grid, 8, 3)
+    write_favorites([("ED 06-20", eds_favorite)])
     clock = start(`Ed 2019-06-20 "tomorrow: cake day" "2-365 days: cake"`)
     expect lit_words_apart_from_name(screen(clock)) == said
     expect_set_aside(clock)
@@ -259,10 +262,10 @@ test "a favorite that would light the name on the eve is set aside all year" wit
 
 test "a favorite is shown if only a greeting crosses the whole name" with scenarios {
   play(() => {
-    write_favorite("ED", eds_grid, 8, 3)
+    write_favorites([("ED 06-20", eds_favorite)])
     clock = start(`Ed 2019-06-20 "1-365 days: cake" "today: cake day"`)
     expect caption(clock) == "Ed's big day is Sunday 20 June · Layout 1 ★"
-    expect_child(clock, "Ed", eds_grid)
+    expect_child(clock, "Ed", eds_favorite.rows)
     quit(clock)
   })
 }
@@ -270,7 +273,7 @@ test "a favorite is shown if only a greeting crosses the whole name" with scenar
 test "s replaces a favorite that was set aside" with scenarios {
   set_time_limit(120s)
   play(() => {
-    write_favorite("ED", eds_grid, 8, 3)
+    write_favorites([("ED 06-20", eds_favorite)])
     first = start(`Ed 2019-06-20 "1-365 days: cake day"`)
     save(first)
     saved = letters_on(first)
@@ -284,12 +287,6 @@ test "s replaces a favorite that was set aside" with scenarios {
 }
 
 const olivia = `Olivia 2019-03-14 "only {days} sleep(s) until cake" "today: hip hip hooray"`
-
-fn edit_favorites(from: Str, to: Str) {
-  text = read_file(favorites_file) else panic("nothing was saved")
-  expect text.contains(from)
-  write_file(favorites_file, text.replace(from, to))
-}
 
 test "a child's phrases are remembered, unless others are given" with scenarios {
   set_time_limit(120s)
@@ -374,13 +371,13 @@ test "names are listed as typed, and ordered in capitals" with scenarios {
 test "an older favorite's child joins the family at the next s" with scenarios {
   play(() => {
     set_time("2027-01-07T09:00:00")
-    write_favorite("SOPHIA", sophias_grid, 13, 6)
+    write_favorites([("SOPHIA 06-20", sophias_favorite)])
     expect listed() == []
     expect refusal("HOME=/home", 2).contains("To add a child, start with their name and date")
 
     clock = start("Sophia 2019-06-20")
     expect caption(clock) == "Sophia's big day is Sunday 20 June · Layout 1 ★"
-    expect_child(clock, "Sophia", sophias_grid)
+    expect_child(clock, "Sophia", sophias_favorite.rows)
     save(clock)
     quit(clock)
     expect listed() == ["Sophia 2019-06-20: in 164 days"]
@@ -447,26 +444,21 @@ test "--forget removes one child, and changes nothing if there's no such child" 
 
 test "--forget removes an older or a damaged favorite too" with scenarios {
   play(() => {
-    write_favorite("SOPHIA", sophias_grid, each(13, 99), 6)
+    write_favorites([("SOPHIA 06-20", Stored { ..sophias_favorite, name_column: each(13, 99) })])
     expect run_command("HOME=/home --forget Sophia 2019-06-20").stdout == "Forgot Sophia.\n"
     expect read_file(favorites_file)?.contains("SOPHIA") == false
   })
 }
 
-// Three children with damaged grids, whom --list and --forget take as they do any others.
-fn write_three_children() {
-  entries = ["AL", "BO", "CY"].map(name => {
-    child = "\"name\":\"{name}\",\"born\":\"2019-03-14\",\"phrases\":[]"
-    "\"{name} 03-14\":" + `{"rows":[],"name_column":0,"name_row":0,"child":{` + child + "}}"
-  })
-
-  write_file(favorites_file, `{"by_child":{` + entries.join(",") + "}}")
-}
-
 test "--forget takes turns with another, and does all or nothing" with scenarios {
   set_time_limit(120s)
   play(() => {
-    write_three_children()
+    // Their grids are damaged, which makes no difference to --list and --forget.
+    write_favorites(["AL 03-14", "BO 03-14", "CY 03-14"].map(key => {
+      child = StoredChild { name: key[..2], born: "2019-03-14", phrases: [] }
+      (key, Stored { rows: [], name_column: 0, name_row: 0, child })
+    }))
+
     forget_al = "HOME=/home --forget Al 2019-03-14"
     reads: List<Text> = ["HOME=/home --list"]
     if each(true, false) {
@@ -714,73 +706,73 @@ test "a damaged grid gets a new layout, and a child who then has none is left ou
 }
 
 // The version before `{age}` made these two: Olivia's first layout, and Noah's second.
-const olivias_first_grid: List<Text> = [
-  "ABOUTWOJ·ONLYZONEZJ",
-  "THREERWL·HUNDREDZMH",
-  "TWENTYVH·TENINETYVW",
-  "EIGHTYRB·THIRTYMAKE",
-  "HAPPYBVZ·FIFTYFORTY",
-  "THIRTEEN·SEVENTYPPZ",
-  "SIXTYLMR·SEVENTEENP",
-  "FOURTEEN·NINETEENMZ",
-  "FIFTEENZ·SIXTEENTWO",
-  "TWELVEWDONEIGHTEENR",
-  "THREEJRELEVENFIVEWZ",
-  "WEEKSWPMINUTESLEEPS",
-  "HOURSVVJVUNTILVCAKE",
-  "MONTHSMWISHTORGOWNH",
-  "BWBIRTHDAYBDBWDBWDN",
-]
+const olivias_favorite = Stored {
+  rows: [
+    "ABOUTWOJ·ONLYZONEZJ",
+    "THREERWL·HUNDREDZMH",
+    "TWENTYVH·TENINETYVW",
+    "EIGHTYRB·THIRTYMAKE",
+    "HAPPYBVZ·FIFTYFORTY",
+    "THIRTEEN·SEVENTYPPZ",
+    "SIXTYLMR·SEVENTEENP",
+    "FOURTEEN·NINETEENMZ",
+    "FIFTEENZ·SIXTEENTWO",
+    "TWELVEWDONEIGHTEENR",
+    "THREEJRELEVENFIVEWZ",
+    "WEEKSWPMINUTESLEEPS",
+    "HOURSVVJVUNTILVCAKE",
+    "MONTHSMWISHTORGOWNH",
+    "BWBIRTHDAYBDBWDBWDN",
+  ],
+  name_column: 8,
+  name_row: 9,
+  child: StoredChild { name: "Olivia", born: "2019-03-14", phrases: [] },
+}
 
-const noahs_older_grid: List<Text> = [
-  "THREEWELLN·TWONEJLZ",
-  "HUNDREDAYM·SIXTEENL",
-  "SEVENTYTEN·THIRTYLP",
-  "EIGHTYNLZM·SIXTYLZN",
-  "NINETYNLLR·FORTYMRB",
-  "FIFTEENRMZ·FIFTYWVP",
-  "THIRTEENND·TWENTYPB",
-  "FOURTEENDONEIGHTEEN",
-  "NINETEENTWOELEVENNM",
-  "SEVENTEENHAFIVELVWW",
-  "TWELVELBDTHREEDDAYS",
-  "UNTILRYOUH·AREDSIXZ",
-  "DAYSWUNTIL·YOUBAREV",
-  "SIXDVJWPVD·NLBJWZNV",
-  "WDWJWMJJDP·VMBNMMMD",
-]
+const noahs_favorite = Stored {
+  rows: [
+    "THREEWELLN·TWONEJLZ",
+    "HUNDREDAYM·SIXTEENL",
+    "SEVENTYTEN·THIRTYLP",
+    "EIGHTYNLZM·SIXTYLZN",
+    "NINETYNLLR·FORTYMRB",
+    "FIFTEENRMZ·FIFTYWVP",
+    "THIRTEENND·TWENTYPB",
+    "FOURTEENDONEIGHTEEN",
+    "NINETEENTWOELEVENNM",
+    "SEVENTEENHAFIVELVWW",
+    "TWELVELBDTHREEDDAYS",
+    "UNTILRYOUH·AREDSIXZ",
+    "DAYSWUNTIL·YOUBAREV",
+    "SIXDVJWPVD·NLBJWZNV",
+    "WDWJWMJJDP·VMBNMMMD",
+  ],
+  name_column: 10,
+  name_row: 7,
+  child: StoredChild {
+    name: "Noah",
+    born: "2021-06-20",
+    phrases: [`{days} day(s) until you are six`, "today: well done"],
+  },
+}
 
 test "a clock with no age has the first layout that it always had" with scenarios {
   play(() => {
     clock = start("Olivia 2019-03-14")
-    expect letters_on(clock) == olivias_first_grid
+    expect letters_on(clock) == olivias_favorite.rows
     quit(clock)
   })
-}
-
-fn json_list(items: [Str]) -> Text { "[{items.map(item => "\"{item}\"").join(",")}]" }
-
-fn saved_entry(rows: [Text], column: Int, row: Int, name: Str, born: Str, phrases: [Str]) -> Text {
-  layout = "\"rows\":{json_list(rows.map(letters => letters[..])).replace("·", " ")},\"name_column\":{column},\"name_row\":{row}"
-  child = "\"name\":\"{name}\",\"born\":\"{born}\",\"phrases\":{json_list(phrases)}"
-  "\"{name.upper_ascii()} {born[5..]}\":" + `{` + layout + `,"child":{` + child + `}}`
 }
 
 test "a family that was saved before ages has the same grids, with their stars" with scenarios {
   play(() => {
     set_time("2027-01-07T12:00:00")
-    noahs_phrases = [`{days} day(s) until you are six`, "today: well done"]
-    entries = [
-      saved_entry(olivias_first_grid, 8, 9, "Olivia", "2019-03-14", []),
-      saved_entry(noahs_older_grid, 10, 7, "Noah", "2021-06-20", noahs_phrases),
-    ]
-
-    write_file(favorites_file, `{"by_child":{` + entries.join(",") + "}}")
+    write_favorites([("OLIVIA 03-14", olivias_favorite), ("NOAH 06-20", noahs_favorite)])
     clock = start("")
     wait_for(clock, "Olivia's big day is Sunday 14 March · Layout 1 ★")
-    expect letters_on(clock) == olivias_first_grid
+    expect letters_on(clock) == olivias_favorite.rows
     clock.type_text(down)
-    expect_child(clock, "Noah", noahs_older_grid)
+    expect_child(clock, "Noah", noahs_favorite.rows)
     expect caption(clock) == "Noah's big day is Sunday 20 June · Layout 1 ★"
     quit(clock)
   })
@@ -967,33 +959,37 @@ test "a word or an ampersand keeps a count and an age apart" with scenarios {
   })
 }
 
-// An earlier version saved this for `{days}, {age} soon`.
-const mias_grid: List<Text> = [
-  "THREETWONEHDAY·HUNDRED",
-  "TENTWENTYFIFTY·SEVENTY",
-  "TWELVEIGHTYPWP·THIRTYP",
-  "NINETYSIXTYRZB·FORTYRL",
-  "SEVENTEENTWONE·THREEPJ",
-  "FOURTEENFIVEHJ·FIFTEEN",
-  "SIXTEENINETEEN·ELEVENM",
-  "EIGHTEENHAPPYL·MRZHRNL",
-  "THIRTEENVFORTY·NINETYV",
-  "THIRTYSEVENTYB·FIFTYWM",
-  "EIGHTYTWENTYHN·SIXTYPP",
-  "THIRTEENFIVEPNMSIXTEEN",
-  "BIRTHDAYELEVENINETEENP",
-  "EIGHTEENTENDNDAYSNTONE",
-  "FOURTEENTWELVE·TWOGOBW",
-  "SEVENTEENTHREE·FIFTEEN",
-  "SOONNZPHMNMHRR·JBMWVVW",
-]
+// An earlier version saved this, with a phrase that's now refused.
+const mias_favorite = Stored {
+  rows: [
+    "THREETWONEHDAY·HUNDRED",
+    "TENTWENTYFIFTY·SEVENTY",
+    "TWELVEIGHTYPWP·THIRTYP",
+    "NINETYSIXTYRZB·FORTYRL",
+    "SEVENTEENTWONE·THREEPJ",
+    "FOURTEENFIVEHJ·FIFTEEN",
+    "SIXTEENINETEEN·ELEVENM",
+    "EIGHTEENHAPPYL·MRZHRNL",
+    "THIRTEENVFORTY·NINETYV",
+    "THIRTYSEVENTYB·FIFTYWM",
+    "EIGHTYTWENTYHN·SIXTYPP",
+    "THIRTEENFIVEPNMSIXTEEN",
+    "BIRTHDAYELEVENINETEENP",
+    "EIGHTEENTENDNDAYSNTONE",
+    "FOURTEENTWELVE·TWOGOBW",
+    "SEVENTEENTHREE·FIFTEEN",
+    "SOONNZPHMNMHRR·JBMWVVW",
+  ],
+  name_column: 14,
+  name_row: 11,
+  child: StoredChild { name: "Mia", born: "2019-03-08", phrases: [`{days}, {age} soon`] },
+}
 
 test "a remembered phrase whose count and age touch can't be used, and is kept" with scenarios {
   set_time_limit(120s)
   play(() => {
     line = `{days}, {age} soon`
-    entry = saved_entry(mias_grid, 14, 11, "Mia", "2019-03-08", [line])
-    write_file(favorites_file, `{"by_child":{` + entry + "}}")
+    write_favorites([("MIA 03-08", mias_favorite)])
     noahs = remember("Noah 2021-06-20")
     saved = read_file(favorites_file)
     reason = "can't use the phrase \"{line}\": {word_between}"
@@ -1153,6 +1149,15 @@ type Step = press_s | change_layout | restart | forget | wait
 // What's kept for one child: the name and date, and the grid.
 type Version = absent | kept(Text, List<Text>)
 
+// Returns what the file has for each child who's in it, by name.
+fn versions_in_file() -> Map<Text, Version> {
+  Map.of_pairs(read_favorites().map((key, stored) => {
+    child = stored.child else panic("{key} has no child")
+    expect key == "{child.name.upper_ascii()} 03-14"
+    (child.name, Version.kept("{child.name} {child.born}", stored.rows))
+  }))
+}
+
 // A running clock, with the version that it read or last saved, and any that it's warning of.
 data Window { child: Text, clock: HostProcess, known: Version, warned_of: Version? = none }
 
@@ -1163,18 +1168,6 @@ fn Window.open(child: Str, known: Version) -> Window {
 fn Window.press(self, key: Str) {
   @clock.type_text(key)
   _ = tasks.sleep(100ms)
-}
-
-fn expect_kept(version: Version, name: Str) {
-  file = (read_file(favorites_file) else "").words().list().join("")
-  :kept(child, grid) = version else {
-    expect not file.contains("\"{name}\"")
-    return
-  }
-
-  rows = json_list(grid.map(row => row[..])).replace("·", "")
-  expect file.contains("\"{name.upper_ascii()}03-14\":\{\"rows\":{rows}")
-  expect file.contains("\"name\":\"{name}\",\"born\":\"{child.trim_prefix("{name} ")}\"")
 }
 
 test "whatever the clocks do, s replaces only what it knew of or has just warned of" (seed: u32)
@@ -1220,7 +1213,8 @@ test "whatever the clocks do, s replaces only what it knew of or has just warned
         }
       }
 
-      for child, version in kept { expect_kept(version, child) }
+      in_file = versions_in_file()
+      for child, version in kept { expect (in_file.get(child) else :absent) == version }
     }
   })
 }
@@ -1280,6 +1274,7 @@ test "the caption tells what s would change, whatever the clock is started with"
   play(() => {
     _ = remember("Al 2019-03-14 {als_phrases[0]} --grid 6x3")
     before = read_file(favorites_file) else panic("nothing was saved")
+    was = stored_child("AL 03-14")
     phrases = als_phrases[each(0..als_phrases.size)]
     clock = start("{each("Al 2019", "AL 2019", "Al 2018")}-03-14 {phrases} --grid 6x3")
     clock.type_text(each("", right, "{right}f"))
@@ -1290,19 +1285,12 @@ test "the caption tells what s would change, whatever the clock is started with"
     after = (read_file(favorites_file) else panic("it's gone")).replace(`: "AL"`, `: "Al"`)
     expect end.contains("★") == (after == before)
 
-    // The file has the grid first, and ends with the date and the phrases.
-    expect end.ends_with(" · not saved") == (after.cut_text("born").1 != before.cut_text("born").1)
+    now = stored_child("AL 03-14")
+    expect end.ends_with(" · not saved") == (now.born != was.born or now.phrases != was.phrases)
     clock.type_text("f")
     wait_for(clock, "★")
     quit(clock)
   })
-}
-
-// Returns the first child's, as `json_list` writes them.
-fn saved_phrases() -> Text {
-  file = read_file(favorites_file) else panic("nothing was saved")
-  rest = file.cut_text(`"phrases": `).1 else panic("it has no phrases")
-  rest.cut(']').0.lines().map(line => line.trim()).join("") + "]"
 }
 
 test "every file of phrases is used, after those on the command line" with scenarios {
@@ -1314,7 +1302,8 @@ test "every file of phrases is used, after those on the command line" with scena
     clock = start(`Olivia 2019-03-14 "today: plums" --phrases a.txt --phrases b.txt`)
     expect lit_words(screen(clock)) == "SIXTY SIX APPLES"
     save(clock)
-    expect saved_phrases() == json_list(["today: plums", `{days} apple(s)`, "today: pears"])
+    expect stored_child("OLIVIA 03-14").phrases
+      == ["today: plums", `{days} apple(s)`, "today: pears"]
     quit(clock)
   })
 }
@@ -1331,12 +1320,10 @@ test "however phrases and files are mixed, s remembers each phrase, in order" (s
     with scenarios {
   set_time_limit(120s)
   play(() => {
-    files: List<List<Str>> = [[], ["today: a"], ["today: b", "1-365 days: c"], ["today: d"]]
-    for at, lines in files {
-      write_file("{at}.txt", (["#1 grandson", ""][..] + lines).join("\n"))
-    }
+    files: List<List<Text>> = [[], ["today: a"], ["today: b", "1-365 days: c"], ["today: d"]]
+    for at, lines in files { write_file("{at}.txt", "#1 grandson\n\n" + lines.join("\n")) }
 
-    var rng = random.new(seed), arguments = "", typed = List<Str>(), from_files = List<Str>()
+    var rng = random.new(seed), arguments = "", typed = List<Text>(), from_files = List<Text>()
     for _ in 0..rng.between(3, 6) {
       if rng.below(3) == 0 {
         line = ["today: e", "1-365 days: f"][rng.below(2)]
@@ -1350,7 +1337,7 @@ test "however phrases and files are mixed, s remembers each phrase, in order" (s
     }
 
     _ = remember("Al 2019-03-14{arguments}")
-    expect saved_phrases() == json_list(typed + from_files)
+    expect stored_child("AL 03-14").phrases == typed + from_files
   })
 }
 
@@ -1360,7 +1347,7 @@ test "a red heart from an emoji keyboard is a plain heart, and is saved as typed
     plain = start("Olivia 2019-03-14 '1-365 days: i ❤ you'")
     line = "1-365 days: i ❤\u{fe0f} you"
     expect remember("Olivia 2019-03-14 '{line}'") == letters_on(plain)
-    expect saved_phrases() == json_list([line])
+    expect stored_child("OLIVIA 03-14").phrases == [line]
     quit(plain)
     expect_on_7_january(each("", "Olivia 2019-03-14 '{line}'"), "I ❤ YOU")
   })
@@ -1385,7 +1372,7 @@ test "a variation selector makes no difference to a file's lines, or to the star
   play(() => {
     write_file("own.txt", "\u{fe0f}\n\u{fe0e} # For Al\n today: ❤\u{fe0f} \n")
     _ = remember("Al 2019-03-14 --phrases own.txt")
-    expect saved_phrases() == json_list(["today: ❤\u{fe0f}"])
+    expect stored_child("AL 03-14").phrases == ["today: ❤\u{fe0f}"]
 
     clock = start("Al 2019-03-14 'today: ❤{each("", "\u{fe0e}", "\u{fe0f}")}'")
     expect caption_end(clock) == "Layout 1 ★"
