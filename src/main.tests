@@ -1,13 +1,17 @@
 import random
 import tasks
 import server/scenarios {
-  CommandResult, HostProcess, becomes_true, check_all_or_nothing, check_concurrent, main_host,
-  read_file, run_command, write_file,
+  CommandResult, HostProcess, becomes_true, check_all_or_nothing, check_concurrent, read_file,
+  run_command, write_file,
 }
-import ./helpers { down, lit_name, lit_words, lit_words_apart_from_name, right, up }
+import ./helpers { down, lit_name, lit_words, right, up }
 import ./scenes/driver {
   caption, caption_end, expect_child, expect_greeting, expect_on_7_january, letters_on, listed,
   quit, refusal, remember, save, screen, set_time, shows, sleep_until, start, wait_for,
+}
+import ./scenes/samples {
+  expect_warning_from_s, make_family, olivia, olivia_in_2018, olivias_warning, room_for_ages,
+  save_olivia, sophias_favorite, start_olivia, word_between,
 }
 import ./scenes/saved_file {
   Stored, StoredChild, edit_favorites, favorites_file, read_favorites, stored_child,
@@ -109,185 +113,6 @@ test "the terminal is put back after Ctrl-C or a signal" with scenarios {
   })
 }
 
-test "a saved favorite is there after a restart" with scenarios {
-  set_time_limit(120s)
-  play(() => {
-    first = start("Ann 2019-03-14 --grid 20x16")
-    first.type_text(" s")
-    wait_for(first, "Saved")
-    saved = letters_on(first)
-    first.signal(:kill)
-
-    second = start("ann 2019-03-14")
-    expect letters_on(second) == saved and saved.size == 16
-    wait_for(second, "★")
-    quit(second)
-  })
-}
-
-test "the clock runs even if the favorites can't be read" with scenarios {
-  play(() => {
-    write_file("/data/birthday-clock/favorites.json", "oops")
-    clock = start("XDG_DATA_HOME=/data Ann 2019-03-14")
-    wait_for(clock, "Can't read your favorite")
-    clock.type_text("s")
-    wait_for(clock, "Not saved")
-    quit(clock)
-  })
-}
-
-test "f doesn't deny a favorite that was saved with other phrases" with scenarios {
-  set_time_limit(120s)
-  play(() => {
-    first = start(`Ann 2019-03-14 "1-365 days: soon"`)
-    save(first)
-    quit(first)
-
-    second = start(`Ann 2019-03-14 "1-365 days: wait"`)
-    second.type_text("f")
-    wait_for(second, "Your favorite can't say these phrases. Saving would replace it.")
-    quit(second)
-  })
-}
-
-test "f doesn't deny a favorite that can't be read" with scenarios {
-  play(() => {
-    write_file("/data/birthday-clock/favorites.json", "oops")
-    clock = start("XDG_DATA_HOME=/data Ann 2019-03-14")
-    _ = tasks.sleep(20s)
-    wait_for(clock, "Ann's big day")
-    clock.type_text("f")
-    wait_for(clock, "Can't read your favorite")
-    quit(clock)
-  })
-}
-
-// An earlier version saved this. The only A between MAKE and WISH is the name's.
-const sophias_favorite = Stored {
-  rows: [
-    "ABOUTWONLYMDR·ONEJV",
-    "THREEMHUNDRED·FORTY",
-    "EIGHTYTWENTYW·MONTH",
-    "LZBWMLBZDRBMR·HBBBR",
-    "FIFTEENINETYD·FIFTY",
-    "SEVENTYTHIRTY·SIXTY",
-    "SIXTEENTWELVESLEEPW",
-    "EIGHTEENONETWOTHREE",
-    "FOURTEENMDHAPPYTEND",
-    "SEVENTEENBIRTHDAYBJ",
-    "FIVELEVENJWTHIRTEEN",
-    "NINETEENMAKEZAHOURS",
-    "MINUTESMONTHS·PWISH",
-    "WEEKSLEEPSZTO·UNTIL",
-    "CAKEGOWLNDJZD·WMMBJ",
-  ],
-  name_column: 13,
-  name_row: 6,
-}
-
-test "a favorite comes back as it was, even if the name hides a greeting's word" with scenarios {
-  play(() => {
-    write_favorites([("SOPHIA 06-20", sophias_favorite)])
-    clock = start("Sophia 2019-06-20")
-    expect caption(clock) == "Sophia's big day is Sunday 20 June · Layout 1 ★"
-    expect_child(clock, "Sophia", sophias_favorite.rows)
-    clock.type_text("b")
-    expect becomes_true(5s, () => lit_words_apart_from_name(screen(clock)) == "MAKE WISH")
-    expect lit_name(screen(clock)) == "SOPHIA"
-    quit(clock)
-  })
-}
-
-// CAKE crosses the E of this name, and the DAY of BIRTHDAY crosses its D.
-const eds_favorite = Stored {
-  rows: [
-    "NRVDHWVR·HMH",
-    "RJPMVHPW·HML",
-    "PDPLHZZN·VMH",
-    "HAPPYCAKEDAY",
-    "PZHBIRTHDAYD",
-    "LWNRDZZJ·BBL",
-  ],
-  name_column: 8,
-  name_row: 3,
-}
-
-fn expect_set_aside(clock: HostProcess) {
-  reason = "Your favorite would light the name before the birthday"
-  wait_for(clock, "{reason}, so here's a new layout.")
-  layout = letters_on(clock)
-  expect layout.map(row => row.char_count()) == List.filled(15, 19)
-
-  _ = tasks.sleep(16s)
-  wait_for(clock, "Layout 1")
-  expect not shows(clock, "★")
-
-  clock.type_text("f")
-  wait_for(clock, "{reason}. Saving would replace it.")
-  expect letters_on(clock) == layout
-}
-
-test "a favorite that would light the name early is set aside, and kept" with scenarios {
-  set_time_limit(120s)
-  play(() => {
-    set_time("2027-01-07T09:00:00")
-    write_favorites([("ED 06-20", eds_favorite)])
-    saved = read_file(favorites_file)
-
-    first = start(`Ed 2019-06-20 "1-365 days: cake day"`)
-    expect lit_words(screen(first)) == "CAKE DAY" and lit_name(screen(first)) != "ED"
-    expect_set_aside(first)
-    quit(first)
-    expect read_file(favorites_file) == saved
-
-    second = start(`Ed 2019-06-20 "1-365 days: cake" "1-365 days: day"`)
-    expect caption(second) == "Ed's big day is Sunday 20 June · Layout 1 ★"
-    expect_child(second, "Ed", eds_favorite.rows)
-    quit(second)
-  })
-}
-
-test "a favorite that would light the name on the eve is set aside all year" with scenarios {
-  set_time_limit(120s)
-  play(() => {
-    (date, said) = each(("2027-01-07", "CAKE"), ("2027-06-20", "HAPPY BIRTHDAY"))
-    set_time("{date}T09:00:00")
-    write_favorites([("ED 06-20", eds_favorite)])
-    clock = start(`Ed 2019-06-20 "tomorrow: cake day" "2-365 days: cake"`)
-    expect lit_words_apart_from_name(screen(clock)) == said
-    expect_set_aside(clock)
-    quit(clock)
-  })
-}
-
-test "a favorite is shown if only a greeting crosses the whole name" with scenarios {
-  play(() => {
-    write_favorites([("ED 06-20", eds_favorite)])
-    clock = start(`Ed 2019-06-20 "1-365 days: cake" "today: cake day"`)
-    expect caption(clock) == "Ed's big day is Sunday 20 June · Layout 1 ★"
-    expect_child(clock, "Ed", eds_favorite.rows)
-    quit(clock)
-  })
-}
-
-test "s replaces a favorite that was set aside" with scenarios {
-  set_time_limit(120s)
-  play(() => {
-    write_favorites([("ED 06-20", eds_favorite)])
-    first = start(`Ed 2019-06-20 "1-365 days: cake day"`)
-    save(first)
-    saved = letters_on(first)
-    quit(first)
-
-    second = start(`Ed 2019-06-20 "1-365 days: cake day"`)
-    expect caption(second) == "Ed's big day is Sunday 20 June · Layout 1 ★"
-    expect_child(second, "Ed", saved)
-    quit(second)
-  })
-}
-
-const olivia = `Olivia 2019-03-14 "only {days} sleep(s) until cake" "today: hip hip hooray"`
-
 test "a child's phrases are remembered, unless others are given" with scenarios {
   set_time_limit(120s)
   play(() => {
@@ -322,24 +147,6 @@ test "a child's own clock runs even if the remembered phrases can't be used" wit
     quit(clock)
     expect read_file(favorites_file) == saved
   })
-}
-
-// The grids that were saved.
-data Grids { olivia: List<Text>, noah: List<Text>, mia: List<Text> }
-
-// Makes the family that most of the tests below use, at noon on 7 January 2027.
-fn make_family() -> Grids {
-  write_file("noah.txt", "\{days} day(s) for noah\ntoday: well done\n")
-  grids = Grids {
-    olivia: remember(olivia),
-    noah: remember("Noah 2021-06-20 --phrases noah.txt"),
-    mia: remember("Mia 2021-06-20"),
-  }
-
-  main_host().edit_disk(disk => disk.files.retain((path, _) => not path.ends_with("noah.txt")))
-  expect read_file("noah.txt") is none
-  set_time("2027-01-07T12:00:00")
-  grids
 }
 
 test "--list prints the family in order" with scenarios {
@@ -705,82 +512,6 @@ test "a damaged grid gets a new layout, and a child who then has none is left ou
   })
 }
 
-// The version before `{age}` made these two: Olivia's first layout, and Noah's second.
-const olivias_favorite = Stored {
-  rows: [
-    "ABOUTWOJ·ONLYZONEZJ",
-    "THREERWL·HUNDREDZMH",
-    "TWENTYVH·TENINETYVW",
-    "EIGHTYRB·THIRTYMAKE",
-    "HAPPYBVZ·FIFTYFORTY",
-    "THIRTEEN·SEVENTYPPZ",
-    "SIXTYLMR·SEVENTEENP",
-    "FOURTEEN·NINETEENMZ",
-    "FIFTEENZ·SIXTEENTWO",
-    "TWELVEWDONEIGHTEENR",
-    "THREEJRELEVENFIVEWZ",
-    "WEEKSWPMINUTESLEEPS",
-    "HOURSVVJVUNTILVCAKE",
-    "MONTHSMWISHTORGOWNH",
-    "BWBIRTHDAYBDBWDBWDN",
-  ],
-  name_column: 8,
-  name_row: 9,
-  child: StoredChild { name: "Olivia", born: "2019-03-14", phrases: [] },
-}
-
-const noahs_favorite = Stored {
-  rows: [
-    "THREEWELLN·TWONEJLZ",
-    "HUNDREDAYM·SIXTEENL",
-    "SEVENTYTEN·THIRTYLP",
-    "EIGHTYNLZM·SIXTYLZN",
-    "NINETYNLLR·FORTYMRB",
-    "FIFTEENRMZ·FIFTYWVP",
-    "THIRTEENND·TWENTYPB",
-    "FOURTEENDONEIGHTEEN",
-    "NINETEENTWOELEVENNM",
-    "SEVENTEENHAFIVELVWW",
-    "TWELVELBDTHREEDDAYS",
-    "UNTILRYOUH·AREDSIXZ",
-    "DAYSWUNTIL·YOUBAREV",
-    "SIXDVJWPVD·NLBJWZNV",
-    "WDWJWMJJDP·VMBNMMMD",
-  ],
-  name_column: 10,
-  name_row: 7,
-  child: StoredChild {
-    name: "Noah",
-    born: "2021-06-20",
-    phrases: [`{days} day(s) until you are six`, "today: well done"],
-  },
-}
-
-test "a clock with no age has the first layout that it always had" with scenarios {
-  play(() => {
-    clock = start("Olivia 2019-03-14")
-    expect letters_on(clock) == olivias_favorite.rows
-    quit(clock)
-  })
-}
-
-test "a family that was saved before ages has the same grids, with their stars" with scenarios {
-  play(() => {
-    set_time("2027-01-07T12:00:00")
-    write_favorites([("OLIVIA 03-14", olivias_favorite), ("NOAH 06-20", noahs_favorite)])
-    clock = start("")
-    wait_for(clock, "Olivia's big day is Sunday 14 March · Layout 1 ★")
-    expect letters_on(clock) == olivias_favorite.rows
-    clock.type_text(down)
-    expect_child(clock, "Noah", noahs_favorite.rows)
-    expect caption(clock) == "Noah's big day is Sunday 20 June · Layout 1 ★"
-    quit(clock)
-  })
-}
-
-// A count beside an age needs more than the usual grid.
-const room_for_ages = "--grid 22x17"
-
 const olivia_with_age =
   `Olivia 2019-03-14 "{days} sleep(s) until you are {age}" "today: you are {age} today"`
 
@@ -932,8 +663,6 @@ test "the age goes up at the kitchen's own midnight, even on New Year's Eve" wit
   })
 }
 
-const word_between = `put a word between its count and {age}, or they would read as one number`
-
 test "a phrase is refused if no word would be lit between its count and its age" with scenarios {
   play(() => {
     for line in [
@@ -1010,16 +739,6 @@ test "a remembered phrase whose count and age touch can't be used, and is kept" 
   })
 }
 
-const olivia_in_2018 = `Olivia 2018-03-14 "1-365 days: nearly {age}"`
-const olivias_warning = "Olivia was changed elsewhere. Pressing s again will replace that."
-
-fn expect_warning_from_s(clock: HostProcess) {
-  before = read_file(favorites_file)
-  clock.type_text("s")
-  wait_for(clock, olivias_warning)
-  expect read_file(favorites_file) == before
-}
-
 test "s warns of a newer save, and replaces it only while the warning shows" with scenarios {
   set_time_limit(120s)
   play(() => {
@@ -1074,10 +793,6 @@ test "if two clocks save a new child at once, one of them is warned" with scenar
     for clock in clocks { quit(clock) }
   })
 }
-
-fn start_olivia(year: Int) -> HostProcess { start("Olivia {year}-03-14 '1-365 days: soon'") }
-
-fn save_olivia(year: Int) { _ = remember("Olivia {year}-03-14 '1-365 days: soon'") }
 
 test "each further change brings a new warning, which has its full time" with scenarios {
   set_time_limit(120s)
