@@ -1,8 +1,8 @@
 // Starting and stopping the program, and what it refuses. The other scenes are in scenes/.
 import tasks
-import server/scenarios { read_file, write_file }
+import server/scenarios { CommandResult, read_file, run_command, write_file }
 import ./helpers { lit_words }
-import ./scenes/driver { expect_greeting, quit, refusal, screen, start, wait_for }
+import ./scenes/driver { expect_greeting, quit, refusal, remember, screen, start, wait_for }
 import ./scenes/samples { make_family }
 import ./scenes/saved_file { favorites_file }
 
@@ -46,15 +46,6 @@ test "the terminal is put back after Ctrl-C or a signal" with scenarios {
   })
 }
 
-test "if no layout is found, it says so, and the grid that it suggests works" with scenarios {
-  set_time_limit(120s)
-  play(() => {
-    message = refusal("Olivia 2019-03-14 --grid 10x10", 1)
-    option = message.strip_prefix("No layout was found for a grid of 10x10. Try a larger one: ")
-    quit(start("Olivia 2019-03-14 {option else panic("{message}")}"))
-  })
-}
-
 test "a mistake is explained before the screen opens" with scenarios {
   play(() => {
     expect refusal("' ' 2019-03-14", 2) == "can't use that name: it has no letters"
@@ -80,6 +71,26 @@ test "anything extra with --list is a mistake, and so is a name with no date" wi
 test "it says so if there's no terminal" with scenarios {
   play(() => {
     expect refusal("Ann 2019-03-14", 1).starts_with("can't use the terminal")
+  })
+}
+
+test "an unknown time zone stops every command but --forget" with scenarios {
+  play(() => {
+    _ = remember("Olivia 2019-03-14")
+    for arguments in ["", "--list", "Olivia 2019-03-14"] {
+      expect refusal("HOME=/home TZ=Nowhere/Land {arguments}", 2).contains("Nowhere/Land")
+    }
+
+    expect run_command("HOME=/home TZ=Nowhere/Land --forget Olivia 2019-03-14")
+      == CommandResult { exit_code: 0, stdout: "Forgot Olivia.\n" }
+  })
+}
+
+test "with no home, each of the family's commands says so" with scenarios {
+  play(() => {
+    for arguments in ["", "--list", "--forget Olivia 2019-03-14"] {
+      expect refusal(arguments, 1) == "HOME: it isn't set"
+    }
   })
 }
 

@@ -1,13 +1,14 @@
 // Saving one child's favorite, and starting on it again or setting it aside.
 import tasks
 import server/scenarios { HostProcess, becomes_true, read_file, write_file }
-import ../helpers { down, lit_name, lit_words, lit_words_apart_from_name }
+import ../helpers { down, left, lit_name, lit_words, lit_words_apart_from_name }
 import ../main { play }
 import ./driver {
-  caption, expect_child, letters_on, quit, save, screen, set_time, shows, start, wait_for,
+  caption, caption_end, expect_child, letters_on, quit, remember, save, screen, set_time, shows,
+  start, wait_for,
 }
-import ./samples { sophias_favorite }
-import ./saved_file { Stored, StoredChild, favorites_file, write_favorites }
+import ./samples { olivias_favorite, sophias_favorite }
+import ./saved_file { Stored, StoredChild, favorites_file, read_favorites, write_favorites }
 
 test "a saved favorite is there after a restart" with scenarios {
   set_time_limit(120s)
@@ -25,30 +26,7 @@ test "a saved favorite is there after a restart" with scenarios {
   })
 }
 
-// The version before `{age}` made these two: Olivia's first layout, and Noah's second.
-const olivias_favorite = Stored {
-  rows: [
-    "ABOUTWOJ·ONLYZONEZJ",
-    "THREERWL·HUNDREDZMH",
-    "TWENTYVH·TENINETYVW",
-    "EIGHTYRB·THIRTYMAKE",
-    "HAPPYBVZ·FIFTYFORTY",
-    "THIRTEEN·SEVENTYPPZ",
-    "SIXTYLMR·SEVENTEENP",
-    "FOURTEEN·NINETEENMZ",
-    "FIFTEENZ·SIXTEENTWO",
-    "TWELVEWDONEIGHTEENR",
-    "THREEJRELEVENFIVEWZ",
-    "WEEKSWPMINUTESLEEPS",
-    "HOURSVVJVUNTILVCAKE",
-    "MONTHSMWISHTORGOWNH",
-    "BWBIRTHDAYBDBWDBWDN",
-  ],
-  name_column: 8,
-  name_row: 9,
-  child: StoredChild { name: "Olivia", born: "2019-03-14", phrases: [] },
-}
-
+// The version before `{age}` made this, as Noah's second layout.
 const noahs_favorite = Stored {
   rows: [
     "THREEWELLN·TWONEJLZ",
@@ -76,14 +54,6 @@ const noahs_favorite = Stored {
   },
 }
 
-test "a clock with no age has the first layout that it always had" with scenarios {
-  play(() => {
-    clock = start("Olivia 2019-03-14")
-    expect letters_on(clock) == olivias_favorite.rows
-    quit(clock)
-  })
-}
-
 test "a family that was saved before ages has the same grids, with their stars" with scenarios {
   play(() => {
     set_time("2027-01-07T12:00:00")
@@ -95,6 +65,35 @@ test "a family that was saved before ages has the same grids, with their stars" 
     expect_child(clock, "Noah", noahs_favorite.rows)
     expect caption(clock) == "Noah's big day is Sunday 20 June · Layout 1 ★"
     quit(clock)
+  })
+}
+
+test "a save writes the file in the format that it has always had" with scenarios {
+  play(() => {
+    _ = remember("al 2019-03-14 '1-365 days: go' 'today: go' --grid 4x3")
+    expect read_file(favorites_file) == """
+      \{
+        "by_child": \{
+          "AL 03-14": \{
+            "rows": [
+              "GOHA",
+              "BDZL",
+              "RPN "
+            ],
+            "name_column": 3,
+            "name_row": 0,
+            "child": \{
+              "name": "al",
+              "born": "2019-03-14",
+              "phrases": [
+                "1-365 days: go",
+                "today: go"
+              ]
+            }
+          }
+        }
+      }
+      """
   })
 }
 
@@ -118,6 +117,25 @@ test "the clock runs even if the favorites can't be read" with scenarios {
     wait_for(clock, "Can't read your favorite")
     clock.type_text("s")
     wait_for(clock, "Not saved")
+    quit(clock)
+  })
+}
+
+test "a damaged grid costs a child only their layout, and s replaces it" with scenarios {
+  set_time_limit(120s)
+  play(() => {
+    set_time("2027-01-07T12:00:00")
+    _ = remember(`Olivia 2019-03-14 "{days} to go"`)
+    saved = read_favorites().get("OLIVIA 03-14") else panic("nothing was saved")
+    write_favorites([("OLIVIA 03-14", Stored { ..saved, rows: [] })])
+
+    clock = start("Olivia 2019-03-14")
+    expect shows(clock, "Can't read your favorite: the saved grid is damaged")
+    expect lit_words(screen(clock)) == "SIXTY SIX TO GO"
+    clock.type_text(left)
+    wait_for(clock, "Layout 1")
+    expect caption_end(clock) == "Layout 1"
+    save(clock)
     quit(clock)
   })
 }

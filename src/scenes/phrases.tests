@@ -6,7 +6,7 @@ import ../helpers { lit_words }
 import ../main { play }
 import ./driver {
   caption_end, expect_on_7_january, letters_on, quit, refusal, remember, save, screen, set_time,
-  start, wait_for,
+  shows, start, wait_for,
 }
 import ./samples { olivia, word_between }
 import ./saved_file { edit_favorites, favorites_file, stored_child }
@@ -103,6 +103,43 @@ test "a child's own clock runs even if the remembered phrases can't be used" wit
     expect becomes_true(30s, () => lit_words(screen(clock)) == "THIRTEEN SLEEPS TO GO")
     quit(clock)
     expect read_file(favorites_file) == saved
+  })
+}
+
+test "s replaces remembered phrases that can't be used, with no warning" with scenarios {
+  set_time_limit(120s)
+  play(() => {
+    set_time("2027-01-07T12:00:00")
+    _ = remember(`Olivia 2019-03-14 "{days} to go"`)
+    edit_favorites(`{days} to go`, `{years} to go`)
+    reason = `Can't read your favorite: can't use the phrase "{years} to go"`
+
+    clock = start("Olivia 2019-03-14")
+    expect shows(clock, reason) and caption_end(clock) == "Layout 1 · not saved"
+    clock.type_text("f")
+    wait_for(clock, reason)
+
+    save(clock)
+    expect stored_child("OLIVIA 03-14").phrases.is_empty()
+    clock.type_text("f")
+    wait_for(clock, "Layout 1 ★")
+    quit(clock)
+  })
+}
+
+test "a phrase with two mistakes gets one reason" with scenarios {
+  play(() => {
+    for (line, reason) in [
+      (`soon: {days} {weeks}`, `before its colon, write "today"`),
+      (`{days} {age} {weeks}`, "it can have only one count"),
+      (`{days} {days} {years}`, "it can have only one count"),
+      (`{years} {days} {days}`, `{years} isn't`),
+      (`today: {days} {age}`, word_between),
+      ("cake(s)", `it needs a count such as {days}, or a start`),
+    ] {
+      message = refusal("Olivia 2019-03-14 '{line}'", 2)
+      expect message.starts_with("can't use the phrase \"{line}\": {reason}")
+    }
   })
 }
 

@@ -1,7 +1,7 @@
 // The children, phrases and messages that scenes on several subjects use.
 import server/scenarios { HostProcess, main_host, read_file, write_file }
 import ./driver { remember, set_time, start, wait_for }
-import ./saved_file { Stored, favorites_file }
+import ./saved_file { Stored, StoredChild, favorites_file }
 
 pub const olivia = `Olivia 2019-03-14 "only {days} sleep(s) until cake" "today: hip hip hooray"`
 
@@ -44,6 +44,30 @@ pub const sophias_favorite = Stored {
   ],
   name_column: 13,
   name_row: 6,
+}
+
+// The version before `{age}` made this, as Olivia's first layout.
+pub const olivias_favorite = Stored {
+  rows: [
+    "ABOUTWOJ·ONLYZONEZJ",
+    "THREERWL·HUNDREDZMH",
+    "TWENTYVH·TENINETYVW",
+    "EIGHTYRB·THIRTYMAKE",
+    "HAPPYBVZ·FIFTYFORTY",
+    "THIRTEEN·SEVENTYPPZ",
+    "SIXTYLMR·SEVENTEENP",
+    "FOURTEEN·NINETEENMZ",
+    "FIFTEENZ·SIXTEENTWO",
+    "TWELVEWDONEIGHTEENR",
+    "THREEJRELEVENFIVEWZ",
+    "WEEKSWPMINUTESLEEPS",
+    "HOURSVVJVUNTILVCAKE",
+    "MONTHSMWISHTORGOWNH",
+    "BWBIRTHDAYBDBWDBWDN",
+  ],
+  name_column: 8,
+  name_row: 9,
+  child: StoredChild { name: "Olivia", born: "2019-03-14", phrases: [] },
 }
 
 // A count beside an age needs more than the usual grid.

@@ -1,8 +1,8 @@
 // The warning that s gives before it replaces a change that was made elsewhere.
 import random
 import tasks
-import server/scenarios { HostProcess, run_command }
-import ../helpers { right }
+import server/scenarios { HostProcess, read_file, run_command, write_file }
+import ../helpers { down, left, right, up }
 import ../main { play }
 import ./driver {
   expect_on_7_january, letters_on, listed, quit, remember, save, set_time, shows, start, wait_for,
@@ -10,7 +10,7 @@ import ./driver {
 import ./samples {
   expect_warning_from_s, olivia_in_2018, olivias_warning, save_olivia, start_olivia,
 }
-import ./saved_file { edit_favorites, read_favorites }
+import ./saved_file { edit_favorites, favorites_file, read_favorites }
 
 test "s warns of a newer save, and replaces it only while the warning shows" with scenarios {
   set_time_limit(120s)
@@ -125,6 +125,79 @@ test "there's no warning if the file already holds what s would save" with scena
     clock.type_text(each("s", "s{right}s"))
     _ = tasks.sleep(1s)
     wait_for(clock, "Saved")
+    quit(clock)
+  })
+}
+
+test "going to another child ends a warning" with scenarios {
+  set_time_limit(120s)
+  play(() => {
+    set_time("2027-01-07T12:00:00")
+    for child in ["Olivia 2018-03-14", "Noah 2020-06-20"] { _ = remember(child) }
+    clock = start("")
+    for child in ["Olivia 2019-03-14", "Noah 2021-06-20"] { _ = remember(child) }
+    before = read_file(favorites_file)
+
+    for (keys, name) in [("", "Olivia"), (down, "Noah"), (up, "Olivia")] {
+      clock.type_text("{keys}s")
+      wait_for(clock, "{name} was changed elsewhere. Pressing s again will replace that.")
+      expect read_file(favorites_file) == before
+    }
+
+    save(clock)
+    expect listed() == ["Olivia 2018-03-14: in 66 days", "Noah 2021-06-20: in 164 days"]
+    quit(clock)
+  })
+}
+
+// Returns Olivia's own clock, which has just warned that her year of birth was changed.
+fn warned_clock() -> HostProcess {
+  set_time("2027-01-07T12:00:00")
+  _ = remember("Olivia 2018-03-14")
+  clock = start("Olivia 2018-03-14")
+  _ = remember("Olivia 2019-03-14")
+  expect_warning_from_s(clock)
+  clock
+}
+
+test "a key that takes the warning off the screen ends it" with scenarios {
+  set_time_limit(120s)
+  play(() => {
+    clock = warned_clock()
+    for key in [left, "f", "b", "t"] {
+      clock.type_text(key)
+      _ = tasks.sleep(1s)
+      expect not shows(clock, "changed elsewhere")
+      expect_warning_from_s(clock)
+    }
+
+    quit(clock)
+  })
+}
+
+test "a key that does nothing leaves the warning to be answered" with scenarios {
+  set_time_limit(120s)
+  play(() => {
+    clock = warned_clock()
+    clock.type_text(each("x", down))
+    _ = tasks.sleep(1s)
+    expect shows(clock, olivias_warning)
+    save(clock)
+    expect listed() == ["Olivia 2018-03-14: in 66 days"]
+    quit(clock)
+  })
+}
+
+test "a save that fails ends the warning" with scenarios {
+  set_time_limit(120s)
+  play(() => {
+    clock = warned_clock()
+    contents = read_file(favorites_file) else panic("nothing was saved")
+    write_file(favorites_file, "oops")
+    clock.type_text("s")
+    wait_for(clock, "Not saved: ")
+    write_file(favorites_file, contents)
+    expect_warning_from_s(clock)
     quit(clock)
   })
 }
