@@ -4,7 +4,7 @@ import time { Date }
 import zone { Zone }
 import ./child { Child, Mistake }
 import ./countdown { Remaining }
-import ./favorites { Entry }
+import ./favorites { Entry, Kept }
 import ./grid { Dimensions, Grid, Place }
 import ./phrase { Sentence }
 import ./script { Script }
@@ -115,19 +115,16 @@ table Flaw    | reason: Str {
 
 fn flaw_in(layout: Grid, script: Script) -> Flaw? {
   if not layout.keeps_name_for_the_day(script.sentences) { return :lights_name }
-  if layout.name != script.name or not layout.can_say(script.sentences) { return :lacks_words }
+  if not layout.can_say(script.sentences) { return :lacks_words }
   none
 }
 
-// What was saved for this child when the clock started.
-pub type Saved = nothing | unreadable(Text) | found(Grid)
-
 // Where the favorite is among the layouts, or why it isn't one of them.
-type Favorite = at(Size) | not_saved | set_aside(Flaw) | unreadable(Text)
+type Favorite = at(Size) | absent | set_aside(Flaw) | unreadable(Text)
 
 // That the child was changed elsewhere, to this entry. It lasts for as long as `text` is the
 // notice.
-data Warning { entry: Entry, text: Text, ticks: Size = 0 }
+data Warning { entry: Entry?, text: Text, ticks: Size = 0 }
 
 // Keys that were typed before a warning was drawn have all been read by this tick. The first isn't
 // enough, since it's overdue if the save had to wait.
@@ -139,9 +136,9 @@ pub type App {
   layouts: List<Grid>,
   pub readonly shown: Size = 0,
   next_seed: Int = first_seed,
-  favorite: Favorite = :not_saved,
+  favorite: Favorite = :absent,
   // What was kept for the child when this clock read the file, or last saved it.
-  known: Entry,
+  known: Entry?,
   last_warning: Warning? = none,
   pub notice: Text = "",
   // A search is slower than a held key repeats, so no other starts until this is cleared.
@@ -169,15 +166,12 @@ pub type App {
   }
 
 // Starts on the favorite, unless it has a flaw with these phrases or another size is asked for.
-pub fn App.new(
-  take setup: Setup,
-  size: Dimensions?,
-  saved: Saved = :nothing,
-  known: Entry = Entry.empty(),
-) -> App {
+pub fn App.new(take setup: Setup, size: Dimensions?, kept: Kept = Kept {}) -> App {
+  // The entry that s expects to replace is the one that the favorite came from.
+  claim if succeeds { result.known == kept.entry }
+
   // A favorite that can say the phrases, and keeps the name for the day, is shown as it is.
-  claim if saved is :found(favorite)
-      and favorite.name == (old setup).script.name
+  claim if kept.favorite((old setup).script.name) returns some(favorite)
       and (every sentence in (old setup).script.sentences { favorite.lights(sentence) is not none })
       and favorite.keeps_name_for_the_day((old setup).script.sentences)
       and (size else favorite.size) == favorite.size {
@@ -190,12 +184,14 @@ pub fn App.new(
   }
 
   // A favorite that can't be shown isn't forgotten.
-  claim if succeeds { (result.favorite is :not_saved) == (saved is :nothing) }
+  claim if succeeds {
+    (result.favorite is :absent) == (kept.entry is none and kept.problem is none)
+  }
 
   // It's said to light the name early just if it would.
   claim if succeeds {
     (result.favorite == :set_aside(:lights_name))
-      == (saved is :found(favorite)
+      == (kept.favorite((old setup).script.name) returns some(favorite)
         and not favorite.keeps_name_for_the_day((old setup).script.sentences))
   }
 
@@ -206,16 +202,33 @@ pub fn App.new(
     refusal.size == (size else search.standard_size) and (old setup).is_good_advice(refusal)
   }
 
-  (unshown, notice): (Favorite, Text) = match saved {
-    :nothing => (:not_saved, "")
-    :unreadable(problem) => (:unreadable(problem), cant_read(problem))
-    :found(favorite) => if flaw_in(favorite, setup.script) is some(flaw) {
-      (:set_aside(flaw), "{flaw.reason}, so here's a new layout.")
-    } else {
-      var app = App { setup: Frozen.of(setup), layouts: [favorite], favorite: :at(0), known }
-      if size is some(wanted) and wanted != favorite.size { app.show_new_layout(wanted) }
-      return app
-    }
+  favorite = kept.favorite(setup.script.name) catch problem {
+    return App.with_new_layout(setup, size, kept.entry, :unreadable("{problem}"))
+  }
+
+  layout = favorite else return App.with_new_layout(setup, size, kept.entry, :absent)
+  if flaw_in(layout, setup.script) is some(flaw) {
+    return App.with_new_layout(setup, size, kept.entry, :set_aside(flaw))
+  }
+
+  var app = App { setup: Frozen.of(setup), layouts: [layout], favorite: :at(0), known: kept.entry }
+  if size is some(wanted) and wanted != layout.size { app.show_new_layout(wanted) }
+  app
+}
+
+// Starts a clock that has no favorite to show, and says why if there is one.
+fn App.with_new_layout(
+  take setup: Setup,
+  size: Dimensions?,
+  known: Entry?,
+  favorite: Favorite,
+) -> App {
+  require favorite is not :at(_)
+
+  notice = match favorite {
+    :at(_) | :absent => ""
+    :set_aside(flaw) => "{flaw.reason}, so here's a new layout."
+    :unreadable(problem) => cant_read(problem)
   }
 
   layout = setup.lay_out(size else search.standard_size, first_seed)
@@ -223,7 +236,7 @@ pub fn App.new(
     setup: Frozen.of(setup),
     layouts: [layout],
     next_seed: first_seed + 1,
-    favorite: unshown,
+    favorite,
     known,
     notice,
   }
@@ -267,7 +280,10 @@ pub fn App.previous_layout(edit self) {
 
 pub fn App.is_on_favorite(self) -> Bool { @favorite == :at(@shown) }
 
-pub fn App.has_unsaved_details(self) -> Bool { @known.differs_from(@setup.child) }
+// Whether the caption says "not saved".
+pub fn App.has_unsaved_details(self) -> Bool {
+  @known is some(entry) and entry.has_other_date_or_phrases(@setup.child)
+}
 
 // Call this once the layout on the screen has been saved.
 pub fn App.mark_favorite(edit self) {
@@ -283,10 +299,12 @@ fn App.warning(self) -> read Warning? {
 }
 
 // The only entry that a save may replace.
-pub fn App.replaceable(self) -> Entry { @warning()?.entry else @known }
+pub fn App.replaceable(self) -> Entry? {
+  if @warning() is some(warning) { warning.entry } else { @known }
+}
 
 // Call this if a save was refused, with the entry that it found.
-pub fn App.warn_of(edit self, entry: Entry) {
+pub fn App.warn_of(edit self, entry: Entry?) {
   claim @replaceable() == entry and @is_warning_new()
 
   change = if @warning() is none { "was changed elsewhere" } else { "was changed elsewhere again" }
@@ -307,12 +325,12 @@ pub fn App.show_favorite(edit self) {
   claim if @favorite is :at(_) { @is_on_favorite() }
 
   // Only someone who has nothing to lose is asked to save.
-  claim (@notice == no_favorite_yet) == (@favorite is :not_saved)
+  claim (@notice == no_favorite_yet) == (@favorite is :absent)
 
   if @favorite is :at(at) { @shown = at }
   @notice = match @favorite {
     :at(_) => ""
-    :not_saved => no_favorite_yet
+    :absent => no_favorite_yet
     :set_aside(flaw) => "{flaw.reason}. Saving would replace it."
     :unreadable(problem) => cant_read(problem)
   }

@@ -1,12 +1,18 @@
 import ./helpers { setup_of, tiny_setup }
+import ./words
 
 const small = Dimensions { columns: 8, rows: 5 }
 
 fn favorite_of(name: Str) -> Grid { App.new(tiny_setup(name), small).layout() }
 
+// What a clock would find if this layout had been saved for the child whose name it has.
+fn kept_with(favorite: Grid) -> Kept {
+  Kept { entry: Entry.of(favorite, tiny_setup(words.as_text(favorite.name)).child) }
+}
+
 test "the clock starts on the favorite, and the next layout is another" {
   size: Dimensions? = each(none, some(small))
-  var app = App.new(tiny_setup("Ann"), size, :found(favorite_of("Ann")))
+  var app = App.new(tiny_setup("Ann"), size, kept_with(favorite_of("Ann")))
   expect app.layout() == favorite_of("Ann") and app.is_on_favorite()
   app.next_layout()
   expect app.layout() != favorite_of("Ann") and app.layout().size == small
@@ -14,17 +20,21 @@ test "the clock starts on the favorite, and the next layout is another" {
 
 test "a size that's asked for comes before the favorite" {
   wider = Dimensions { ..small, columns: 9 }
-  var app = App.new(tiny_setup("Ann"), wider, :found(favorite_of("Ann")))
+  var app = App.new(tiny_setup("Ann"), wider, kept_with(favorite_of("Ann")))
   expect app.layout().size == wider and not app.is_on_favorite()
   app.show_favorite()
   expect app.layout() == favorite_of("Ann")
 }
 
 test "a favorite with other phrases or another name isn't shown" {
-  setup = each(setup_of("Ann", ["1-365 days: wait"]), tiny_setup("Bo"))
-  app = App.new(setup, none, :found(favorite_of("Ann")))
+  (setup, reason) = each(
+    (setup_of("Ann", ["1-365 days: wait"]), "Your favorite can't say"),
+    (tiny_setup("Bo"), "the saved grid is damaged"),
+  )
+
+  app = App.new(setup, none, kept_with(favorite_of("Ann")))
   expect app.layout().size == search.standard_size and not app.is_on_favorite()
-  expect app.notice.contains("Your favorite can't say")
+  expect app.notice.contains(reason)
 }
 
 // Its CAKE and DAY cross the whole name.
@@ -36,7 +46,7 @@ fn eds_favorite() -> Grid {
 test "a favorite that would light the name is set aside at any size, and whatever else it lacks" {
   size: Dimensions? = each(none, some(eds_favorite().size), some(Dimensions { ..small, rows: 9 }))
   setup = setup_of("Ed", ["1-365 days: cake day", each("today: happy", "today: hooray")])
-  var app = App.new(setup, size, :found(eds_favorite()))
+  var app = App.new(setup, size, kept_with(eds_favorite()))
   expect app.notice.contains("would light the name before the birthday")
   app.show_favorite()
   expect app.layout() != eds_favorite() and not app.is_on_favorite()
@@ -48,13 +58,17 @@ test "a favorite that would light the name at a later age is set aside now" {
   rows = ["SOONXXX", "XXNINEX"].map(row => row.char_list())
   favorite =
     Grid.of(rows, ['O', 'N'], grid.NameStart { column: 2, row: 0 }) else panic("it's a grid")
-  app = App.new(setup_of("On", [`1-365 days: soon {age}`]), none, :found(favorite))
+  app = App.new(setup_of("On", [`1-365 days: soon {age}`]), none, kept_with(favorite))
   expect app.notice.contains("would light the name before the birthday")
 }
 
 test "a favorite that has only this year's age is set aside" {
   typed = setup_of("Ann", ["1-365 days: nearly eight", "today: yay"])
   favorite = App.new(typed, Dimensions { columns: 9, rows: 5 }).layout()
-  app = App.new(setup_of("Ann", [`1-365 days: nearly {age}`, "today: yay"]), none, :found(favorite))
+  app = App.new(
+    setup_of("Ann", [`1-365 days: nearly {age}`, "today: yay"]),
+    none,
+    kept_with(favorite),
+  )
   expect app.notice.contains("Your favorite can't say") and not app.is_on_favorite()
 }

@@ -12,17 +12,20 @@ import ./words { Word }
 // The date is kept as text, so that a damaged one doesn't make the whole file unreadable.
 data SavedChild { name: Text, born: Text, phrases: List<Text> }
 
-// An older favorite has no child, and isn't in the family.
-data SavedGrid { rows: List<Text>, name_column: Size, name_row: Size, child: SavedChild? = none }
+// All that's kept for one child: their favorite layout, and what their clock was started with. An
+// older entry has only the layout, and its child isn't in the family.
+pub type Entry { rows: List<Text>, name_column: Size, name_row: Size, child: SavedChild? = none }
+Entry is Json
 
-pub type SavedFavorites { by_child: Map<Text, SavedGrid> = Map() }
+pub type SavedFavorites { by_child: Map<Text, Entry> = Map() }
 SavedFavorites is Json { is_saved = true }
 
-// All that's kept for one child, which may be nothing.
-pub type Entry { saved: SavedGrid? }
+// What a clock finds for its child when it starts. If there's a `problem`, the favorite isn't used,
+// but the entry is still the one that s expects to replace.
+pub data Kept { entry: Entry? = none, problem: Text? = none }
 
-// A save was refused, since the child's entry is now this one.
-pub data ChangedElsewhere { entry: Entry }
+// A save was refused, since the child's entry is now this one, or is gone.
+pub data ChangedElsewhere { entry: Entry? }
 
 pub data Trouble { message: Text }
 
@@ -47,10 +50,11 @@ fn key(name: Word, born: Date) -> Text {
   "{words.as_text(name)} {born.month.zero_pad(2)}-{born.day.zero_pad(2)}"
 }
 
-fn SavedGrid.of(layout: Grid, child: Child) -> SavedGrid {
+// What saving this layout and child keeps.
+pub fn Entry.of(layout: Grid, child: Child) -> Entry {
   claim result.layout(layout.name) == layout
 
-  SavedGrid {
+  Entry {
     rows: layout.rows.map(row => words.as_text(row)),
     name_column: layout.name_start.column,
     name_row: layout.name_start.row,
@@ -58,26 +62,32 @@ fn SavedGrid.of(layout: Grid, child: Child) -> SavedGrid {
   }
 }
 
-pub fn Entry.empty() -> Entry { Entry { saved: none } }
-
-// What saving this layout and child keeps.
-pub fn Entry.of(layout: Grid, child: Child) -> Entry {
-  Entry { saved: SavedGrid.of(layout, child) }
-}
+// Returns none if the child isn't in the family.
+pub fn Entry.phrases(self) -> List<Text>? { @child?.phrases }
 
 // Whether the child is remembered, but with another date of birth or other phrases.
-pub fn Entry.differs_from(self, child: Child) -> Bool {
-  kept = @saved?.child else return false
-  Date.parse(kept.born) != child.born or visible(kept.phrases) != visible(child.phrases)
+pub fn Entry.has_other_date_or_phrases(self, child: Child) -> Bool {
+  saved = @child else return false
+  Date.parse(saved.born) != child.born or visible(saved.phrases) != visible(child.phrases)
 }
 
 fn visible(phrases: [Text]) -> List<Text> { phrases.map(line => phrase.without_selectors(line)) }
 
-fn SavedGrid.layout(self, name: Word) -> Grid? {
+// Returns none if the rows aren't a grid with this name in its place.
+fn Entry.layout(self, name: Word) -> Grid? {
   Grid.of(@rows.map(row => row.char_list()), name, NameStart {
     column: @name_column,
     row: @name_row,
   })
+}
+
+// Returns none if nothing is saved for the child who has this name.
+pub fn Kept.favorite(self, name: Word) -> Grid? fails Trouble {
+  claim (succeeds and result is none) == (@entry is none and @problem is none)
+  claim if succeeds and result is some(layout) { layout.name == name }
+
+  if @problem is some(message) { fail Trouble { message } }
+  (try @entry).layout(name) else fail Trouble { message: "the saved grid is damaged" }
 }
 
 // `contents` is what the file holds, or none if there's no file yet.
@@ -89,21 +99,11 @@ fn encode(favorites: SavedFavorites) -> List<u8> {
   json.pretty(json.encode(favorites)).into_bytes()
 }
 
-pub fn SavedFavorites.entry_of(self, child: Child) -> Entry {
-  Entry { saved: @by_child.get(key(child.capitals, child.born)) }
+pub fn SavedFavorites.entry_of(self, child: Child) -> Entry? {
+  @by_child.get(key(child.capitals, child.born))
 }
 
-// Returns none if this child has no favorite.
-pub fn SavedFavorites.layout_of(self, child: Child) -> Grid? fails Trouble {
-  saved = try @by_child.get(key(child.capitals, child.born))
-  saved.layout(child.capitals) else fail Trouble { message: "the saved grid is damaged" }
-}
-
-// Returns none if this child isn't in the family.
-pub fn SavedFavorites.phrases_of(self, child: Child) -> List<Text>? {
-  saved = try @by_child.get(key(child.capitals, child.born))
-  saved.child?.phrases
-}
+pub fn SavedFavorites.kept_for(self, child: Child) -> Kept { Kept { entry: @entry_of(child) } }
 
 fn SavedChild.read(self, saved_key: Str) -> Child fails Mistake {
   born = Date.parse(@born) else fail Mistake { message: "can't use the date \"{@born}\"" }
@@ -120,8 +120,8 @@ fn SavedChild.read(self, saved_key: Str) -> Child fails Mistake {
 // Returns the remembered children, apart from those whose name or date can't be used.
 pub fn SavedFavorites.family(self) -> (List<Child>, List<LeftOut>) {
   var children = List<Child>(), left_out = List<LeftOut>()
-  for saved_key, favorite in @by_child {
-    saved = favorite.child else continue
+  for saved_key, entry in @by_child {
+    saved = entry.child else continue
     child = saved.read(saved_key) catch e {
       name = if saved.name.is_blank() { saved_key } else { saved.name }
       left_out.push(LeftOut { name, reason: e.message })
@@ -135,7 +135,7 @@ pub fn SavedFavorites.family(self) -> (List<Child>, List<LeftOut>) {
 }
 
 // Returns what the file holds after a save.
-fn with_favorite(contents: [u8]?, layout: Grid, child: Child, expected: Entry) -> List<u8> {
+fn with_favorite(contents: [u8]?, layout: Grid, child: Child, expected: Entry?) -> List<u8> {
   // It's refused just if the file can't be read, or has something else for this child.
   claim succeeds
     == (decode(contents) returns had
@@ -143,9 +143,9 @@ fn with_favorite(contents: [u8]?, layout: Grid, child: Child, expected: Entry) -
   claim if fails ChangedElsewhere(change) { change.entry == decode(contents).entry_of(child) }
 
   var favorites = decode(contents)
-  entry = favorites.entry_of(child)
-  if entry != expected and entry != Entry.of(layout, child) { fail ChangedElsewhere { entry } }
-  favorites.by_child[key(child.capitals, child.born)] = SavedGrid.of(layout, child)
+  (entry, own) = (favorites.entry_of(child), Entry.of(layout, child))
+  if entry != expected and entry != own { fail ChangedElsewhere { entry } }
+  favorites.by_child[key(child.capitals, child.born)] = own
   encode(favorites)
 }
 
@@ -165,11 +165,12 @@ fn without_child(contents: [u8]?, child: Child) -> List<u8> {
 }
 
 // Rule 6, of the file's bytes: a favorite is read back just as it was saved, with its phrases.
-pub proof fn comes_back_as_it_was(contents: [u8]?, layout: Grid, child: Child, expected: Entry) {
+pub proof fn comes_back_as_it_was(contents: [u8]?, layout: Grid, child: Child, expected: Entry?) {
   require layout.name == child.capitals
 
   claim if with_favorite(contents, layout, child, expected) returns saved {
-    decode(saved).layout_of(child) == layout and decode(saved).phrases_of(child) == child.phrases
+    kept = decode(saved).kept_for(child)
+    kept.favorite(child.capitals) == layout and kept.entry?.phrases() == child.phrases
   }
 }
 
@@ -180,7 +181,7 @@ pub proof fn is_remembered(
   name: Str,
   born: Date,
   phrases: List<Text>,
-  expected: Entry,
+  expected: Entry?,
 ) {
   claim if Child.new(name, born, phrases) returns child
       and with_favorite(contents, layout, child, expected) returns saved {
@@ -208,7 +209,7 @@ pub proof fn replaces_only_what_was_expected(
   contents: [u8]?,
   layout: Grid,
   child: Child,
-  expected: Entry,
+  expected: Entry?,
 ) {
   claim if with_favorite(contents, layout, child, expected) returns saved {
     (before, after) = (decode(contents).entry_of(child), decode(saved).entry_of(child))
@@ -222,7 +223,7 @@ pub proof fn others_are_kept(
   contents: [u8]?,
   layout: Grid,
   child: Child,
-  expected: Entry,
+  expected: Entry?,
   other: Text,
 ) {
   require other != key(child.capitals, child.born)
@@ -266,7 +267,7 @@ pub fn load() -> SavedFavorites fails Trouble {
 
 // Replaces all that's kept for this child, if that's the `expected` entry or is the same already. A
 // file that can't be read is left alone, as it may hold others'.
-pub fn save(layout: Grid, child: Child, expected: Entry) fails Trouble | ChangedElsewhere {
+pub fn save(layout: Grid, child: Child, expected: Entry?) fails Trouble | ChangedElsewhere {
   require layout.name == child.capitals
 
   // The file is only written by an update, which takes turns with other clocks'.

@@ -19,12 +19,17 @@ fn sample(name: Str, letter: Char = 'X') -> Grid {
 // Saves as a clock that has just started would.
 fn save_sample(name: Str, born: Date, letter: Char = 'X') {
   child = Child.new(name, born, ["today: {name} {letter}"])
-  save(sample(name, letter), child, load().entry_of(child) catch _ { Entry.empty() })
+  save(sample(name, letter), child, load().entry_of(child) catch _ { none })
 }
 
-fn favorite_of(name: Str, born: Date) -> Grid? { load().layout_of(Child.new(name, born)) }
+fn favorite_of(name: Str, born: Date) -> Grid? {
+  child = Child.new(name, born)
+  load().kept_for(child).favorite(child.capitals)
+}
 
-fn phrases_of(name: Str, born: Date) -> List<Text>? { load().phrases_of(Child.new(name, born)) }
+fn phrases_of(name: Str, born: Date) -> List<Text>? {
+  load().entry_of(Child.new(name, born))?.phrases()
+}
 
 test "a favorite comes back as it was, until it's replaced" {
   name = each("Ann", "Zoë O'Neil", "../小明")

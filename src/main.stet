@@ -12,10 +12,10 @@ import time { Date }
 import unicode
 import zone
 import extra/term_ui as ui
-import ./app { App, Saved, Setup }
+import ./app { App, Setup }
 import ./child { Child, LeftOut, Mistake }
 import ./family { Family }
-import ./favorites { Entry, SavedFavorites }
+import ./favorites { Kept }
 import ./grid { Dimensions }
 import ./phrase
 import ./view
@@ -97,32 +97,24 @@ fn read_phrases(options: Options) -> List<Text> {
   lines
 }
 
-fn favorite_of(child: Child, kept: SavedFavorites) -> Saved {
-  favorite = kept.layout_of(child) catch e { return :unreadable("{e}") }
-  :found(favorite else return :nothing)
-}
-
 fn local_zone() -> zone.Zone fails Mistake {
   zone.local(system.time_zone()) catch e { fail Mistake { message: "{e}" } }
 }
 
 // Nothing that was saved stops the clock, even if it can't be read or used.
-fn read_setup(name: Str, born: Date, options: Options) -> (Setup, Saved, Entry) {
+fn read_setup(name: Str, born: Date, options: Options) -> (Setup, Kept) {
   typed = Child.new(name, born, read_phrases(options))
   local = local_zone()
-  as_typed = Setup.new(typed, local)
-  kept = favorites.load() catch e { return (as_typed, :unreadable("{e}"), Entry.empty()) }
-  entry = kept.entry_of(typed)
-
-  if not options.gives_phrases() and kept.phrases_of(typed) is some(phrases) {
-    remembered = Setup.new(Child.new(name, born, phrases), local) catch e {
-      return (as_typed, :unreadable("{e}"), entry)
+  var setup = Setup.new(typed, local)
+  var kept = favorites.load().kept_for(typed) catch e { Kept { problem: "{e}" } }
+  if not options.gives_phrases() and kept.entry?.phrases() is some(phrases) {
+    setup = Setup.new(Child.new(name, born, phrases), local) catch e {
+      kept.problem = "{e}"
+      setup
     }
-
-    return (remembered, favorite_of(typed, kept), entry)
   }
 
-  (as_typed, favorite_of(typed, kept), entry)
+  (setup, kept)
 }
 
 // Takes over the terminal, runs the view until it ends, and then puts the terminal back.
@@ -156,34 +148,34 @@ fn run_clock(take family: Family) -> u8 {
 }
 
 fn run_own_clock(name: Str, born: Date, options: Options) -> u8 {
-  (setup, saved, entry) = read_setup(name, born, options) catch mistake {
+  (setup, kept) = read_setup(name, born, options) catch mistake {
     return report(2, mistake.message)
   }
 
-  app = App.new(setup, options.size, saved, entry) catch e { return report(1, "{e}") }
+  app = App.new(setup, options.size, kept) catch e { return report(1, "{e}") }
   run_clock(Family.new([app], Clock.now()))
 }
 
 const no_family = "there's no family yet. To add a child, start with their name and date, such as "
   + "Olivia 2019-03-14, and press s"
 
-fn family_app(child: Child, local: zone.Zone, kept: SavedFavorites) -> App fails Mistake {
+fn family_app(child: Child, local: zone.Zone, kept: Kept) -> App fails Mistake {
   setup = Setup { ..Setup.new(child, local), is_in_family_clock: true }
-  App.new(setup, none, favorite_of(child, kept), kept.entry_of(child)) catch e {
-    fail Mistake { message: setup.explain(e) }
-  }
+  App.new(setup, none, kept) catch e { fail Mistake { message: setup.explain(e) } }
 }
 
 fn run_family_clock() -> u8 {
   local = local_zone() catch mistake { return report(2, mistake.message) }
-  kept = favorites.load() catch e { return report(1, "{e}") }
-  var (children, left_out) = kept.family()
+  saved = favorites.load() catch e { return report(1, "{e}") }
+  var (children, left_out) = saved.family()
   if children.is_empty() and left_out.is_empty() { return report(2, no_family) }
 
-  apps = children.filter_map(child => some(family_app(child, local, kept)) catch e {
-    left_out.push(LeftOut { name: child.name_on_one_line(), reason: e.message })
-    none
-  })
+  apps = children.filter_map(
+    child => some(family_app(child, local, saved.kept_for(child))) catch e {
+      left_out.push(LeftOut { name: child.name_on_one_line(), reason: e.message })
+      none
+    }
+  )
 
   notice = left_out.map(child => "{child}").join(" ")
   if apps.is_empty() { return report(1, notice) }
@@ -192,8 +184,8 @@ fn run_family_clock() -> u8 {
 
 fn list_family() -> u8 {
   local = local_zone() catch mistake { return report(2, mistake.message) }
-  kept = favorites.load() catch e { return report(1, "{e}") }
-  (children, left_out) = kept.family()
+  saved = favorites.load() catch e { return report(1, "{e}") }
+  (children, left_out) = saved.family()
   today = local.to_local(Clock.now()).date
   for child in children.sorted_by(child => child.rank(today)) {
     Console.print(child.listing(today))

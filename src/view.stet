@@ -27,7 +27,7 @@ const footer_rows = 2
 pub fn show(
   edit family: Family,
   now: Moment,
-  save: fn(Grid, Child, Entry) fails Trouble | ChangedElsewhere,
+  save: fn(Grid, Child, Entry?) fails Trouble | ChangedElsewhere,
 ) {
   claim before App.reading(_, moment) { moment == now }
 
@@ -99,7 +99,7 @@ fn draw(family: Family, now: Moment) {
   })
 }
 
-fn save_favorite(edit app: App, save: fn(Grid, Child, Entry) fails Trouble | ChangedElsewhere) {
+fn save_favorite(edit app: App, save: fn(Grid, Child, Entry?) fails Trouble | ChangedElsewhere) {
   // An s that was typed before the warning was drawn isn't an answer to it.
   if app.is_warning_new() { return }
 
