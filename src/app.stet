@@ -4,8 +4,9 @@ import time { Date }
 import zone { Zone }
 import ./child { Child, Mistake }
 import ./countdown { Remaining }
-import ./favorites { Entry, Kept }
+import ./favorites { ChangedElsewhere, Entry, Kept, Trouble }
 import ./grid { Dimensions, Grid, Place }
+import ./notice { Notice }
 import ./phrase { Sentence }
 import ./script { Script }
 import ./search { Effort }
@@ -122,14 +123,6 @@ fn flaw_in(layout: Grid, script: Script) -> Flaw? {
 // Where the favorite is among the layouts, or why it isn't one of them.
 type Favorite = at(Size) | absent | set_aside(Flaw) | unreadable(Text)
 
-// That the child was changed elsewhere, to this entry. It lasts for as long as `text` is the
-// notice.
-data Warning { entry: Entry?, text: Text, ticks: Size = 0 }
-
-// Keys that were typed before a warning was drawn have all been read by this tick. The first isn't
-// enough, since it's overdue if the save had to wait.
-const ticks_to_show_warning = 2
-
 pub type App {
   pub readonly setup: Frozen<Setup>,
   // Those seen so far, so that the user can go back to one.
@@ -139,8 +132,7 @@ pub type App {
   favorite: Favorite = :absent,
   // What was kept for the child when this clock read the file, or last saved it.
   known: Entry?,
-  last_warning: Warning? = none,
-  pub notice: Text = "",
+  pub readonly notice: Notice = :blank,
   // A search is slower than a held key repeats, so no other starts until this is cleared.
   pub has_just_searched: Bool = false,
   // The stops of a preview that are still to come. The first is shown in place of the real time.
@@ -159,9 +151,9 @@ pub type App {
     @layouts[at].greets_apart_from_name(@setup.script.sentences)
   }
   // Another clock's change isn't taken up, even once it has been warned of.
-  claim every method except [mark_favorite] { @known == old @known }
+  claim every method except [save] { @known == old @known }
   // Trying other layouts leaves the favorite alone.
-  claim every method except [mark_favorite] {
+  claim every method except [save] {
     @favorite == old @favorite and (old @layouts).is_prefix_of(@layouts)
   }
 
@@ -225,9 +217,9 @@ fn App.with_new_layout(
 ) -> App {
   require favorite is not :at(_)
 
-  notice = match favorite {
-    :at(_) | :absent => ""
-    :set_aside(flaw) => "{flaw.reason}, so here's a new layout."
+  notice: Notice = match favorite {
+    :at(_) | :absent => :blank
+    :set_aside(flaw) => :message("{flaw.reason}, so here's a new layout.")
     :unreadable(problem) => cant_read(problem)
   }
 
@@ -242,7 +234,7 @@ fn App.with_new_layout(
   }
 }
 
-fn cant_read(problem: Str) -> Text { "Can't read your favorite: {problem}" }
+fn cant_read(problem: Str) -> Notice { :message("Can't read your favorite: {problem}") }
 
 pub fn App.layout(self) -> read Grid { @layouts[@shown] }
 
@@ -250,12 +242,12 @@ pub fn App.layout(self) -> read Grid { @layouts[@shown] }
 pub fn App.next_layout(edit self) {
   if @has_just_searched { return }
 
-  @notice.clear()
+  @dismiss_notice()
   if @shown + 1 < @layouts.size {
     @shown += 1
   } else {
     @has_just_searched = true
-    @show_new_layout(@layout().size) catch e { @notice = @setup.explain(e) }
+    @show_new_layout(@layout().size) catch e { @notice = :message(@setup.explain(e)) }
   }
 }
 
@@ -274,7 +266,7 @@ fn App.lay_out_with_next_seed(edit self, size: Dimensions) -> Grid {
 }
 
 pub fn App.previous_layout(edit self) {
-  @notice.clear()
+  @dismiss_notice()
   if @shown > 0 { @shown -= 1 }
 }
 
@@ -285,53 +277,72 @@ pub fn App.has_unsaved_details(self) -> Bool {
   @known is some(entry) and entry.has_other_date_or_phrases(@setup.child)
 }
 
-// Call this once the layout on the screen has been saved.
-pub fn App.mark_favorite(edit self) {
-  claim @favorite == :at(old @shown) and @layouts == old @layouts
+// Saves the layout on the screen. `write` has to refuse unless the file has the entry that it's
+// told to expect, or already has what it would save.
+pub fn App.save(edit self, write: fn(Grid, Child, Entry?) fails Trouble | ChangedElsewhere) {
+  // Rule 11: it expects what this clock read or last saved, unless the user has seen a warning.
+  claim before App.write_over(_, expected, _) {
+    if old @notice is :warning(warning) {
+      warning.is_seen() and expected == warning.entry
+    } else {
+      expected == old @known
+    }
+  }
+
+  // The layout becomes the favorite just if it was written.
+  claim @layouts == old @layouts
+  claim if App.write_over returned _ {
+    @favorite == :at(old @shown) and @known == Entry.of(@layout(), @setup.child)
+  } else {
+    @favorite == old @favorite and @known == old @known
+  }
+
+  expected = match @notice {
+    :warning(warning) if not warning.is_seen() => return
+    :warning(warning) => warning.entry
+    :blank | :message(_) => @known
+  }
+
+  @write_over(expected, write) catch e {
+    match e {
+      ChangedElsewhere(change) => @notice.warn(@setup.child.name_on_one_line(), change.entry)
+      Trouble(trouble) => @notice = :message("Not saved: {trouble}")
+    }
+
+    return
+  }
 
   @favorite = :at(@shown)
   @known = Entry.of(@layout(), @setup.child)
-  @notice = "Saved. The clock will start with this layout."
+  @notice = :message("Saved. The clock will start with this layout.")
 }
 
-fn App.warning(self) -> read Warning? {
-  if @last_warning is some(warning) and warning.text == @notice { warning } else { none }
+// This is a function of its own because a claim can't ask about the calls of a parameter.
+fn App.write_over(
+  self,
+  expected: Entry?,
+  write: fn(Grid, Child, Entry?) fails Trouble | ChangedElsewhere,
+) {
+  write(@layout(), @setup.child, expected)
 }
 
-// The only entry that a save may replace.
-pub fn App.replaceable(self) -> Entry? {
-  if @warning() is some(warning) { warning.entry } else { @known }
-}
+// If the notice is a warning, s has to warn again after this.
+pub fn App.dismiss_notice(edit self) { @notice = :blank }
 
-// Call this if a save was refused, with the entry that it found.
-pub fn App.warn_of(edit self, entry: Entry?) {
-  claim @replaceable() == entry and @is_warning_new()
-
-  change = if @warning() is none { "was changed elsewhere" } else { "was changed elsewhere again" }
-  @notice = "{@setup.child.name_on_one_line()} {change}. Pressing s again will replace that."
-  @last_warning = Warning { entry, text: @notice }
-}
-
-// Whether there's a warning that the user can't have seen yet.
-pub fn App.is_warning_new(self) -> Bool {
-  @warning() is some(warning) and warning.ticks < ticks_to_show_warning
-}
-
-pub fn App.tick_warning(edit self) {
-  if edit @last_warning is some(warning) { warning.ticks += 1 }
-}
+// Call this when the notice's timer is due.
+pub fn App.advance_notice(edit self) { @notice.advance() }
 
 pub fn App.show_favorite(edit self) {
   claim if @favorite is :at(_) { @is_on_favorite() }
 
   // Only someone who has nothing to lose is asked to save.
-  claim (@notice == no_favorite_yet) == (@favorite is :absent)
+  claim (@notice.text() == no_favorite_yet) == (@favorite is :absent)
 
   if @favorite is :at(at) { @shown = at }
   @notice = match @favorite {
-    :at(_) => ""
-    :absent => no_favorite_yet
-    :set_aside(flaw) => "{flaw.reason}. Saving would replace it."
+    :at(_) => :blank
+    :absent => :message(no_favorite_yet)
+    :set_aside(flaw) => :message("{flaw.reason}. Saving would replace it.")
     :unreadable(problem) => cant_read(problem)
   }
 }
@@ -343,7 +354,7 @@ pub fn App.toggle_birthday_preview(edit self) { @toggle_preview(finale) }
 pub fn App.toggle_tour(edit self) { @toggle_preview(tour + finale) }
 
 fn App.toggle_preview(edit self, stops: [Remaining]) {
-  @notice.clear()
+  @dismiss_notice()
   @preview = if @is_previewing() { [] } else { copy stops }
 }
 

@@ -10,6 +10,11 @@ fn kept_with(favorite: Grid) -> Kept {
   Kept { entry: Entry.of(favorite, tiny_setup(words.as_text(favorite.name)).child) }
 }
 
+// Lets the view's tests try any message.
+pub fn set_message(edit app: App, text: Str) {
+  app.notice = if text.is_empty() { :blank } else { :message(text) }
+}
+
 test "the clock starts on the favorite, and the next layout is another" {
   size: Dimensions? = each(none, some(small))
   var app = App.new(tiny_setup("Ann"), size, kept_with(favorite_of("Ann")))
@@ -34,7 +39,7 @@ test "a favorite with other phrases or another name isn't shown" {
 
   app = App.new(setup, none, kept_with(favorite_of("Ann")))
   expect app.layout().size == search.standard_size and not app.is_on_favorite()
-  expect app.notice.contains(reason)
+  expect app.notice.text().contains(reason)
 }
 
 // Its CAKE and DAY cross the whole name.
@@ -47,10 +52,10 @@ test "a favorite that would light the name is set aside at any size, and whateve
   size: Dimensions? = each(none, some(eds_favorite().size), some(Dimensions { ..small, rows: 9 }))
   setup = setup_of("Ed", ["1-365 days: cake day", each("today: happy", "today: hooray")])
   var app = App.new(setup, size, kept_with(eds_favorite()))
-  expect app.notice.contains("would light the name before the birthday")
+  expect app.notice.text().contains("would light the name before the birthday")
   app.show_favorite()
   expect app.layout() != eds_favorite() and not app.is_on_favorite()
-  expect app.notice.contains("would light the name before the birthday")
+  expect app.notice.text().contains("would light the name before the birthday")
 }
 
 // Its SOON crosses the O of the name, and only the age of NINE crosses the N.
@@ -59,7 +64,7 @@ test "a favorite that would light the name at a later age is set aside now" {
   favorite =
     Grid.of(rows, ['O', 'N'], grid.NameStart { column: 2, row: 0 }) else panic("it's a grid")
   app = App.new(setup_of("On", [`1-365 days: soon {age}`]), none, kept_with(favorite))
-  expect app.notice.contains("would light the name before the birthday")
+  expect app.notice.text().contains("would light the name before the birthday")
 }
 
 test "a favorite that has only this year's age is set aside" {
@@ -70,5 +75,5 @@ test "a favorite that has only this year's age is set aside" {
     none,
     kept_with(favorite),
   )
-  expect app.notice.contains("Your favorite can't say") and not app.is_on_favorite()
+  expect app.notice.text().contains("Your favorite can't say") and not app.is_on_favorite()
 }

@@ -163,7 +163,7 @@ pub table Direction | step: Int {
 // Goes to a neighbor in the family's order, wrapping around.
 pub fn Family.go(edit self, direction: Direction, now: Moment) {
   @apps[@on_screen].end_preview()
-  @apps[@on_screen].notice.clear()
+  @apps[@on_screen].dismiss_notice()
 
   order = in_order(@apps, now)
   place = order.find(@on_screen) else panic("every child has a place in the order")

@@ -8,13 +8,12 @@ import ./face { Face }
 import ./family { Family }
 import ./favorites { ChangedElsewhere, Entry, Trouble }
 import ./grid { Grid }
+import ./notice
 import ./words
 
 const beat = 500ms
 const preview_step = 2s
 const rest_after_search = 50ms
-const notice_time = 15s
-const warning_tick = 1ms
 
 // This never wraps, as the library's help would, so the size that a small window is told to be is
 // right.
@@ -36,7 +35,7 @@ pub fn show(
   if family.notice.is_empty() {
     // Each child's timers start afresh.
     ui.component("{family.on_screen}", () => run_timers(edit family.current()))
-  } else if ui.after("left out", notice_time) {
+  } else if ui.after("left out", notice.time_on_screen) {
     family.notice.clear()
   }
 
@@ -52,7 +51,7 @@ pub fn show(
     family.current().next_layout()
   }
 
-  if is_pressed(edit family, :char('s'), now) { save_favorite(edit family.current(), save) }
+  if is_pressed(edit family, :char('s'), now) { family.current().save(save) }
   if is_pressed(edit family, :char('f'), now) { family.current().show_favorite() }
   if is_pressed(edit family, :char('b'), now) { family.current().toggle_birthday_preview() }
   if is_pressed(edit family, :char('t'), now) { family.current().toggle_tour() }
@@ -69,16 +68,9 @@ fn is_pressed(edit family: Family, key: tui.Key, now: Moment) -> Bool {
 fn run_timers(edit app: App) {
   if app.is_previewing() and ui.every("preview", preview_step) { app.advance_preview() }
   if app.has_just_searched and ui.after("rest", rest_after_search) { app.has_just_searched = false }
-
-  // The notice's timer isn't running meanwhile, so even a warning that's repeated gets its full
-  // time.
-  if app.is_warning_new() {
-    if ui.every("warning", warning_tick) { app.tick_warning() }
-    return
+  if app.notice.timer() is some(timer) and ui.every(timer.name, timer.period) {
+    app.advance_notice()
   }
-
-  // The timer is named after the notice, so a new one gets its full time.
-  if not app.notice.is_empty() and ui.after(app.notice, notice_time) { app.notice.clear() }
 }
 
 fn draw(family: Family, now: Moment) {
@@ -91,28 +83,12 @@ fn draw(family: Family, now: Moment) {
     ui.with_size((_, free_rows) => clock(app, now, columns, rows, free_rows))
     footer(
       app,
-      if family.notice.is_empty() { app.notice } else { family.notice },
+      if family.notice.is_empty() { app.notice.text() } else { family.notice },
       now,
       columns,
       rows,
     )
   })
-}
-
-fn save_favorite(edit app: App, save: fn(Grid, Child, Entry?) fails Trouble | ChangedElsewhere) {
-  // An s that was typed before the warning was drawn isn't an answer to it.
-  if app.is_warning_new() { return }
-
-  save(app.layout(), app.setup.child, app.replaceable()) catch e {
-    match e {
-      ChangedElsewhere(change) => app.warn_of(change.entry)
-      Trouble(trouble) => app.notice = "Not saved: {trouble}"
-    }
-
-    return
-  }
-
-  app.mark_favorite()
 }
 
 // `columns` and `rows` are the window's, and `free_rows` are those that the footer leaves.
@@ -160,11 +136,11 @@ fn footer(app: App, message: Str, now: Moment, columns: Size, rows: Size) {
   if message.is_empty() {
     ui.label(mark_preview(app, caption(app, now)), style: dim, align: :center)
   } else {
-    notice = mark_preview(app, message)
-    ui.text(notice, style: Style { bold: true }, align: :center)
+    marked = mark_preview(app, message)
+    ui.text(marked, style: Style { bold: true }, align: :center)
 
     // The keys give up their row to a notice that wraps, if that's what the face needs.
-    notice_rows = tui.wrap([tui.Run { text: notice, style: Style {} }], columns).size
+    notice_rows = tui.wrap([tui.Run { text: marked, style: Style {} }], columns).size
     (_, face_rows) = face.least_extent(app.layout().size)
     if notice_rows > 1 and face_rows + notice_rows == rows { return }
   }

@@ -1,6 +1,6 @@
 // A Session runs the view with no terminal.
 import unicode
-import ./app { Setup }
+import ./app { Setup, set_message }
 import ./grid { Dimensions }
 import ./helpers {
   cells_on, down, left, lit_name, lit_words, lit_words_apart_from_name, moment, name_column, right,
@@ -97,7 +97,7 @@ test "whatever the message, only a window that's too small is told to grow" {
   is_large_enough = columns >= 48 and rows >= 21
   kitchen.session.resize((columns, rows))
   for length in 0..80 {
-    kitchen.family.current().notice = "news ".repeat(length).trim()
+    set_message(edit kitchen.family.current(), "news ".repeat(length).trim())
     frame = kitchen.frame(now)
     expect frame.text().contains("48x21") == not is_large_enough
 
@@ -329,7 +329,7 @@ test "a key acts on the child who's on the screen, even if the turn has just end
 test "those who are left out are named first, whoever's turn it is, until a key is pressed" {
   var kitchen = Kitchen.of_family()
   kitchen.family.notice = "Di is left out"
-  kitchen.family.current().notice = "Al's own news"
+  set_message(edit kitchen.family.current(), "Al's own news")
   expect kitchen.beat_at(noon).text().contains("Di is left out")
   expect kitchen.beat_at(noon + 30s).text().contains("Di is left out")
   _ = kitchen.beat_at(noon + 60s)
