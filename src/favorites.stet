@@ -68,10 +68,8 @@ pub fn Entry.phrases(self) -> List<Text>? { @child?.phrases }
 // Whether the child is remembered, but with another date of birth or other phrases.
 pub fn Entry.has_other_date_or_phrases(self, child: Child) -> Bool {
   saved = @child else return false
-  Date.parse(saved.born) != child.born or visible(saved.phrases) != visible(child.phrases)
+  Date.parse(saved.born) != child.born or not phrase.are_same(saved.phrases, child.phrases)
 }
-
-fn visible(phrases: [Text]) -> List<Text> { phrases.map(line => phrase.without_selectors(line)) }
 
 // Returns none if the rows aren't a grid with this name in its place.
 fn Entry.layout(self, name: Word) -> Grid? {

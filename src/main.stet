@@ -9,7 +9,6 @@ import screen_io { ScreenIo }
 import system
 import terminal
 import time { Date }
-import unicode
 import zone
 import extra/term_ui as ui
 import ./app { App, Setup }
@@ -88,10 +87,7 @@ fn read_phrases(options: Options) -> List<Text> {
   var lines = copy options.phrases
   for file in options.phrase_files {
     text = io.read_text(file.path()) catch e { fail Mistake { message: "can't read {e}" } }
-    for line in text.trim_prefix("\u{feff}").lines() {
-      visible = unicode.trim(phrase.without_selectors(line))
-      if not visible.is_empty() and not visible.starts_with("#") { lines.push(unicode.trim(line)) }
-    }
+    lines.append(phrase.all_in_file(text))
   }
 
   lines

@@ -8,8 +8,9 @@ pub data Sentence {
   words: List<Word>,
   // A greeting is said on the birthday, while the name is lit.
   is_greeting: Bool,
-  // If it has both a count and an age, this is where the later one begins.
-  second_number_at: Size? = none,
+  // If it has both a count and an age, this is the word at which the later one begins. It's only a
+  // hint, with which word_order.stet makes smaller grids. A grid lights the same cells without it.
+  second_number_hint: Size? = none,
 }
 
 pub fn Sentence.text(self) -> Text { @words.map(word => words.as_text(word)).join(" ") }
@@ -113,64 +114,109 @@ fn is_right_to_left_letter(char: Char) -> Bool {
   }
 }
 
-// These only choose how a symbol is drawn, and an emoji keyboard adds them unseen.
-pub fn without_selectors(typed: Str) -> Text {
-  typed.replace("\u{fe0e}", "").replace("\u{fe0f}", "")
+// These only choose how a symbol is drawn, and an emoji keyboard adds them unseen. Phrases are kept
+// as they were typed, so other modules read and compare them only through the functions here.
+fn without_selectors(typed: Str) -> Text { typed.replace("\u{fe0e}", "").replace("\u{fe0f}", "") }
+
+// Whether two lists have the same phrases in the same order, as far as the user can see.
+pub fn are_same(ours: [Text], theirs: [Text]) -> Bool {
+  ours.map(typed => without_selectors(typed)) == theirs.map(typed => without_selectors(typed))
 }
 
+// Returns the phrases in a file's text, as typed. There's one on each line, unless that's blank or
+// begins with #.
+pub fn all_in_file(contents: Str) -> List<Text> {
+  contents.trim_prefix("\u{feff}").lines().filter_map(line => {
+    visible = unicode.trim(without_selectors(line))
+    if visible.is_empty() or visible.starts_with("#") { none } else { Text(unicode.trim(line)) }
+  })
+}
+
+// A phrase with several mistakes is refused for the first that these steps come to.
 pub fn parse(as_typed: Str) -> Phrase {
   line = without_selectors(as_typed)
 
   // This comes first, since mending any other mistake wouldn't help.
   if line.char_list().any(char => is_right_to_left_letter(char)) { fail PhraseError.right_to_left }
 
-  (start, rest) = line.cut(':')
-  days: DayRange? = if rest is none {
-    none
-  } else {
-    parse_days(start) else fail PhraseError.bad_days
+  (days, wording) = split_off_days(line)
+  (parts, unit) = parse_parts(wording)
+  Phrase.of(parts, unit, days)
+}
+
+// Returns the days that come before the line's first colon, if it has one, and the rest of it.
+fn split_off_days(line: Str) -> (DayRange?, Str) {
+  (start, some(rest)) = line.cut(':') else return (none, line)
+  days = parse_days(start) else fail PhraseError.bad_days
+  (days, rest)
+}
+
+// What's between two spaces.
+type Token = count(Unit) | part(Part) | punctuation
+
+fn parse_token(typed: Str) -> Token {
+  token = typed.replace("(S)", "(s)")
+  bare = without_punctuation(token)
+  if parse_unit(bare) is some(unit) { return :count(unit) }
+  if bare.lower_ascii() == `{age}` { return :part(:age) }
+  if bare.lower_ascii().contains(`{age}`) { fail PhraseError.age_in_word }
+  if bare.has('{') or bare.has('}') { fail PhraseError.unknown_count(bare) }
+
+  // This is filled in first, so that its brackets aren't taken for punctuation.
+  if token.contains("(s)") {
+    (one, many) = (token.replace("(s)", ""), token.replace("(s)", "s"))
+    return :part(:noun(parse_word(one), parse_word(many)))
   }
 
+  if bare.is_empty() { :punctuation } else { :part(:plain(parse_word(token))) }
+}
+
+// Returns the parts, and the unit of the count if there's one among them.
+fn parse_parts(wording: Str) -> (List<Part>, Unit?) {
+  claim if succeeds { result.0.has(:count) == (result.1 is not none) }
+
   var parts = List<Part>(), unit: Unit? = none
-  for typed in unicode.words(rest else start) {
-    token = typed.replace("(S)", "(s)")
-    bare = without_punctuation(token)
-    if parse_unit(bare) is some(counted) {
-      if unit is not none { fail PhraseError.two_counts }
-      unit = counted
-      parts.push(:count)
-    } else if bare.lower_ascii().contains(`{age}`) {
-      if bare.lower_ascii() != `{age}` { fail PhraseError.age_in_word }
-      if parts.has(:age) { fail PhraseError.two_ages }
-      parts.push(:age)
-    } else if bare.has('{') or bare.has('}') {
-      fail PhraseError.unknown_count(bare)
-    } else if token.contains("(s)") {
-      // This is filled in first, so that its brackets aren't taken for punctuation.
-      parts.push(:noun(parse_word(token.replace("(s)", "")), parse_word(token.replace("(s)", "s"))))
-    } else if not bare.is_empty() {
-      parts.push(:plain(parse_word(token)))
+  for typed in unicode.words(wording) {
+    match parse_token(typed) {
+      :count(_) if unit is not none => fail PhraseError.two_counts
+      :count(counted) => {
+        unit = counted
+        parts.push(:count)
+      }
+      :part(:age) if parts.has(:age) => fail PhraseError.two_ages
+      :part(part) => parts.push(part)
+      :punctuation => {}
     }
   }
 
+  (parts, unit)
+}
+
+// Makes the checks that need the whole phrase. With no days, it's for every day but the birthday.
+fn Phrase.of(take parts: List<Part>, unit: Unit?, days: DayRange?) -> Phrase {
+  proved require parts.has(:count) == (unit is not none)
+
   if parts.is_empty() { fail PhraseError.no_words }
   if unit is none and days is none { fail PhraseError.no_time }
-  if parts.any(part => part is :noun(_, _)) and not parts.any(part => part.is_number()) {
-    fail PhraseError.plural_without_count
-  }
-
-  for at in 1..parts.size {
-    if parts[at - 1].is_number() and parts[at].is_number() { fail PhraseError.numbers_touch }
-  }
+  if has_noun_without_number(parts) { fail PhraseError.plural_without_count }
+  if has_touching_numbers(parts) { fail PhraseError.numbers_touch }
 
   phrase = Phrase { parts, unit, days: days else DayRange { first: 1, last: max_days } }
-
-  // One age is as good as another here, as none of them changes the phrase's days.
-  if countdown.every_remaining().all(left => phrase.say(left, age: 1) is none) {
-    fail PhraseError.never_said
-  }
-
+  if phrase.is_never_said() { fail PhraseError.never_said }
   phrase
+}
+
+fn has_noun_without_number(parts: [Part]) -> Bool {
+  parts.any(part => part is :noun(_, _)) and not parts.any(part => part.is_number())
+}
+
+fn has_touching_numbers(parts: [Part]) -> Bool {
+  any at in 1..parts.size { parts[at - 1].is_number() and parts[at].is_number() }
+}
+
+// One age is as good as another here, as none of them changes the phrase's days.
+fn Phrase.is_never_said(self) -> Bool {
+  countdown.every_remaining().all(left => @say(left, age: 1) is none)
 }
 
 // What a noun in this position agrees with: the nearest count or age before it, or else the first
@@ -248,6 +294,6 @@ pub fn Phrase.say(self, left: Remaining, age: Age?) -> Sentence? {
     }
   }
 
-  second_number_at = if @has_age() and count is not none { last_number_at } else { none }
-  Sentence { words: said, is_greeting: left is :today, second_number_at }
+  second_number_hint = if @has_age() and count is not none { last_number_at } else { none }
+  Sentence { words: said, is_greeting: left is :today, second_number_hint }
 }

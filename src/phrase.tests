@@ -196,6 +196,18 @@ test "a variation selector changes nothing, wherever it is in a phrase" {
   }
 }
 
+test "phrases are the same if only their variation selectors differ" {
+  expect are_same(["today: ❤\u{fe0f}", "today: a"], ["today: \u{fe0e}❤", "today: a"])
+  expect not are_same(["today: a", "today: b"], ["today: b", "today: a"])
+  expect not are_same(["today: a"], ["today: A"]) and not are_same(["today: a"], [])
+}
+
+test "a file has a phrase on each line that isn't blank or a comment" {
+  expect all_in_file("\u{feff}# one\r\n two \r\n\u{fe0f}\n\u{fe0e} # three\nfour\u{fe0f}")
+    == ["two", "four\u{fe0f}"]
+  expect all_in_file("one\rtwo\r") == ["one\rtwo"]
+}
+
 test "every other mark or control with no width is refused" {
   for char in chars_with("Mn") + chars_with("Me") + chars_with("Cf") {
     // U+0345 is a mark, but its capital is a whole iota.

@@ -18,7 +18,7 @@ data Need { word: Word, is_in_second_number: Bool }
 
 fn need_at(sentence: Sentence, position: Size) -> Need {
   word = sentence.words[position]
-  is_late = sentence.second_number_at is some(start) and position >= start
+  is_late = sentence.second_number_hint is some(start) and position >= start
   Need { word, is_in_second_number: is_late and words.is_number(word) }
 }
 
