@@ -2,9 +2,10 @@
 // what time it is.
 import time { Date }
 import zone { Zone }
-import ./child { Child, Mistake }
+import ./child { Child }
 import ./countdown { Remaining }
-import ./favorites { ChangedElsewhere, Entry, Kept, Trouble }
+import ./failure { Mistake, Trouble }
+import ./favorites { ChangedElsewhere, Entry, Kept }
 import ./grid { Dimensions, Grid, Place }
 import ./notice { Notice }
 import ./phrase { Sentence }

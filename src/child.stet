@@ -1,6 +1,7 @@
 // A grandchild, as the user described them. It's all that a clock needs to be started again.
 import time { Date }
 import ./countdown
+import ./failure { Mistake }
 import ./words { Word }
 
 pub type Child {
@@ -11,13 +12,6 @@ pub type Child {
   pub readonly born: Date,
   // As they were typed. With none, the clock has its own.
   pub readonly phrases: List<Text>,
-}
-
-// Something that was given for a child can't be used.
-pub data Mistake { message: Text }
-
-pub Mistake is Shown {
-  fn text(self) -> Text { @message }
 }
 
 pub fn Child.new(name: Str, born: Date, take phrases: List<Text> = []) -> Child fails Mistake {

@@ -4,7 +4,8 @@ import io
 import json { Json }
 import settings
 import time { Date }
-import ./child { Child, LeftOut, Mistake }
+import ./child { Child, LeftOut }
+import ./failure { Mistake, Trouble }
 import ./grid { Grid, NameStart }
 import ./phrase
 import ./words { Word }
@@ -26,12 +27,6 @@ pub data Kept { entry: Entry? = none, problem: Text? = none }
 
 // A save was refused, since the child's entry is now this one, or is gone.
 pub data ChangedElsewhere { entry: Entry? }
-
-pub data Trouble { message: Text }
-
-pub Trouble is Shown {
-  fn text(self) -> Text { @message }
-}
 
 // The screen is frozen while a save waits for another clock's.
 const longest_wait = 3s
@@ -241,6 +236,20 @@ pub proof fn only_one_is_forgotten(contents: [u8]?, child: Child, other: Text) {
   }
 }
 
+// Runs `work`, and fails with Trouble if the file can't be found, reached or understood. Any other
+// failure is passed on.
+fn with_trouble<T, E>(work: fn() -> T fails json.Error | io.Error | settings.Invalid | E) -> T
+    fails Trouble | E {
+  work() catch e {
+    match e {
+      json.Error(problem) => fail damaged_file(problem)
+      io.Error(problem) => fail Trouble { message: "{problem}" }
+      settings.Invalid(problem) => fail Trouble { message: "{problem}" }
+      else => fail e
+    }
+  }
+}
+
 fn damaged_file(problem: json.Error) -> Trouble {
   path = file() catch e { return Trouble { message: "{e}" } }
   Trouble { message: "{path.display()} is damaged: {problem}" }
@@ -255,12 +264,7 @@ pub fn load() -> SavedFavorites fails Trouble {
     any read_file returned contents { result == decode(contents) }
   }
 
-  decode(read_file()) catch e {
-    fail match e {
-      json.Error(problem) => damaged_file(problem)
-      else => Trouble { message: "{e}" }
-    }
-  }
+  with_trouble(() => decode(read_file()))
 }
 
 // Replaces all that's kept for this child, if that's the `expected` entry or is the same already. A
@@ -272,21 +276,14 @@ pub fn save(layout: Grid, child: Child, expected: Entry?) fails Trouble | Change
   claim never uses files except [io.make_private_folders, io.update]
   claim if succeeds { io.update returned _ }
 
-  {
+  with_trouble(() => {
     io.make_private_folders(folder())
     io.update(file(), wait: longest_wait, contents => {
       claim if succeeds { result == with_favorite(contents, layout, child, expected) }
 
       with_favorite(contents, layout, child, expected)
     })
-  } catch e {
-    fail match e {
-      ChangedElsewhere(change) => fail change
-      json.Error(problem) => damaged_file(problem)
-      io.Error(problem) => Trouble { message: "{problem}" }
-      settings.Invalid(problem) => Trouble { message: "{problem}" }
-    }
-  }
+  })
 }
 
 // Removes this child and the favorite, even an older or a damaged one. Returns false if there's
@@ -295,18 +292,16 @@ pub fn forget(child: Child) -> Bool fails Trouble {
   claim never uses files except [io.update]
   claim if succeeds and result { io.update returned _ }
 
-  io.update(file(), wait: longest_wait, contents => {
-    claim if succeeds { result == without_child(contents, child) }
+  with_trouble(() => {
+    io.update(file(), wait: longest_wait, contents => {
+      claim if succeeds { result == without_child(contents, child) }
 
-    without_child(contents, child)
-  }) catch e {
-    fail match e {
+      without_child(contents, child)
+    }) catch NoSuchChild(_) | io.Error { reason: :missing, .. } {
       // The folder is missing until the first save.
-      NoSuchChild(_) | io.Error { reason: :missing, .. } => return false
-      json.Error(problem) => damaged_file(problem)
-      else => Trouble { message: "{e}" }
+      return false
     }
-  }
 
-  true
+    true
+  })
 }

@@ -12,7 +12,8 @@ import time { Date }
 import zone
 import extra/term_ui as ui
 import ./app { App, Setup }
-import ./child { Child, LeftOut, Mistake }
+import ./child { Child, LeftOut }
+import ./failure { Mistake }
 import ./family { Family }
 import ./favorites { Kept }
 import ./grid { Dimensions }

@@ -5,8 +5,9 @@ import extra/tui { Style }
 import ./app { App, Reading }
 import ./child { Child }
 import ./face { Face }
+import ./failure { Trouble }
 import ./family { Family }
-import ./favorites { ChangedElsewhere, Entry, Trouble }
+import ./favorites { ChangedElsewhere, Entry }
 import ./grid { Grid }
 import ./notice
 import ./words
