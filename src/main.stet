@@ -11,11 +11,11 @@ import terminal
 import time { Date }
 import zone
 import extra/term_ui as ui
-import ./app { App, Setup }
+import ./app { App, NoLayout, Setup }
 import ./child { Child, LeftOut }
-import ./failure { Mistake }
+import ./failure { Mistake, Trouble }
 import ./family { Family }
-import ./favorites { Kept }
+import ./favorites { Kept, SavedFavorites }
 import ./grid { Dimensions }
 import ./phrase
 import ./view
@@ -132,87 +132,111 @@ fn run_on_screen(edit family: Family) -> ui.Ending {
   ending
 }
 
-fn report(exit_code: u8, message: Str) -> u8 {
-  io.report(exit_code, "birthday-clock: {system.unquoted_line(message)}")
+table Exit    | code: u8 {
+  done        | 0
+  trouble     | 1
+  mistake     | 2    // as std/cli reports one
+  interrupted | 130  // as a shell reports Ctrl-C
 }
 
-fn run_clock(take family: Family) -> u8 {
-  ending = run_on_screen(edit family) catch e { return report(1, "can't use the terminal: {e}") }
+fn run_clock(take family: Family) -> Exit fails Trouble {
+  ending = run_on_screen(edit family) catch e {
+    fail Trouble { message: "can't use the terminal: {e}" }
+  }
+
   match ending {
-    :quit => 0
-    :interrupted => 130  // as a shell reports Ctrl-C
+    :quit => :done
+    :interrupted => :interrupted
   }
 }
 
-fn run_own_clock(name: Str, born: Date, options: Options) -> u8 {
-  (setup, kept) = read_setup(name, born, options) catch mistake {
-    return report(2, mistake.message)
-  }
+fn run_own_clock(name: Str, born: Date, options: Options) -> Exit {
+  (setup, kept) = read_setup(name, born, options)
+  run_clock(Family.new([App.new(setup, options.size, kept)], Clock.now()))
+}
 
-  app = App.new(setup, options.size, kept) catch e { return report(1, "{e}") }
-  run_clock(Family.new([app], Clock.now()))
+// What the family clock and --list both start from.
+data Household {
+  local: zone.Zone,
+  saved: SavedFavorites,
+  children: List<Child>,
+  left_out: List<LeftOut>,
+}
+
+fn read_household() -> Household fails Mistake | Trouble {
+  local = local_zone()
+  saved = favorites.load()
+  (children, left_out) = saved.family()
+  Household { local, saved, children, left_out }
 }
 
 const no_family = "there's no family yet. To add a child, start with their name and date, such as "
   + "Olivia 2019-03-14, and press s"
 
-fn family_app(child: Child, local: zone.Zone, kept: Kept) -> App fails Mistake {
+fn family_app(child: Child, local: zone.Zone, kept: Kept) -> App fails Mistake | Trouble {
   setup = Setup { ..Setup.new(child, local), is_in_family_clock: true }
-  App.new(setup, none, kept) catch e { fail Mistake { message: setup.explain(e) } }
+  App.new(setup, none, kept) catch e { fail Trouble { message: setup.explain(e) } }
 }
 
-fn run_family_clock() -> u8 {
-  local = local_zone() catch mistake { return report(2, mistake.message) }
-  saved = favorites.load() catch e { return report(1, "{e}") }
-  var (children, left_out) = saved.family()
-  if children.is_empty() and left_out.is_empty() { return report(2, no_family) }
+fn run_family_clock() -> Exit {
+  var Household { local, saved, children, left_out } = read_household()
+  if children.is_empty() and left_out.is_empty() { fail Mistake { message: no_family } }
 
   apps = children.filter_map(
     child => some(family_app(child, local, saved.kept_for(child))) catch e {
-      left_out.push(LeftOut { name: child.name_on_one_line(), reason: e.message })
+      left_out.push(LeftOut { name: child.name_on_one_line(), reason: "{e}" })
       none
     }
   )
 
   notice = left_out.map(child => "{child}").join(" ")
-  if apps.is_empty() { return report(1, notice) }
+  if apps.is_empty() { fail Trouble { message: notice } }
   run_clock(Family.new(apps, Clock.now(), notice))
 }
 
-fn list_family() -> u8 {
-  local = local_zone() catch mistake { return report(2, mistake.message) }
-  saved = favorites.load() catch e { return report(1, "{e}") }
-  (children, left_out) = saved.family()
-  today = local.to_local(Clock.now()).date
-  for child in children.sorted_by(child => child.rank(today)) {
+fn list_family() -> Exit {
+  household = read_household()
+  today = household.local.to_local(Clock.now()).date
+  for child in household.children.sorted_by(child => child.rank(today)) {
     Console.print(child.listing(today))
   }
 
-  for child in left_out { _ = report(0, "{child}") }
-  0
+  for child in household.left_out { print_problem("{child}") }
+  :done
 }
 
-fn forget_child(name: Str, born: Date) -> u8 {
-  child = Child.new(name, born) catch mistake { return report(2, mistake.message) }
-  was_saved = favorites.forget(child) catch e { return report(1, "{e}") }
-  if not was_saved {
-    return report(
-      2,
-      "nothing is saved for {child.name_on_one_line()} with the day and month of {born}",
-    )
+fn forget_child(name: Str, born: Date) -> Exit {
+  child = Child.new(name, born)
+  if not favorites.forget(child) {
+    message = "nothing is saved for {child.name_on_one_line()} with the day and month of {born}"
+    fail Mistake { message }
   }
 
   Console.print("Forgot {child.name_on_one_line()}.")
-  0
+  :done
 }
 
-fn main() -> u8 {
-  options = cli.read<Options>("birthday-clock") catch e { return cli.report(e) }
-  command = options.command() catch mistake { return report(2, mistake.message) }
-  match command {
+fn run(options: Options) -> Exit fails Mistake | Trouble | NoLayout {
+  match options.command() {
     :family_clock => run_family_clock()
     :own_clock(name, born) => run_own_clock(name, born, options)
     :list => list_family()
     :forget(name, born) => forget_child(name, born)
   }
+}
+
+// Prints one line on standard error.
+fn print_problem(message: Str) { Log.line("birthday-clock: {system.unquoted_line(message)}") }
+
+fn main() -> u8 {
+  options = cli.read<Options>("birthday-clock") catch e { return cli.report(e) }
+  exit = run(options) catch failure {
+    print_problem("{failure}")
+    match failure {
+      Mistake(_) => Exit.mistake
+      Trouble(_) | NoLayout(_) => Exit.trouble
+    }
+  }
+
+  exit.code
 }
