@@ -25,7 +25,14 @@ pub type Packing {
   name_start: NameStart,
 }
 
-pub fn pack(slots: [Slot], name: Word, size: Dimensions, plan: Plan) -> Packing {
+// `uncrossed` is the position in the name of a letter that no word may cross.
+pub fn pack(
+  slots: [Slot],
+  name: Word,
+  size: Dimensions,
+  plan: Plan,
+  uncrossed: Size? = none,
+) -> Packing {
   require slots.all(slot => slot.word.size <= size.columns)
 
   area = size.columns * size.rows
@@ -35,6 +42,10 @@ pub fn pack(slots: [Slot], name: Word, size: Dimensions, plan: Plan) -> Packing 
   }
 
   var packing = Packing { cells, size, name_start: plan.name_start }
+
+  // No word fits over the ornament, so that holds the letter's cell until all have been placed.
+  if uncrossed is some(at) { packing.set_name_cell(at, grid.ornament) }
+
   var next_free = List.filled(slots.size, 0)
   for index in plan.sequence {
     slot = slots[index]
@@ -46,7 +57,12 @@ pub fn pack(slots: [Slot], name: Word, size: Dimensions, plan: Plan) -> Packing 
     next_free[index] = if end % size.columns == 0 { end } else { end + 1 }
   }
 
+  if uncrossed is some(at) { packing.set_name_cell(at, name[at]) }
   packing
+}
+
+fn Packing.set_name_cell(edit self, at: Size, letter: Char) {
+  @cells[(@name_start.row + at) * @size.columns + @name_start.column] = letter
 }
 
 // Writes the word at the first cell that suits it, counting on from `from`, and returns its end.

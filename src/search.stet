@@ -1,5 +1,9 @@
 // Looks for a layout by simulated annealing, on the order in which words are packed. Nothing here
 // is trusted: a grid is handed out only after it has said every sentence.
+//
+// A layout depends on every weight, temperature and measure of work here, on the order in which
+// random numbers are drawn, and on word_order.stet and packing.stet. Changing any of those changes
+// everybody's layouts, apart from their saved favorites, and may change the grids that are offered.
 import random { Rng }
 import ./grid { Dimensions, Grid, NameStart, max_side }
 import ./packing { Packing, Plan, vacant }
@@ -66,14 +70,12 @@ fn make_attempt(
 
   // One sentence crosses the whole name, so try again with no word through its first letter. The
   // letters beside that one may still happen to spell a word with it.
-  var barred: Word = copy script.name
   first_letter = try script.name.find_where(char => grid.is_needed_in(script.name, char))
-  barred[first_letter] = grid.ornament
-  second = try lay_out(script, order, Goal { ..goal, name: barred }, effort, edit rng)
+  second = try lay_out(script, order, Goal { ..goal, uncrossed: first_letter }, effort, edit rng)
   if second.keeps_name_for_the_day(script.sentences) { second } else { none }
 }
 
-// Packs the words around the goal's name, and then writes the child's in its place.
+// Finds a plan, packs the words by it, and checks the grid that comes out.
 fn lay_out(script: Script, order: WordOrder, goal: Goal, effort: Effort, edit rng: Rng) -> Grid? {
   claim if result is some(found) {
     found.size == goal.size
@@ -83,12 +85,7 @@ fn lay_out(script: Script, order: WordOrder, goal: Goal, effort: Effort, edit rn
   }
 
   plan = try anneal(order, goal, effort.work_per_attempt, edit rng)
-  cells = packing.pack(order.slots, goal.name, goal.size, plan).cells
-  var rows = cells.chunks(goal.size.columns).map(row => copy row)
-  for at, letter in script.name {
-    rows[plan.name_start.row + at][plan.name_start.column] = letter
-  }
-
+  rows = goal.pack(order, plan).cells.chunks(goal.size.columns).map(row => copy row)
   found = finish(rows, script.name, plan, edit rng)
   if found.size != goal.size { panic("a layout that fits has extra rows") }
   if not found.can_say(script.sentences) { panic("a layout that fits lacks a sentence") }
@@ -150,23 +147,54 @@ fn longest_word(script: Script) -> Int {
 // In a tight grid, the later attempts settle for any layout that fits.
 const attempts_for_looks = 2
 
-data Goal { name: read Word, size: Dimensions, minds_looks: Bool }
+data Goal {
+  name: read Word,
+  size: Dimensions,
+  minds_looks: Bool,
+  // The position in the name of a letter that no word may cross.
+  uncrossed: Size? = none,
+}
+
+fn Goal.pack(self, order: WordOrder, plan: Plan) -> Packing {
+  packing.pack(order.slots, @name, @size, plan, @uncrossed)
+}
+
+// A cost is counted in letters written, and these weights say what else is worth how many. They're
+// rules of thumb, and not derived.
+//
+// Only a plan that fits can be used, so a cell past the grid's end costs more than a letter. It
+// isn't ruled out, since the way from one plan that fits to a better one may lead through it.
+const cost_per_overflowing_cell = 2
+
+// A word through the name is what makes it an acrostic, so it's worth a long word's letters.
+const reward_per_crossed_row = 8
+
+// This counts from the edge of the middle two fifths, in which any column will do. It's less than
+// a crossing, so that the name may move a little farther out to get another word through it.
+const cost_per_column_off_center = 4
 
 // A good layout fits, shares letters, and runs words through a name that's near the middle.
 fn Goal.cost(self, packed: Packing, name_start: NameStart) -> Int {
-  bulk = 2 * packed.overflow + packed.letters
+  bulk = cost_per_overflowing_cell * packed.overflow + packed.letters
   if not @minds_looks { return bulk }
 
   off_center = max((name_start.column - @size.columns / 2).abs() - @size.columns / 5, 0)
-  bulk + 4 * off_center - 8 * packed.crossed_rows.size
+  bulk + cost_per_column_off_center * off_center - reward_per_crossed_row * packed.crossed_rows.size
 }
 
 fn Goal.any_start(self, edit rng: Rng) -> NameStart {
   NameStart { column: rng.below(@size.columns), row: rng.between(0, @size.rows - @name.size) }
 }
 
+// At first a change that costs three more letters is taken about one time in three. By the end,
+// even one more letter hardly ever is.
 const first_temperature = 3.0
 const last_temperature = 0.3
+
+// Work stands in for time, and is counted in places tried. A step also fills each cell, and copies
+// the plan and follows the order for each slot. That's taken to cost this many tries, so that steps
+// whose words all fit at once still use up the budget at about the right rate.
+const work_per_slot = 10
 
 // Returns the best plan that it comes across whose words all fit.
 fn anneal(order: WordOrder, goal: Goal, budget: Int, edit rng: Rng) -> Plan? {
@@ -180,8 +208,8 @@ fn anneal(order: WordOrder, goal: Goal, budget: Int, edit rng: Rng) -> Plan? {
       move_a_word(edit changed.sequence, order.slots, edit rng)
     }
 
-    packed = packing.pack(order.slots, goal.name, goal.size, changed)
-    work += packed.work + packed.cells.size + 10 * order.slots.size
+    packed = goal.pack(order, changed)
+    work += packed.work + packed.cells.size + work_per_slot * order.slots.size
     changed_cost = goal.cost(packed, changed.name_start)
     if packed.overflow == 0 and changed_cost < best_cost {
       (best, best_cost) = (changed, changed_cost)
