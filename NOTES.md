@@ -33,7 +33,7 @@
 - The date's year only matters to `{age}`. A start by name and date takes the year that's typed,
   even with remembered phrases, and the family clock takes the saved one.
 - A preview is marked PREVIEW and ends by itself, or at b or t. While it lasts, rules 2 and 3
-  follow its pretend time.
+  follow its pretend time, except that the age is the real one.
 
 ### Phrases
 - Each phrase that's true is lit for 8 seconds at a time, whoever is on the screen, so one may fall
@@ -43,7 +43,6 @@
 - A phrase has at most one count, since "two weeks and fourteen days" would be false.
 - Punctuation around a phrase's words is dropped, except `# % & / @`, which stand for words. `(s)`
   may be anywhere in a word.
-- What comes before a phrase's first colon has to be its days, so `sleeps left: {days}` is refused.
 - A phrase with a letter of a right-to-left script is refused for that, before any other mistake in
   it. Such a script's digits and punctuation don't count as letters.
 - U+FE0F and U+FE0E are the only characters with no width that a phrase may have, and a name may
@@ -80,8 +79,8 @@
 - If a child's remembered phrases can't be used, a start by name and date says why, and runs with
   the clock's own phrases and a new layout.
 - With `--grid` at another size than the favorite's, the clock starts with a new layout of that size.
-- A favorite that breaks rule 7 brings no warning. A greeting's word is lit within the name there
-  only if the favorite's letters have no other way to say that greeting.
+- A favorite that breaks rule 7 is shown, with no warning. A greeting's word is lit within the name
+  there only if the favorite's letters have no other way to say that greeting.
 - A file of favorites that can't be read is never overwritten. A value of the wrong kind, such as a
   number in place of the phrases, makes the whole file unreadable.
 - Any difference in what's kept for a child is a change that s warns of, even in the name's case. A
